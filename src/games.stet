@@ -1,0 +1,20 @@
+// A game's result, as a teacher submits it. Each range is part of a type, so it's checked once,
+// where it's read from a request or from the disk.
+import time
+import ./handicap { Handicap }
+
+pub type Name = Text where is_word(it)
+pub type GameId = Text where is_word(it)
+
+// There are no capitals, so that one student can't be both "Ann" and "ann".
+fn is_word(text: Str) -> Bool {
+  1 <= text.size <= 32 and text.bytes.all(c => c is 'a'..='z' | '0'..='9' | '-' | '_' | '.')
+}
+
+pub type Winner = black | white | draw
+
+pub data Game { day: time.Date, black: Name, white: Name, handicap: Handicap, winner: Winner }
+  where black != white
+
+// A day begins in the earliest time zone 14 hours before it does in UTC.
+pub fn Game.is_in_future(self, now: Moment) -> Bool { @day.start_of_day() > now + 14h }

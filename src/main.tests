@@ -1,0 +1,90 @@
+// These tests run the real main on a simulated network, disk and clock.
+import tasks
+import server/scenarios {
+  checkpoint, power_loss, send_sigterm, set_disk_fault, start, write_bytes, write_bytes_until,
+}
+
+with scenarios
+
+fn with_server(scenario: fn()) {
+  scenarios.run(main, settings: ["--listen", "127.0.0.1:8090"], scenario)
+}
+
+fn is_whole(reply: Str) -> Bool {
+  last = reply.lines().last() else return false
+  reply.ends_with("\n") and (last.starts_with("OK") or last.starts_with("ERR"))
+}
+
+// Sends a request on the named connection, which stays open. Returns all the lines of its reply.
+fn send(connection: Str, request: Str) -> Text {
+  reply = write_bytes_until(connection, "{request}\n", 30s, it => is_whole(it.bytes().utf8_lossy()))
+  reply.bytes().utf8_lossy().trim_end()
+}
+
+const ann_beats_bo = "GAME g1 2020-03-01 ann bo 0 6.5 black"
+
+// ## Entering games
+
+test "a game that's sent again isn't added, and its id can't be given to another" {
+  with_server(() => {
+    expect send("a", ann_beats_bo) == "OK recorded"
+    expect send("b", ann_beats_bo) == "OK duplicate"
+    expect send("b", "GAME g1 2020-03-01 ann bo 0 6.5 white") == "ERR conflict"
+    expect send("b", "GAME g2 2020-03-01 ann bo 0 6.5 black") == "OK recorded"
+  })
+}
+
+test "a game can't be dated in the future" {
+  with_server(() => {
+    expect send("a", "GAME g1 2999-03-01 ann bo 0 6.5 black") == "ERR future_date"
+  })
+}
+
+test "when teachers send the same game at once, only one records it" {
+  with_server(() => {
+    replies = simulate(only: [], () => tasks.map_index(3, i => send("teacher-{i}", ann_beats_bo)))
+    expect replies.sorted() == ["OK duplicate", "OK duplicate", "OK recorded"]
+  })
+}
+
+test "a game that can't be saved isn't confirmed" {
+  with_server(() => {
+    set_disk_fault(:full)
+    expect send("a", ann_beats_bo) == "ERR down"
+    set_disk_fault(:ok)
+    expect send("b", ann_beats_bo) == "OK recorded"
+  })
+}
+
+test "whatever fails, a confirmed game is kept" {
+  with_server(() => {
+    reply = simulate(() => send("first", ann_beats_bo))
+    power_loss()
+    start([])
+    retry = send("second", ann_beats_bo)
+    expect retry == "OK duplicate" or (retry == "OK recorded" and reply != "OK recorded")
+  })
+}
+
+// ## Connections
+
+test "a line that isn't a command closes the connection, and the lines after it aren't run" {
+  with_server(() => {
+    reply = write_bytes("stranger", "HELLO\n{ann_beats_bo}\n", 1s)
+    expect reply.bytes() == "ERR unknown_command\n"
+    expect reply.is_closed()
+    expect send("a", "x".repeat(300)) == "ERR too_long"
+    expect send("b", ann_beats_bo) == "OK recorded"
+  })
+}
+
+test "a shutdown doesn't wait for an idle client" {
+  with_server(() => {
+    expect send("a", ann_beats_bo) == "OK recorded"
+    since = checkpoint()
+    send_sigterm()
+    expect since.exit_codes() == [0]
+    elapsed_ms = checkpoint().at - since.at
+    expect elapsed_ms < 1000
+  })
+}

@@ -1,0 +1,40 @@
+// Parses a line into a request. README.md lists the commands.
+import time
+import ./games { Game, GameId, Name, Winner }
+import ./handicap { Handicap, Stones }
+import ./rejection { Rejection }
+
+pub type Request = | game(id: GameId, game: Game)
+
+pub fn parse(line: [u8]) -> Request {
+  text = line.utf8() else fail Rejection.unknown_command
+  match text.words().list()[..] {
+    ["GAME", id, day, black, white, stones, komi, winner] =>
+      :game(parse_id(id), parse_game(day, black, white, parse_handicap(stones, komi), winner))
+    ["GAME", ..] => fail Rejection.bad_arguments
+    else => fail Rejection.unknown_command
+  }
+}
+
+fn parse_game(day: Str, black: Str, white: Str, handicap: Handicap, winner: Str) -> Game {
+  if black == white { fail Rejection.same_student }
+  Game {
+    day: time.Date.parse(day) else fail Rejection.bad_date,
+    black: parse_name(black),
+    white: parse_name(white),
+    handicap,
+    winner: Winner.from_name(winner) else fail Rejection.bad_winner,
+  }
+}
+
+fn parse_handicap(stones: Str, komi: Str) -> Handicap {
+  count = stones.parse_digits(10) else fail Rejection.bad_stones
+  Handicap {
+    stones: Stones.of(count) else fail Rejection.bad_stones,
+    komi: handicap.parse_komi(komi) else fail Rejection.bad_komi,
+  }
+}
+
+fn parse_id(word: Str) -> GameId { GameId.of(word) else fail Rejection.bad_id }
+
+fn parse_name(word: Str) -> Name { Name.of(word) else fail Rejection.bad_name }

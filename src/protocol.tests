@@ -1,0 +1,29 @@
+test "a game is read from its words" {
+  expect parse("GAME g1 2026-03-01 bo ann 3 0.5 white") == :game("g1", Game {
+    day: time.Date { year: 2026, month: 3, day: 1 },
+    black: "bo",
+    white: "ann",
+    handicap: Handicap { stones: 3, komi: 1 },
+    winner: :white,
+  })
+}
+
+test "a rejection names the word that's wrong" {
+  expect parse("") fails :unknown_command
+  expect parse([0xff]) fails :unknown_command
+  expect parse("GAME g1") fails :bad_arguments
+  expect parse("GAME g/1 2026-03-01 bo ann 3 0.5 white") fails :bad_id
+  expect parse("GAME g1 2026-02-30 bo ann 3 0.5 white") fails :bad_date
+  expect parse("GAME g1 2026-03-01 Bo ann 3 0.5 white") fails :bad_name
+  expect parse("GAME g1 2026-03-01 bo {"a".repeat(33)} 3 0.5 white") fails :bad_name
+  expect parse("GAME g1 2026-03-01 bo bo 3 0.5 white") fails :same_student
+  expect parse("GAME g1 2026-03-01 bo ann 10 0.5 white") fails :bad_stones
+  expect parse("GAME g1 2026-03-01 bo ann 3 0.4 white") fails :bad_komi
+  expect parse("GAME g1 2026-03-01 bo ann 3 0.5 ann") fails :bad_winner
+}
+
+test "no word in a game can crash the parser" (word: Text) {
+  var words: List<Text> = ["GAME", "g1", "2026-03-01", "bo", "ann", "3", "0.5", "white"]
+  words[each(0..8)] = word
+  _ = parse(words.join(" ")) catch _ { return }
+}

@@ -1,0 +1,14 @@
+// Why a request was rejected. The client gets "ERR" and the case's name.
+pub type Rejection =
+  | unknown_command
+  | bad_arguments  // There are too many or too few.
+  | bad_id
+  | bad_date
+  | bad_name
+  | bad_stones
+  | bad_komi
+  | bad_winner
+  | same_student  // Both names are the same.
+  | future_date   // That day hasn't begun anywhere.
+  | conflict      // A different game already has that id.
+  | full          // There's no room for another game.
