@@ -1,0 +1,26 @@
+import ./samples { day, win, Sketch }
+
+test "a student has one point for each day played" {
+  history = History(tallies.tally([win(9, "bo", "ann"), win(2, "ann", "cy"), win(2, "ann", "bo")]))
+  expect history.students.map(it => (it.name, it.first, it.end))
+    == [("ann", 0, 2), ("bo", 2, 4), ("cy", 4, 5)]
+  expect history.days == [day(2), day(9), day(2), day(9), day(2)]
+  expect history.pairings.map(it => (it.black, it.white)) == [(0, 2), (0, 4), (3, 1)]
+}
+
+test "each pairing leads back to its own students and day" (sketches: List<Sketch>) {
+  all = tallies.tally(samples.games_of(sketches))
+  history = History(all)
+  expect history.pairings.size == all.size
+  for at, pairing in history.pairings {
+    fixture = all[at].fixture
+    expect history.students[history.student_at(pairing.black)].name == fixture.black
+    expect history.students[history.student_at(pairing.white)].name == fixture.white
+    expect history.days[pairing.black] == fixture.day and history.days[pairing.white] == fixture.day
+  }
+}
+
+test "a chain may be spread over different days" {
+  played = [win(0, "ann", "bo"), win(400, "eve", "bo"), win(7, "cy", "di")]
+  expect History(tallies.tally(played)).group_labels() == [0, 0, 2, 2, 0]
+}
