@@ -1,0 +1,106 @@
+// The model, which is Rémi Coulom's Whole-History Rating with head starts and a normal prior.
+//
+// A *strength* is a rating on the scale of log-odds, where a new student is expected at 0. The
+// *slope* is the gradient of the log of the posterior probability, which is 0 at the best fit.
+import time
+import ./handicap
+import ./history { History }
+import ./springs { Springs }
+
+// These are in rating points, on Elo's scale. The last two are standard deviations.
+pub const rating_per_strength = 400.0 / F64(10).ln()
+const newcomer_spread = 500.0  // This is what keeps an unbeaten student's rating finite.
+const drift_per_day = 15.0     // Over n days, it's √n times this.
+
+data Contest { black: Size, white: Size, head_start: F64, games: F64, black_wins: F64 }
+
+pub type Model {
+  pub readonly point_count: Size,
+  pub readonly prior: Springs,  // what's believed before any game is seen
+  contests: List<Contest>,
+}
+
+pub fn Model.new(history: History) -> Model {
+  point_count = history.days.size
+  var holds = List.filled(point_count, 0.0), ties = List.filled(point_count, 0.0)
+  for student in history.students {
+    holds[student.first] = stiffness(newcomer_spread)
+    for point in student.first..student.end - 1 {
+      days = time.days_between(history.days[point], history.days[point + 1])
+      ties[point] = stiffness(drift_per_day) / F64(days)
+    }
+  }
+
+  contests = history.pairings.map(pairing => Contest {
+    black: pairing.black,
+    white: pairing.white,
+    head_start: handicap.head_start_as_rating(pairing.head_start) / rating_per_strength,
+    games: F64(pairing.games),
+    black_wins: F64(pairing.black_halves) / 2.0,
+  })
+
+  Model { point_count, prior: Springs(holds, ties), contests }
+}
+
+fn stiffness(spread: F64) -> F64 { (rating_per_strength / spread).powi(2) }
+
+// The chance of a win, for a player who leads by this much strength.
+pub fn win_chance(lead: F64) -> F64 { 1.0 / (1.0 + (-lead).exp()) }
+
+fn Contest.black_chance(self, strengths: [F64]) -> F64 {
+  win_chance(strengths[@black] + @head_start - strengths[@white])
+}
+
+pub fn Model.slope(self, strengths: [F64]) -> List<F64> {
+  var slope = @prior.forces(strengths).map(force => -force)
+  for contest in @contests {
+    surprise = contest.black_wins - contest.games * contest.black_chance(strengths)
+    slope[contest.black] += surprise
+    slope[contest.white] -= surprise
+  }
+
+  slope
+}
+
+// How fast the slope falls near some strengths. As a matrix, it's the negated Hessian.
+pub type Curvature {
+  weights: List<F64>,  // one for each contest
+
+  // The part for each student alone, as if all their opponents' strengths were fixed.
+  pub readonly alone: Springs,
+}
+
+pub fn Model.curvature(self, strengths: [F64]) -> Curvature {
+  var weights = List<F64>(), holds = List.filled(@point_count, 0.0)
+  for contest in @contests {
+    chance = contest.black_chance(strengths)
+    weight = contest.games * chance * (1.0 - chance)
+    weights.push(weight)
+    holds[contest.black] += weight
+    holds[contest.white] += weight
+  }
+
+  Curvature { weights, alone: @prior.with_more_holds(holds) }
+}
+
+// How much the slope would fall after this step, if the curvature stayed as it is.
+pub fn Model.slope_lost(self, curvature: Curvature, step: [F64]) -> List<F64> {
+  var lost = @prior.forces(step)
+  for i, contest in @contests {
+    change = curvature.weights[i] * (step[contest.black] - step[contest.white])
+    lost[contest.black] += change
+    lost[contest.white] -= change
+  }
+
+  lost
+}
+
+// The most that a step changes the log-odds of any game.
+pub fn Model.largest_swing(self, step: [F64]) -> F64 {
+  var largest = 0.0
+  for contest in @contests {
+    largest = max(largest, (step[contest.black] - step[contest.white]).abs())
+  }
+
+  largest
+}
