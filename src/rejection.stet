@@ -12,3 +12,4 @@ pub type Rejection =
   | future_date   // That day hasn't begun anywhere.
   | conflict      // A different game already has that id.
   | full          // There's no room for another game.
+  | unrated       // The fit has no game of that student's.

@@ -1,0 +1,27 @@
+// Runs a whole fit on a helper thread, so that the server goes on answering meanwhile.
+import cores
+import ./fits { Fit }
+import ./games { Game }
+import ./history { History }
+import ./model { Model }
+import ./solver
+import ./tallies
+
+pub data Progress { round: Int, percent: Int }
+
+// Reports its progress as it starts, and after each round. Returns none if it's canceled.
+//
+// It always starts from nothing. Starting from the last fit would be quicker, but then the answer
+// would depend a little on which games had been entered by then.
+pub fn run<E>(played: [Game], report: fn(Progress) fails E) -> Frozen<Fit>? fails E {
+  report(Progress { round: 0, percent: 0 })
+  history = try cores.compute(() => Frozen.of(History(tallies.tally(played))))
+  model = try cores.compute(() => Frozen.of(Model(history)))
+  var estimate = try cores.compute(() => Frozen.of(solver.start(model)))
+  while not estimate.is_settled() {
+    estimate = try cores.compute(() => Frozen.of(solver.improve(model, estimate)))
+    report(Progress { round: estimate.rounds, percent: estimate.percent_done() })
+  }
+
+  cores.compute(() => Frozen.of(Fit(history, model, estimate)))
+}

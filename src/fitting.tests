@@ -1,0 +1,69 @@
+import random
+import ./handicap { Handicap }
+import ./plain
+import ./samples { win, Sketch }
+
+fn fit_of(played: [Game]) -> Frozen<Fit> {
+  run(played, _ => {}) else panic("it was canceled")
+}
+
+test "every rating and uncertainty matches a plain fit's" (sketches: List<Sketch>) {
+  played = samples.games_of(sketches)
+  fit = fit_of(played)
+  expect fit.game_count == played.size
+
+  expected = plain.fit(played)
+  found = fit.students.flat_map(student => student.curve.map(point => (student.name, point)))
+  expect found.size == expected.size
+  for i, (name, point) in found {
+    expect name == expected[i].name and point.day == expected[i].day
+
+    // Rounding accounts for 0.5, and the solver's tolerance for the rest.
+    expect (F64(point.rating) - expected[i].rating).abs() <= 0.51
+    expect (F64(point.uncertainty) - expected[i].uncertainty).abs() <= 0.51
+  }
+}
+
+test "shuffling the games changes nothing" (sketches: List<Sketch>, seed: u8) {
+  var played = samples.games_of(sketches), rng = random.new(seed)
+  before = fit_of(played)
+  rng.shuffle(edit played)
+  expect fit_of(played) == before
+}
+
+test "an opponent's later wins raise the worth of having beaten them" {
+  early = [win(0, "ann", "bo")]
+  later = List.filled(10, win(20, "bo", "cy"))
+  before = fit_of(early).student("ann").latest().rating
+  expect fit_of(early + later).student("ann").latest().rating > before + 100
+}
+
+test "a rating is less certain on a day that's far from the student's other games" {
+  busy = List.filled(20, win(0, "ann", "bo")) + List.filled(20, win(0, "bo", "ann"))
+  fit = fit_of(busy + [win(700, "ann", "bo")])
+  curve = fit.student("ann").curve
+  expect curve[1].uncertainty > 3 * curve[0].uncertainty
+}
+
+test "the curve follows a student who gains six stones in a year" {
+  var rng = random.new(1), played = List<Game>()
+  for day in 0..360 {
+    lead = -800.0 + 600.0 * F64(day) / 360.0
+    for _ in 0..3 {
+      stones = rng.between(2, 9)
+      chance = 1.0 / (1.0 + F64(10).pow(-(lead + 100.0 * F64(stones - 1)) / 400.0))
+      game = win(day, "pupil", "teacher", Handicap { stones, komi: 13 })
+      played.push(Game { ..game, winner: if rng.chance(chance) { :black } else { :white } })
+    }
+  }
+
+  fit = fit_of(played)
+  for day in [30, 180, 330] {
+    lead = fit.student("pupil").curve[day].rating - fit.student("teacher").curve[day].rating
+    expect (Int(lead) - (-800 + 600 * day / 360)).abs() < 100
+  }
+}
+
+test "a student who isn't in the fit is unrated" {
+  expect fit_of([win(0, "bo", "di")]).student(each("ann", "cy", "eve")) fails :unrated
+}

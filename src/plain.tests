@@ -1,0 +1,92 @@
+// A slow, plain fit for the tests to compare with. It's written from README.md, works in rating
+// points on a full matrix, and calls none of the server's code.
+import time
+import ./games { Game }
+
+pub data Rated { name: Text, day: time.Date, rating: F64, uncertainty: F64 }
+
+// Returns a row for each student and day, in that order.
+pub fn fit(played: [Game]) -> List<Rated> {
+  var rows = List<Rated>()
+  for game in played {
+    for name in [game.black, game.white] {
+      rows.push_unique(Rated { name, day: game.day, rating: 1500.0, uncertainty: 0.0 })
+    }
+  }
+
+  rows.sort_by(row => (row.name[..], row.day))
+  loop {
+    system = system_for(played, rows)
+    step = solve(system.matrix, system.slope)
+    longest = step.map(it => it.abs()).max() else 0.0
+    if longest < 1e-5 { return with_uncertainties(rows, system.matrix) }
+    for i, edit row in rows { row.rating += step[i] * min(1.0, 80.0 / longest) }
+  }
+}
+
+data System { slope: List<F64>, matrix: List<List<F64>> }
+
+// Adds a term that pushes i up and j down.
+fn System.add(edit self, i: Int, j: Int, push: F64, weight: F64) {
+  @slope[i] += push
+  @slope[j] -= push
+  @matrix[i][i] += weight
+  @matrix[j][j] += weight
+  @matrix[i][j] -= weight
+  @matrix[j][i] -= weight
+}
+
+fn system_for(played: [Game], rows: [Rated]) -> System {
+  zeros = List.filled(rows.size, 0.0)
+  var system = System { slope: zeros, matrix: List.filled(rows.size, zeros) }
+  for i, row in rows {
+    if i > 0 and rows[i - 1].name == row.name {
+      variance = 15.0 * 15.0 * F64(row.day.day_number() - rows[i - 1].day.day_number())
+      system.add(i, i - 1, (rows[i - 1].rating - row.rating) / variance, 1.0 / variance)
+    } else {
+      system.slope[i] += (1500.0 - row.rating) / (500.0 * 500.0)
+      system.matrix[i][i] += 1.0 / (500.0 * 500.0)
+    }
+  }
+
+  scale = F64(10).ln() / 400.0
+  for game in played {
+    black = rows.find_where(it => it.name == game.black and it.day == game.day) else panic("no row")
+    white = rows.find_where(it => it.name == game.white and it.day == game.day) else panic("no row")
+    stones = F64(max(game.handicap.stones - 1, 0)) + (6.5 - F64(game.handicap.komi) / 2.0) / 13.0
+    lead = rows[black].rating + 100.0 * stones - rows[white].rating
+    chance = 1.0 / (1.0 + F64(10).pow(-lead / 400.0))
+    score = match game.winner {
+      :black => 1.0
+      :draw => 0.5
+      :white => 0.0
+    }
+
+    system.add(black, white, scale * (score - chance), scale * scale * chance * (1.0 - chance))
+  }
+
+  system
+}
+
+fn with_uncertainties(rows: [Rated], matrix: [List<F64>]) -> List<Rated> {
+  List.filled_by(rows.size, i => {
+    own = List.filled_by(rows.size, k => k).filter(k => rows[k].name == rows[i].name)
+    block = own.map(a => own.map(b => matrix[a][b]))
+    column = solve(block, own.map(k => if k == i { 1.0 } else { 0.0 }))
+    Rated { ..rows[i], uncertainty: column[i - own[0]].sqrt() }
+  })
+}
+
+// Gauss-Jordan elimination.
+fn solve(take matrix: List<List<F64>>, take right: List<F64>) -> List<F64> {
+  for pivot in 0..right.size {
+    for row in 0..right.size {
+      if row == pivot { continue }
+      factor = matrix[row][pivot] / matrix[pivot][pivot]
+      for column in pivot..right.size { matrix[row][column] -= factor * matrix[pivot][column] }
+      right[row] -= factor * right[pivot]
+    }
+  }
+
+  List.filled_by(right.size, i => right[i] / matrix[i][i])
+}
