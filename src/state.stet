@@ -6,7 +6,18 @@ import ./rejection { Rejection }
 
 const max_games = 1_000_000
 
-pub type State { games: store.Table<GameId, Game> = store.Table(max_rows: max_games) }
+// Counts the changes to the games. The games of any past revision can be listed again, so a
+// revision also names the fit that's made from them.
+pub type Revision = Size
+
+data Entry { game: Game, recorded_at: Revision }
+
+fn Entry.counts_at(self, revision: Revision) -> Bool { @recorded_at <= revision }
+
+pub type State {
+  pub readonly revision: Revision = 0,
+  games: store.Table<GameId, Entry> = store.Table(max_rows: max_games),
+}
 
 pub State is store.Tables
 
@@ -16,18 +27,53 @@ pub State is saved_state.Stored {
   fn rules(before: State, after: State, edit tx: saved_state.Tx) {
     games_are_fixed = after.games.all_old_rows(before.games, _ => false)
     tx.guard_rule("a game is never changed or removed", games_are_fixed)
+
+    past_is_fixed = after.revision >= before.revision
+      and after.games.all_new_values(
+        before.games,
+        entry => entry.recorded_at,
+        revision => before.revision < revision <= after.revision,
+      )
+    tx.guard_rule("a past revision's games never change", past_is_fixed)
   }
 }
 
 pub type Receipt = recorded | duplicate
 
 pub fn State.record(edit self, id: GameId, game: Game) -> Receipt fails Rejection {
+  // **Sending a game again adds nothing.**
+  claim if (old @games).get(id) is some(known) {
+    identical(self, old self)
+      and if known.game == game { succeeds and result is :duplicate } else { fails }
+  }
+
+  // A new game is always taken if there's room, and counts from the next revision.
+  claim if not (old @games).has(id) and (old @games).size() < max_games {
+    succeeds
+      and result is :recorded
+      and @revision == old @revision + 1
+      and @games.get(id) is some(entry)
+      and entry.game == game
+      and entry.counts_at(@revision)
+  }
+
   if @games.get(id) is some(known) {
-    if known != game { fail Rejection.conflict }
+    if known.game != game { fail Rejection.conflict }
     return :duplicate
   }
 
   if @games.size() >= max_games { fail Rejection.full }
-  @games.insert(id, game)
+  @revision += 1
+  @games.insert(id, Entry { game, recorded_at: @revision })
   :recorded
+}
+
+pub fn State.games_at(self, revision: Revision) -> List<Game> {
+  var found = List<Game>()
+  for row in @games.all() {
+    entry = row.value()
+    if entry.counts_at(revision) { found.push(entry.game) }
+  }
+
+  found
 }

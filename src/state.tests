@@ -1,0 +1,41 @@
+import ./samples { win }
+
+fn with_two_games() -> State {
+  var state = State {}
+  _ = state.record("z", win(5, "ann", "bo"))
+  _ = state.record("a", win(0, "bo", "cy"))
+  state
+}
+
+test "each revision keeps the games that it had" {
+  var state = with_two_games()
+  expect state.record("z", win(5, "ann", "bo")) == :duplicate
+  expect state.revision == 2
+  expect state.games_at(0).is_empty()
+  expect state.games_at(1) == [win(5, "ann", "bo")]
+  expect state.games_at(2) == [win(0, "bo", "cy"), win(5, "ann", "bo")]
+}
+
+fn is_allowed(make_edit: fn(edit State) fails Rejection) -> Bool {
+  before = with_two_games()
+  var after = copy before, tx = saved_state.fake_tx("", Moment.epoch())
+  make_edit(edit after)
+  saved_state.run_rules(before, after, edit tx)
+  tx.broken_rule is none
+}
+
+// These break each rule on purpose, which the commands never do.
+test "the rules refuse any change to the past" {
+  expect is_allowed(state => { _ = state.record("new", win(0, "ann", "cy")) })
+  expect not is_allowed(state => state.games.remove("a"))
+  expect not is_allowed(state => {
+    _ = state.games.update("a", it => { it.game.winner = :draw })
+  })
+
+  expect not is_allowed(state => state.games.insert("new", Entry {
+    game: win(0, "ann", "cy"),
+    recorded_at: 2,
+  }))
+
+  expect not is_allowed(state => { state.revision = 1 })
+}
