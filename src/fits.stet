@@ -21,6 +21,8 @@ pub type Fit {
   pub readonly students: List<Student> = [],  // in order of name
 }
 
+pub fn Fit.empty() -> Fit { Fit {} }
+
 pub fn Fit.new(history: History, model: Model, estimate: Estimate) -> Fit {
   // **Only a finished fit gives answers.**
   proved require estimate.is_settled()

@@ -7,6 +7,9 @@ import system
 import tasks
 import server/listener
 import server/saved_state
+import ./board { Board, Notices, Published }
+import ./fits { Fit }
+import ./fitter
 import ./state { database }
 import ./talk
 
@@ -23,6 +26,7 @@ fn run_listener(address: net.Address) {
     port => Console.line("listening on {address.line_with_port(port)}"),
     connection => talk.handle_connection(edit connection),
     talk.send_goodbye,
+    background: fitter.run,
   )
   if not has_listened { tasks.quit(1) }
 }
@@ -32,6 +36,8 @@ fn main() {
   options = cli.read<Options>("ratings")
   data: Path = options.data?.path() else "data"
   with saved_state.Store = database.open_in(data, saved_state.Options {}) {
-    database.upkeep().run(() => run_listener(options.listen))
+    with Board = Notices(Published { revision: 0, fit: Frozen.of(Fit.empty()) }) {
+      database.upkeep().run(() => run_listener(options.listen))
+    }
   }
 }

@@ -66,6 +66,40 @@ test "whatever fails, a confirmed game is kept" {
   })
 }
 
+// ## Fitting
+
+fn enter(games: [Str]) {
+  for game in games { expect send("teacher", "GAME {game}") == "OK recorded" }
+}
+
+fn last_line(reply: Str) -> Text { reply.lines().last() else "" }
+
+test "a fit reports its progress, and then what it counted" {
+  with_server(() => {
+    expect send("a", "FIT") == "OK fit=0 games=0 students=0"
+    expect send("a", ann_beats_bo) == "OK recorded"
+    expect send("a", ann_beats_bo) == "OK duplicate"
+
+    lines = send("a", "FIT").lines().map(line => Text(line))
+    expect lines[0] == "PROGRESS fit=1 round=0 percent=0"
+    expect lines[1].starts_with("PROGRESS fit=1 round=1 ")
+    expect lines[lines.size - 2].ends_with(" percent=100")
+    expect lines.last() == "OK fit=1 games=1 students=2"
+
+    // Nothing has changed, so there's nothing to do.
+    expect send("a", "FIT") == "OK fit=1 games=1 students=2"
+  })
+}
+
+test "when teachers ask at once, each gets a finished fit" {
+  with_server(() => simulate(only: [], () => tasks.each_index(3, i => {
+    expect send("teacher-{i}", "GAME g{i} 2020-03-01 ann s{i} 0 6.5 black") == "OK recorded"
+    confirmed = send("teacher-{i}", "FIT")
+    expect last_line(confirmed) is "OK fit=1 games=1 students=2" | "OK fit=2 games=2 students=3"
+      | "OK fit=3 games=3 students=4"
+  })))
+}
+
 // ## Connections
 
 test "a line that isn't a command closes the connection, and the lines after it aren't run" {

@@ -4,14 +4,15 @@ import ./games { Game, GameId, Name, Winner }
 import ./handicap { Handicap, Stones }
 import ./rejection { Rejection }
 
-pub type Request = | game(id: GameId, game: Game)
+pub type Request = game(id: GameId, game: Game) | fit
 
 pub fn parse(line: [u8]) -> Request {
   text = line.utf8() else fail Rejection.unknown_command
   match text.words().list()[..] {
     ["GAME", id, day, black, white, stones, komi, winner] =>
       :game(parse_id(id), parse_game(day, black, white, parse_handicap(stones, komi), winner))
-    ["GAME", ..] => fail Rejection.bad_arguments
+    ["FIT"] => :fit
+    ["GAME" | "FIT", ..] => fail Rejection.bad_arguments
     else => fail Rejection.unknown_command
   }
 }

@@ -9,7 +9,8 @@ pub type Rejection =
   | bad_komi
   | bad_winner
   | same_student  // Both names are the same.
-  | future_date   // That day hasn't begun anywhere.
-  | conflict      // A different game already has that id.
-  | full          // There's no room for another game.
-  | unrated       // The fit has no game of that student's.
+  | future_date  // That day hasn't begun anywhere.
+  | conflict  // A different game already has that id.
+  | full  // There's no room for another game.
+  | unrated  // The fit has no game of that student's.
+  | fit_failed  // The fit was given up, and the log says why. Answers still come from the last one.

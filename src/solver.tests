@@ -1,6 +1,3 @@
-import time
-import ./games { Game }
-import ./handicap { Handicap }
 import ./history { History }
 import ./samples { win, Sketch }
 import ./tallies { Fixture, Tally }

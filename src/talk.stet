@@ -3,9 +3,11 @@ import error
 import net
 import server/listener
 import server/rules
+import ./board { Board }
 import ./games { Game, GameId }
 import ./protocol
 import ./rejection { Rejection }
+import ./replies
 import ./state { database }
 
 const max_line_size = 256
@@ -39,13 +41,15 @@ pub fn send_goodbye(socket: net.Conn, reason: listener.EndReason) {
   match reason {
     :full => _ = Net.write(socket, "ERR busy\n")
     :too_long => _ = Net.write(socket, "ERR too_long\n")
-    :draining | :idle | :stopped(_) | :closed | :aborted => {}
+    :draining => _ = Net.write(socket, "ERR stopping\n")
+    :idle | :stopped(_) | :closed | :aborted => {}
   }
 }
 
 fn respond(edit connection: listener.Connection, request: protocol.Request) {
   match request {
     :game(id, game) => connection.send("OK {record(id, game).name}\n")
+    :fit => follow_fit(edit connection)
   }
 }
 
@@ -53,4 +57,35 @@ fn respond(edit connection: listener.Connection, request: protocol.Request) {
 fn record(id: GameId, game: Game) -> state.Receipt {
   if game.is_in_future(Clock.now()) { fail Rejection.future_date }
   database.change(rules.no_caller(), (state, _) => state.record(id, game))
+}
+
+// Asks for a fit that has every game confirmed so far, and sends its progress until it's published.
+fn follow_fit(edit connection: listener.Connection) {
+  target = database.state().revision
+  Board.want(target)
+  var sent = (Board.news().published + 1, -1)  // A fit that's already finished isn't news.
+  loop {
+    news = Board.news()
+    for report in news.reports {
+      if report.position() <= sent { continue }
+      connection.send(replies.progress(report.revision, report.progress))
+      sent = report.position()
+    }
+
+    if news.published >= target { return connection.send(replies.summary(Board.latest())) }
+    if news.wanted < target { fail Rejection.fit_failed }
+    give_way_to_shutdown(edit connection)
+
+    // A client that has closed its sending side may still be reading, so that doesn't end the call.
+    _ = connection.wait_for(board.changed, 500ms, () => Board.news() != news)
+  }
+}
+
+// A long call does this between its lines, since a shutdown can't wait for all of it.
+fn give_way_to_shutdown(edit connection: listener.Connection) {
+  connection.flush()
+  if listener.is_draining() {
+    connection.mark_idle()
+    fail listener.EndReason.draining
+  }
 }
