@@ -91,13 +91,48 @@ test "a fit reports its progress, and then what it counted" {
   })
 }
 
-test "when teachers ask at once, each gets a finished fit" {
+test "when teachers ask at once, each gets a fit that has their own game" {
   with_server(() => simulate(only: [], () => tasks.each_index(3, i => {
     expect send("teacher-{i}", "GAME g{i} 2020-03-01 ann s{i} 0 6.5 black") == "OK recorded"
-    confirmed = send("teacher-{i}", "FIT")
-    expect last_line(confirmed) is "OK fit=1 games=1 students=2" | "OK fit=2 games=2 students=3"
-      | "OK fit=3 games=3 students=4"
+    expect last_line(send("teacher-{i}", "FIT")).starts_with("OK fit=")
+    expect send("teacher-{i}", "SUGGEST ann s{i}").contains(" black=s{i} white=ann ")
   })))
+}
+
+// ## Answers
+
+// Ann beats Bo twice, and Bo splits two games with Cy, who takes three stones. Di and Eve have only
+// played each other.
+fn fit_small_academy() {
+  enter([
+    "g1 2020-03-01 ann bo 0 6.5 black",
+    "g2 2020-04-01 bo ann 0 6.5 white",
+    "g3 2020-03-01 cy bo 3 0.5 black",
+    "g4 2020-03-08 cy bo 3 0.5 white",
+    "g5 2020-03-01 di eve 0 7 draw",
+  ])
+  expect last_line(send("teacher", "FIT")) == "OK fit=5 games=5 students=5"
+}
+
+test "a handicap is suggested only for students who can be compared" {
+  with_server(() => {
+    fit_small_academy()
+    expect send("a", "SUGGEST ann cy")
+      == "OK fit=5 black=cy white=ann stones=6 komi=-1.5 gap=559 black_wins=0.50"
+    expect send("a", "SUGGEST ann di") == "OK fit=5 incomparable"
+    expect send("a", "SUGGEST ann ann") == "ERR same_student"
+    expect send("a", "SUGGEST ann zed") == "ERR unrated"
+  })
+}
+
+test "a new game changes no answer until it's been fitted" {
+  with_server(() => {
+    fit_small_academy()
+    enter(["g6 2020-05-01 di cy 0 6.5 black"])
+    expect send("a", "SUGGEST ann di") == "OK fit=5 incomparable"
+    _ = send("teacher", "FIT")
+    expect send("a", "SUGGEST ann di").starts_with("OK fit=6 black=di white=ann ")
+  })
 }
 
 // ## Connections

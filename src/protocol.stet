@@ -4,7 +4,7 @@ import ./games { Game, GameId, Name, Winner }
 import ./handicap { Handicap, Stones }
 import ./rejection { Rejection }
 
-pub type Request = game(id: GameId, game: Game) | fit
+pub type Request = game(id: GameId, game: Game) | fit | suggest(Name, Name)
 
 pub fn parse(line: [u8]) -> Request {
   text = line.utf8() else fail Rejection.unknown_command
@@ -12,7 +12,11 @@ pub fn parse(line: [u8]) -> Request {
     ["GAME", id, day, black, white, stones, komi, winner] =>
       :game(parse_id(id), parse_game(day, black, white, parse_handicap(stones, komi), winner))
     ["FIT"] => :fit
-    ["GAME" | "FIT", ..] => fail Rejection.bad_arguments
+    ["SUGGEST", first, second] => {
+      if first == second { fail Rejection.same_student }
+      :suggest(parse_name(first), parse_name(second))
+    }
+    ["GAME" | "FIT" | "SUGGEST", ..] => fail Rejection.bad_arguments
     else => fail Rejection.unknown_command
   }
 }

@@ -2,6 +2,9 @@
 // begins with OK.
 import ./board { Published }
 import ./fitting { Progress }
+import ./games { Name }
+import ./handicap
+import ./matches
 import ./state { Revision }
 
 pub fn progress(revision: Revision, done: Progress) -> Text {
@@ -11,4 +14,14 @@ pub fn progress(revision: Revision, done: Progress) -> Text {
 pub fn summary(published: Published) -> Text {
   Published { revision, fit } = published
   "OK fit={revision} games={fit.game_count} students={fit.students.size}\n"
+}
+
+pub fn suggestion(published: Published, first: Name, second: Name) -> Text {
+  Published { revision, fit } = published
+  it = matches.suggest(fit.student(first), fit.student(second))
+    else return "OK fit={revision} incomparable\n"
+
+  "OK fit={revision} black={it.black} white={it.white} stones={it.handicap.stones}"
+    + " komi={handicap.komi_text(it.handicap.komi)} gap={it.gap}"
+    + " black_wins={it.black_chance().to_fixed(2)}\n"
 }

@@ -50,6 +50,7 @@ fn respond(edit connection: listener.Connection, request: protocol.Request) {
   match request {
     :game(id, game) => connection.send("OK {record(id, game).name}\n")
     :fit => follow_fit(edit connection)
+    :suggest(first, second) => connection.send(replies.suggestion(Board.latest(), first, second))
   }
 }
 

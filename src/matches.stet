@@ -1,0 +1,38 @@
+// Suggests an even game between two students, from their latest ratings.
+import ./fits { Student }
+import ./games { Name }
+import ./handicap { Handicap }
+import ./model { rating_per_strength }
+
+// `gap` is how many rating points White is ahead.
+pub data Match { black: Name, white: Name, gap: u32, handicap: Handicap }
+
+// Returns none if the students can't be compared.
+pub fn suggest(first: Student, second: Student) -> Match? {
+  claim (result is none) == (first.group != second.group)
+
+  // The weaker student takes Black, and gets the fairest handicap for the gap.
+  spec lead = Int(first.latest().rating) - Int(second.latest().rating)
+  claim if result is some(it) {
+    it.gap == lead.abs()
+      and it.handicap == handicap.fairest(it.gap)
+      and (lead <= 0 or (it.black == second.name and it.white == first.name))
+      and (lead >= 0 or (it.black == first.name and it.white == second.name))
+  }
+
+  if first.group != second.group { return none }
+
+  // Names break a tie, so that it doesn't matter which student is named first.
+  is_first_weaker =
+    (first.latest().rating, first.name[..]) < (second.latest().rating, second.name[..])
+  black = if is_first_weaker { first } else { second }
+  white = if is_first_weaker { second } else { first }
+  gap = u32(Int(white.latest().rating) - Int(black.latest().rating))
+  Match { black: black.name, white: white.name, gap, handicap: handicap.fairest(gap) }
+}
+
+// This is close to a half, unless the gap is too wide for any handicap.
+pub fn Match.black_chance(self) -> F64 {
+  lead = handicap.head_start_as_rating(@handicap.head_start()) - F64(@gap)
+  model.win_chance(lead / rating_per_strength)
+}
