@@ -135,6 +135,19 @@ test "a new game changes no answer until it's been fitted" {
   })
 }
 
+test "a curve has a point for each day that the student played" {
+  with_server(() => {
+    fit_small_academy()
+    expect send("a", "CURVE bo") == """
+      POINT rating=1438 uncertainty=196 date=2020-03-01
+      POINT rating=1442 uncertainty=196 date=2020-03-08
+      POINT rating=1439 uncertainty=206 date=2020-04-01
+      OK fit=5 points=3
+      """
+    expect send("a", "CURVE zed") == "ERR unrated"
+  })
+}
+
 // ## Connections
 
 test "a line that isn't a command closes the connection, and the lines after it aren't run" {

@@ -4,7 +4,7 @@ import ./games { Game, GameId, Name, Winner }
 import ./handicap { Handicap, Stones }
 import ./rejection { Rejection }
 
-pub type Request = game(id: GameId, game: Game) | fit | suggest(Name, Name)
+pub type Request = game(id: GameId, game: Game) | fit | suggest(Name, Name) | curve(Name)
 
 pub fn parse(line: [u8]) -> Request {
   text = line.utf8() else fail Rejection.unknown_command
@@ -16,7 +16,8 @@ pub fn parse(line: [u8]) -> Request {
       if first == second { fail Rejection.same_student }
       :suggest(parse_name(first), parse_name(second))
     }
-    ["GAME" | "FIT" | "SUGGEST", ..] => fail Rejection.bad_arguments
+    ["CURVE", name] => :curve(parse_name(name))
+    ["GAME" | "FIT" | "SUGGEST" | "CURVE", ..] => fail Rejection.bad_arguments
     else => fail Rejection.unknown_command
   }
 }

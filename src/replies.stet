@@ -1,10 +1,12 @@
 // Words the replies that come from a fit. A reply is any number of lines of data, and then one that
 // begins with OK.
 import ./board { Published }
+import ./fits { Point }
 import ./fitting { Progress }
 import ./games { Name }
 import ./handicap
 import ./matches
+import ./rejection { Rejection }
 import ./state { Revision }
 
 pub fn progress(revision: Revision, done: Progress) -> Text {
@@ -24,4 +26,15 @@ pub fn suggestion(published: Published, first: Name, second: Name) -> Text {
   "OK fit={revision} black={it.black} white={it.white} stones={it.handicap.stones}"
     + " komi={handicap.komi_text(it.handicap.komi)} gap={it.gap}"
     + " black_wins={it.black_chance().to_fixed(2)}\n"
+}
+
+pub fn curve<E>(published: Published, name: Name, emit: fn(Str) fails E) fails E | Rejection {
+  student = published.fit.student(name)
+  for point in student.curve { emit("POINT {point_fields(point)}\n") }
+
+  emit("OK fit={published.revision} points={student.curve.size}\n")
+}
+
+fn point_fields(point: Point) -> Text {
+  "rating={point.rating} uncertainty={point.uncertainty} date={point.day}"
 }

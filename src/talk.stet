@@ -1,6 +1,7 @@
 // Handles one connection: it reads each line, carries it out, and sends the reply.
 import error
 import net
+import tasks
 import server/listener
 import server/rules
 import ./board { Board }
@@ -11,6 +12,7 @@ import ./replies
 import ./state { database }
 
 const max_line_size = 256
+const chunk_size = 16 << 10
 
 pub const options: listener.Options = listener.Options {
   idle_timeout: 5m,
@@ -51,6 +53,7 @@ fn respond(edit connection: listener.Connection, request: protocol.Request) {
     :game(id, game) => connection.send("OK {record(id, game).name}\n")
     :fit => follow_fit(edit connection)
     :suggest(first, second) => connection.send(replies.suggestion(Board.latest(), first, second))
+    :curve(name) => stream(edit connection, emit => replies.curve(Board.latest(), name, emit))
   }
 }
 
@@ -89,4 +92,23 @@ fn give_way_to_shutdown(edit connection: listener.Connection) {
     connection.mark_idle()
     fail listener.EndReason.draining
   }
+}
+
+// Sends the lines that `write` emits, a chunk at a time, so that a long reply needs little memory
+// and doesn't hold up other clients.
+fn stream(
+  edit connection: listener.Connection,
+  write: fn(fn(Str) fails listener.EndReason) fails listener.EndReason | Rejection,
+) {
+  var chunk = ""
+  write(line => {
+    chunk.add(line)
+    if chunk.size >= chunk_size {
+      connection.send(chunk)
+      chunk.clear()
+      if not tasks.yield_now() { fail listener.EndReason.aborted }
+    }
+  })
+
+  connection.send(chunk)
 }
