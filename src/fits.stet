@@ -3,6 +3,7 @@ import time
 import ./games { Name }
 import ./history { History }
 import ./model { rating_per_strength, Model }
+import ./ranking { Ranking }
 import ./rejection { Rejection }
 import ./solver { Estimate }
 
@@ -19,6 +20,7 @@ pub fn Student.latest(self) -> Point { @curve[@curve.size - 1] }
 pub type Fit {
   pub readonly game_count: Int = 0,
   pub readonly students: List<Student> = [],  // in order of name
+  pub readonly ranking: Ranking = Ranking {},
 }
 
 pub fn Fit.empty() -> Fit { Fit {} }
@@ -41,7 +43,11 @@ pub fn Fit.new(history: History, model: Model, estimate: Estimate) -> Fit {
     students.push(Student { name: student.name, group: labels[i], curve })
   }
 
-  Fit { game_count: history.pairings.sum(pairing => pairing.games), students }
+  Fit {
+    game_count: history.pairings.sum(pairing => pairing.games),
+    ranking: ranking.rank(students),
+    students,
+  }
 }
 
 fn whole(rating: F64) -> i32 {

@@ -148,6 +148,23 @@ test "a curve has a point for each day that the student played" {
   })
 }
 
+test "the ranking keeps apart the students who can't be compared" {
+  with_server(() => {
+    expect send("a", "RANKING") == "OK fit=0 games=0 students=0"
+    fit_small_academy()
+    expect send("a", "RANKING") == """
+      GROUP number=1 students=3 incomparable=2
+      RANK place=1 name=ann rating=1810 uncertainty=317 date=2020-04-01
+      RANK place=2 name=bo rating=1439 uncertainty=206 date=2020-04-01
+      RANK place=3 name=cy rating=1251 uncertainty=224 date=2020-03-08
+      GROUP number=2 students=2 incomparable=3
+      RANK place=1 name=di rating=1502 uncertainty=285 date=2020-03-01
+      RANK place=2 name=eve rating=1498 uncertainty=285 date=2020-03-01
+      OK fit=5 games=5 students=5
+      """
+  })
+}
+
 // ## Connections
 
 test "a line that isn't a command closes the connection, and the lines after it aren't run" {

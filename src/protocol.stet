@@ -4,7 +4,7 @@ import ./games { Game, GameId, Name, Winner }
 import ./handicap { Handicap, Stones }
 import ./rejection { Rejection }
 
-pub type Request = game(id: GameId, game: Game) | fit | suggest(Name, Name) | curve(Name)
+pub type Request = game(id: GameId, game: Game) | fit | suggest(Name, Name) | curve(Name) | ranking
 
 pub fn parse(line: [u8]) -> Request {
   text = line.utf8() else fail Rejection.unknown_command
@@ -17,7 +17,8 @@ pub fn parse(line: [u8]) -> Request {
       :suggest(parse_name(first), parse_name(second))
     }
     ["CURVE", name] => :curve(parse_name(name))
-    ["GAME" | "FIT" | "SUGGEST" | "CURVE", ..] => fail Rejection.bad_arguments
+    ["RANKING"] => :ranking
+    ["GAME" | "FIT" | "SUGGEST" | "CURVE" | "RANKING", ..] => fail Rejection.bad_arguments
     else => fail Rejection.unknown_command
   }
 }

@@ -38,3 +38,19 @@ pub fn curve<E>(published: Published, name: Name, emit: fn(Str) fails E) fails E
 fn point_fields(point: Point) -> Text {
   "rating={point.rating} uncertainty={point.uncertainty} date={point.day}"
 }
+
+pub fn ranking<E>(published: Published, emit: fn(Str) fails E) fails E {
+  fit = published.fit
+  for i, group in fit.ranking.groups {
+    others = fit.students.size - group.size
+    emit("GROUP number={i + 1} students={group.size} incomparable={others}\n")
+    for at in group {
+      student = fit.students[at]
+      emit(
+        "RANK place={fit.ranking.places[at]} name={student.name} {point_fields(student.latest())}\n"
+      )
+    }
+  }
+
+  emit(summary(published))
+}

@@ -54,6 +54,7 @@ fn respond(edit connection: listener.Connection, request: protocol.Request) {
     :fit => follow_fit(edit connection)
     :suggest(first, second) => connection.send(replies.suggestion(Board.latest(), first, second))
     :curve(name) => stream(edit connection, emit => replies.curve(Board.latest(), name, emit))
+    :ranking => stream(edit connection, emit => replies.ranking(Board.latest(), emit))
   }
 }
 
