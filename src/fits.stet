@@ -54,9 +54,13 @@ fn whole(rating: F64) -> i32 {
   rating.round().to_int().map(number => i32(number)) else panic("a rating isn't finite")
 }
 
+// Returns the student's position in `students`.
+pub fn Fit.find(self, name: Str) -> Size? {
+  at = @students.partition_point(it => it.name < name)
+  if at < @students.size and @students[at].name == name { at } else { none }
+}
+
 pub fn Fit.student(self, name: Str) -> read Student fails Rejection {
-  student =
-    @students.get(@students.partition_point(it => it.name < name)) else fail Rejection.unrated
-  if student.name != name { fail Rejection.unrated }
-  student
+  at = @find(name) else fail Rejection.unrated
+  @students[at]
 }

@@ -1,6 +1,5 @@
 // Makes the fits that clients ask for, one at a time. It belongs to no connection, so callers share
 // a fit, and it goes on if they leave.
-import cores
 import tasks
 import ./board { Board, Published, Report }
 import ./fitting
@@ -25,8 +24,10 @@ fn has_work() -> Bool {
 }
 
 fn fit(revision: Revision) -> Published? {
-  saved = database.state()
-  played = try cores.compute(() => Frozen.of(saved.games_at(revision)))
-  finished = try fitting.run(played, progress => Board.report(Report { revision, progress }))
+  finished = try fitting.run_saved(revision, left_out: none, progress => Board.report(Report {
+    revision,
+    progress,
+  }))
+
   Published { revision, fit: finished }
 }

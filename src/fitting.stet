@@ -1,19 +1,31 @@
 // Runs a whole fit on a helper thread, so that the server goes on answering meanwhile.
 import cores
 import ./fits { Fit }
-import ./games { Game }
+import ./games { Game, GameId }
 import ./history { History }
 import ./model { Model }
 import ./solver
+import ./state { database, Revision }
 import ./tallies
 
 pub data Progress { round: Int, percent: Int }
+
+// Fits the stored games as they were at that revision.
+pub fn run_saved<E>(
+  revision: Revision,
+  left_out: GameId?,
+  report: fn(Progress) fails E,
+) -> Frozen<Fit>? fails E {
+  saved = database.state()
+  played = try cores.compute(() => Frozen.of(saved.games_at(revision, left_out)))
+  run(played, report)
+}
 
 // Reports its progress as it starts, and after each round. Returns none if it's canceled.
 //
 // It always starts from nothing. Starting from the last fit would be quicker, but then the answer
 // would depend a little on which games had been entered by then.
-pub fn run<E>(played: [Game], report: fn(Progress) fails E) -> Frozen<Fit>? fails E {
+fn run<E>(played: [Game], report: fn(Progress) fails E) -> Frozen<Fit>? fails E {
   report(Progress { round: 0, percent: 0 })
   history = try cores.compute(() => Frozen.of(History(tallies.tally(played))))
   model = try cores.compute(() => Frozen.of(Model(history)))

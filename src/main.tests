@@ -68,7 +68,7 @@ test "whatever fails, a confirmed game is kept" {
 
 // ## Fitting
 
-fn enter(games: [Str]) {
+fn enter(games: [Text]) {
   for game in games { expect send("teacher", "GAME {game}") == "OK recorded" }
 }
 
@@ -103,14 +103,16 @@ test "when teachers ask at once, each gets a fit that has their own game" {
 
 // Ann beats Bo twice, and Bo splits two games with Cy, who takes three stones. Di and Eve have only
 // played each other.
+const small_academy: List<Text> = [
+  "g1 2020-03-01 ann bo 0 6.5 black",
+  "g2 2020-04-01 bo ann 0 6.5 white",
+  "g3 2020-03-01 cy bo 3 0.5 black",
+  "g4 2020-03-08 cy bo 3 0.5 white",
+  "g5 2020-03-01 di eve 0 7 draw",
+]
+
 fn fit_small_academy() {
-  enter([
-    "g1 2020-03-01 ann bo 0 6.5 black",
-    "g2 2020-04-01 bo ann 0 6.5 white",
-    "g3 2020-03-01 cy bo 3 0.5 black",
-    "g4 2020-03-08 cy bo 3 0.5 white",
-    "g5 2020-03-01 di eve 0 7 draw",
-  ])
+  enter(small_academy)
   expect last_line(send("teacher", "FIT")) == "OK fit=5 games=5 students=5"
 }
 
@@ -162,6 +164,78 @@ test "the ranking keeps apart the students who can't be compared" {
       RANK place=2 name=eve rating=1498 uncertainty=285 date=2020-03-01
       OK fit=5 games=5 students=5
       """
+  })
+}
+
+// ## Disputes
+
+// The lines of a ranking, without anything that only WITHOUT adds.
+fn standings(reply: Str) -> List<Text> {
+  lines = reply.lines().filter(line => line.starts_with("GROUP") or line.starts_with("RANK"))
+  lines.map(line => Text(line.cut_text(" was_").0))
+}
+
+test "the ranking without a game is that of a server that never had it, in any order of entry" {
+  disputed = each(0..5)
+  with_server(() => {
+    fit_small_academy()
+    before = send("a", "RANKING")
+    without = send("a", "WITHOUT g{disputed + 1}")
+    expect without.starts_with("PROGRESS fit=5 round=0 percent=0\n")
+    expect last_line(without).starts_with("OK fit=5 without=g{disputed + 1} games=4 ")
+    expect send("a", "RANKING") == before
+
+    send_sigterm()
+    start(["--listen", "127.0.0.1:8090", "--data", "other"])
+    for game in reverse small_academy {
+      if game != small_academy[disputed] { expect send("b", "GAME {game}") == "OK recorded" }
+      _ = send("b", "FIT")
+    }
+
+    expect standings(send("b", "RANKING")) == standings(without)
+  })
+}
+
+test "leaving out a game can split a group, or leave students unrated" {
+  with_server(() => {
+    fit_small_academy()
+    expect send("a", "WITHOUT g5").ends_with("""
+      RANK place=3 name=cy rating=1251 uncertainty=224 date=2020-03-08 was_place=3 was_rating=1251
+      UNRATED name=di
+      UNRATED name=eve
+      OK fit=5 without=g5 games=4 students=3
+      """)
+
+    before = send("a", "RANKING")
+    enter(["bridge 2020-05-01 di cy 0 6.5 black"])
+    expect send("a", "WITHOUT bridge") == "ERR not_in_fit"
+    expect send("a", "WITHOUT g9") == "ERR unknown_game"
+
+    _ = send("a", "FIT")
+    expect send("a", "RANKING").starts_with("GROUP number=1 students=5 incomparable=0\n")
+    expect standings(send("a", "WITHOUT bridge")) == standings(before)
+  })
+}
+
+test "calls that run beside a fit each answer wholly from the old one or the new one" {
+  with_server(() => {
+    fit_small_academy()
+    enter(["bridge 2020-05-01 di cy 0 6.5 black"])
+    requests = ["RANKING", "CURVE cy", "SUGGEST ann di", "WITHOUT g1", "WITHOUT g2", "WITHOUT g3"]
+    from_old = requests.map(request => send("a", request))
+    (_, beside) = simulate(
+      only: [],
+      () => tasks.all(
+        () => send("teacher", "FIT"),
+        () => tasks.map_index(requests.size, i => send("client-{i}", requests[i])),
+      ),
+    )
+
+    from_new = requests.map(request => send("a", request))
+    for i, reply in beside {
+      expect from_old[i] != from_new[i]
+      expect reply == from_old[i] or reply == from_new[i]
+    }
   })
 }
 

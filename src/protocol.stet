@@ -4,7 +4,13 @@ import ./games { Game, GameId, Name, Winner }
 import ./handicap { Handicap, Stones }
 import ./rejection { Rejection }
 
-pub type Request = game(id: GameId, game: Game) | fit | suggest(Name, Name) | curve(Name) | ranking
+pub type Request =
+  | game(id: GameId, game: Game)
+  | fit
+  | suggest(Name, Name)
+  | curve(Name)
+  | ranking
+  | without(GameId)
 
 pub fn parse(line: [u8]) -> Request {
   text = line.utf8() else fail Rejection.unknown_command
@@ -18,7 +24,9 @@ pub fn parse(line: [u8]) -> Request {
     }
     ["CURVE", name] => :curve(parse_name(name))
     ["RANKING"] => :ranking
-    ["GAME" | "FIT" | "SUGGEST" | "CURVE" | "RANKING", ..] => fail Rejection.bad_arguments
+    ["WITHOUT", id] => :without(parse_id(id))
+    ["GAME" | "FIT" | "SUGGEST" | "CURVE" | "RANKING" | "WITHOUT", ..] =>
+      fail Rejection.bad_arguments
     else => fail Rejection.unknown_command
   }
 }

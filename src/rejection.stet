@@ -14,3 +14,6 @@ pub type Rejection =
   | full  // There's no room for another game.
   | unrated  // The fit has no game of that student's.
   | fit_failed  // The fit was given up, and the log says why. Answers still come from the last one.
+  | unknown_game
+  | not_in_fit  // The fit doesn't count that game.
+  | busy        // Other long calls kept this one waiting for too long.

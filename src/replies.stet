@@ -1,9 +1,9 @@
 // Words the replies that come from a fit. A reply is any number of lines of data, and then one that
 // begins with OK.
 import ./board { Published }
-import ./fits { Point }
+import ./fits { Fit, Point }
 import ./fitting { Progress }
-import ./games { Name }
+import ./games { GameId, Name }
 import ./handicap
 import ./matches
 import ./rejection { Rejection }
@@ -40,17 +40,34 @@ fn point_fields(point: Point) -> Text {
 }
 
 pub fn ranking<E>(published: Published, emit: fn(Str) fails E) fails E {
-  fit = published.fit
+  emit_groups(published.fit, _ => "", emit)
+  emit(summary(published))
+}
+
+// `other` is the published fit, made again without one game.
+pub fn ranking_without<E>(published: Published, id: GameId, other: Fit, emit: fn(Str) fails E)
+    fails E {
+  Published { revision, fit } = published
+  emit_groups(other, name => {
+    at = fit.find(name) else panic("leaving out a game added a student")
+    " was_place={fit.ranking.places[at]} was_rating={fit.students[at].latest().rating}"
+  }, emit)
+
+  for student in fit.students {
+    if other.find(student.name) is none { emit("UNRATED name={student.name}\n") }
+  }
+
+  emit("OK fit={revision} without={id} games={other.game_count} students={other.students.size}\n")
+}
+
+fn emit_groups<E>(fit: Fit, more_fields: fn(Str) -> Text, emit: fn(Str) fails E) fails E {
   for i, group in fit.ranking.groups {
     others = fit.students.size - group.size
     emit("GROUP number={i + 1} students={group.size} incomparable={others}\n")
     for at in group {
       student = fit.students[at]
-      emit(
-        "RANK place={fit.ranking.places[at]} name={student.name} {point_fields(student.latest())}\n"
-      )
+      fields = point_fields(student.latest()) + more_fields(student.name)
+      emit("RANK place={fit.ranking.places[at]} name={student.name} {fields}\n")
     }
   }
-
-  emit(summary(published))
 }

@@ -68,11 +68,16 @@ pub fn State.record(edit self, id: GameId, game: Game) -> Receipt fails Rejectio
   :recorded
 }
 
-pub fn State.games_at(self, revision: Revision) -> List<Game> {
+pub fn State.check_counted(self, id: GameId, revision: Revision) {
+  entry = @games.get(id) else fail Rejection.unknown_game
+  if not entry.counts_at(revision) { fail Rejection.not_in_fit }
+}
+
+pub fn State.games_at(self, revision: Revision, left_out: GameId? = none) -> List<Game> {
   var found = List<Game>()
   for row in @games.all() {
     entry = row.value()
-    if entry.counts_at(revision) { found.push(entry.game) }
+    if entry.counts_at(revision) and left_out != row.key() { found.push(entry.game) }
   }
 
   found

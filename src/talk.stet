@@ -4,7 +4,10 @@ import net
 import tasks
 import server/listener
 import server/rules
+import server/saved_state
+import server/slots
 import ./board { Board }
+import ./fitting
 import ./games { Game, GameId }
 import ./protocol
 import ./rejection { Rejection }
@@ -13,6 +16,10 @@ import ./state { database }
 
 const max_line_size = 256
 const chunk_size = 16 << 10
+
+// Each WITHOUT takes a core, and as much memory as a fit.
+const max_disputes_at_once = 2
+const max_wait_for_turn = 60s
 
 pub const options: listener.Options = listener.Options {
   idle_timeout: 5m,
@@ -55,6 +62,7 @@ fn respond(edit connection: listener.Connection, request: protocol.Request) {
     :suggest(first, second) => connection.send(replies.suggestion(Board.latest(), first, second))
     :curve(name) => stream(edit connection, emit => replies.curve(Board.latest(), name, emit))
     :ranking => stream(edit connection, emit => replies.ranking(Board.latest(), emit))
+    :without(id) => rank_without(edit connection, id)
   }
 }
 
@@ -84,6 +92,31 @@ fn follow_fit(edit connection: listener.Connection) {
     // A client that has closed its sending side may still be reading, so that doesn't end the call.
     _ = connection.wait_for(board.changed, 500ms, () => Board.news() != news)
   }
+}
+
+// Fits the published fit's games again, but for one.
+fn rank_without(edit connection: listener.Connection, id: GameId) {
+  // **A dispute changes nothing.**
+  claim saved_state.Database.change never called
+  claim Board.publish never called
+
+  published = Board.latest()
+  revision = published.revision
+  database.state().check_counted(id, revision)
+  give_way_to_shutdown(edit connection)
+
+  slots.run_when_free("disputes", dispute_slots, max_wait_for_turn, () => {
+    other = fitting.run_saved(revision, left_out: id, progress => {
+      connection.send(replies.progress(revision, progress))
+      give_way_to_shutdown(edit connection)
+    }) else fail listener.EndReason.aborted
+
+    stream(edit connection, emit => replies.ranking_without(published, id, other, emit))
+  }) else fail Rejection.busy
+}
+
+fn dispute_slots() -> Int? {
+  if listener.is_draining() { none } else { max_disputes_at_once }
 }
 
 // A long call does this between its lines, since a shutdown can't wait for all of it.
