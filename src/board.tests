@@ -1,5 +1,11 @@
+import ./history { History }
+import ./model { Model }
+import ./solver
+
 fn published(revision: Revision) -> Published {
-  Published { revision, fit: Frozen.of(Fit.empty()) }
+  (history, model) = (History([]), Model(History([])))
+  estimate = solver.start(model)
+  Published { revision, fit: Frozen.of(Fit(history, model, estimate)) }
 }
 
 test "giving up on a fit drops only the requests that it would have met" {

@@ -18,12 +18,10 @@ pub data Student { name: Name, group: Size, curve: List<Point> } where curve.siz
 pub fn Student.latest(self) -> Point { @curve[@curve.size - 1] }
 
 pub type Fit {
-  pub readonly game_count: Int = 0,
-  pub readonly students: List<Student> = [],  // in order of name
-  pub readonly ranking: Ranking = Ranking {},
+  pub readonly game_count: Int,
+  pub readonly students: List<Student>,  // in order of name
+  pub readonly ranking: Ranking,
 }
-
-pub fn Fit.empty() -> Fit { Fit {} }
 
 pub fn Fit.new(history: History, model: Model, estimate: Estimate) -> Fit {
   // **Only a finished fit gives answers.**

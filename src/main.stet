@@ -7,8 +7,7 @@ import system
 import tasks
 import server/listener
 import server/saved_state
-import ./board { Board, Notices, Published }
-import ./fits { Fit }
+import ./board { Board, Notices }
 import ./fitter
 import ./state { database }
 import ./talk
@@ -36,8 +35,7 @@ fn main() {
   options = cli.read<Options>("ratings")
   data: Path = options.data?.path() else "data"
   with saved_state.Store = database.open_in(data, saved_state.Options {}) {
-    with Board = Notices(Published { revision: 0, fit: Frozen.of(Fit.empty()) }) {
-      database.upkeep().run(() => run_listener(options.listen))
-    }
+    published = fitter.restore() else return
+    with Board = Notices(published) { database.upkeep().run(() => run_listener(options.listen)) }
   }
 }

@@ -1,7 +1,8 @@
 // These tests run the real main on a simulated network, disk and clock.
 import tasks
 import server/scenarios {
-  checkpoint, power_loss, send_sigterm, set_disk_fault, start, write_bytes, write_bytes_until,
+  checkpoint, close, wait, power_loss, send_sigterm, set_disk_fault, start, write_bytes,
+  write_bytes_until,
 }
 
 with scenarios
@@ -236,6 +237,71 @@ test "calls that run beside a fit each answer wholly from the old one or the new
       expect from_old[i] != from_new[i]
       expect reply == from_old[i] or reply == from_new[i]
     }
+  })
+}
+
+// ## Fits that are slow, or cut short
+
+test "after a power failure, answers come from the same fit as before" {
+  with_server(() => {
+    fit_small_academy()
+    enter(["g6 2020-05-01 di cy 0 6.5 black"])
+    before = send("a", "RANKING")
+    power_loss()
+    start([])
+    expect send("b", "RANKING") == before
+    expect last_line(send("b", "FIT")) == "OK fit=6 games=6 students=5"
+  })
+}
+
+test "whatever fails during a fit, a confirmed one is kept, and the next counts each game once" {
+  with_server(() => {
+    enter(small_academy[..2])
+    reply = simulate(() => last_line(send("first", "FIT")))
+    kept = last_line(send("second", "RANKING"))
+    fitted = "OK fit=2 games=2 students=2"
+    expect kept == fitted or (kept == "OK fit=0 games=0 students=0" and reply != fitted)
+    expect last_line(send("second", "FIT")) == fitted
+  })
+}
+
+test "a fit that can't be saved gives no answers, and can be asked for again" {
+  with_server(() => {
+    enter(small_academy)
+    set_disk_fault(:full)
+    expect last_line(send("a", "FIT")) == "ERR fit_failed"
+    expect send("a", "SUGGEST ann bo") == "ERR unrated"
+    set_disk_fault(:ok)
+    expect last_line(send("a", "FIT")) == "OK fit=5 games=5 students=5"
+  })
+}
+
+// Work takes no time in these tests, so a slow disk stands in for a long calculation.
+fn begin_slow_fit(connection: Str) {
+  fit_small_academy()
+  enter(["g6 2020-05-01 di cy 0 6.5 black"])
+  set_disk_fault(:slow(2s))
+  expect last_line(write_bytes(connection, "FIT\n", 1s).bytes().utf8_lossy())
+    .starts_with("PROGRESS")
+}
+
+test "a suggestion doesn't wait for a fit, and the fit goes on when its caller leaves" {
+  with_server(() => {
+    begin_slow_fit("leaver")
+    expect write_bytes("a", "SUGGEST ann di\n", 200ms).bytes() == "OK fit=5 incomparable\n"
+    close("leaver")
+    wait(10s)
+    expect send("a", "SUGGEST ann di").starts_with("OK fit=6 black=di ")
+  })
+}
+
+test "a shutdown tells a caller who is waiting for a fit" {
+  with_server(() => {
+    begin_slow_fit("waiter")
+    since = checkpoint()
+    send_sigterm()
+    expect write_bytes("waiter", "", 1s).bytes() == "ERR stopping\n"
+    expect since.exit_codes() == [0]
   })
 }
 

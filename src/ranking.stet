@@ -4,8 +4,8 @@ import ./fits { Student }
 
 // Students are known by their positions in the list that was ranked.
 pub data Ranking {
-  groups: List<List<Size>> = [],  // the largest first, and in each the strongest first
-  places: List<Size> = [],        // from 1 in each group, and shared in a tie
+  groups: List<List<Size>>,  // the largest first, and in each the strongest first
+  places: List<Size>,        // from 1 in each group, and shared in a tie
 }
 
 // Ties keep the order that they have in `students`.

@@ -16,6 +16,7 @@ fn Entry.counts_at(self, revision: Revision) -> Bool { @recorded_at <= revision 
 
 pub type State {
   pub readonly revision: Revision = 0,
+  pub readonly fitted: Revision = 0,  // the revision that answers come from
   games: store.Table<GameId, Entry> = store.Table(max_rows: max_games),
 }
 
@@ -35,6 +36,9 @@ pub State is saved_state.Stored {
         revision => before.revision < revision <= after.revision,
       )
     tx.guard_rule("a past revision's games never change", past_is_fixed)
+
+    fit_moves_on = before.fitted <= after.fitted <= after.revision
+    tx.guard_rule("the fit is never older than the last, or ahead of the games", fit_moves_on)
   }
 }
 
@@ -82,3 +86,5 @@ pub fn State.games_at(self, revision: Revision, left_out: GameId? = none) -> Lis
 
   found
 }
+
+pub fn State.mark_fitted(edit self, revision: Revision) { @fitted = revision }

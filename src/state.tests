@@ -39,3 +39,8 @@ test "the rules refuse any change to the past" {
 
   expect not is_allowed(state => { state.revision = 1 })
 }
+
+test "the fit can't be of games that don't exist yet" {
+  expect is_allowed(state => state.mark_fitted(2))
+  expect not is_allowed(state => state.mark_fitted(3))
+}
