@@ -240,6 +240,20 @@ test "calls that run beside a fit each answer wholly from the old one or the new
   })
 }
 
+test "voiding a disputed game gives the ranking that was shown without it" {
+  with_server(() => {
+    fit_small_academy()
+    without = send("a", "WITHOUT g3")
+    expect send("a", "VOID g3") == "OK voided"
+    expect send("a", "VOID g9") == "ERR unknown_game"
+    expect send("a", "WITHOUT g3") == without
+
+    expect last_line(send("a", "FIT")) == "OK fit=6 games=4 students=5"
+    expect standings(send("a", "RANKING")) == standings(without)
+    expect send("a", "WITHOUT g3") == "ERR not_in_fit"
+  })
+}
+
 // ## Fits that are slow, or cut short
 
 test "after a power failure, answers come from the same fit as before" {

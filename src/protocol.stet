@@ -6,6 +6,7 @@ import ./rejection { Rejection }
 
 pub type Request =
   | game(id: GameId, game: Game)
+  | void(GameId)
   | fit
   | suggest(Name, Name)
   | curve(Name)
@@ -17,6 +18,7 @@ pub fn parse(line: [u8]) -> Request {
   match text.words().list()[..] {
     ["GAME", id, day, black, white, stones, komi, winner] =>
       :game(parse_id(id), parse_game(day, black, white, parse_handicap(stones, komi), winner))
+    ["VOID", id] => :void(parse_id(id))
     ["FIT"] => :fit
     ["SUGGEST", first, second] => {
       if first == second { fail Rejection.same_student }
@@ -25,7 +27,7 @@ pub fn parse(line: [u8]) -> Request {
     ["CURVE", name] => :curve(parse_name(name))
     ["RANKING"] => :ranking
     ["WITHOUT", id] => :without(parse_id(id))
-    ["GAME" | "FIT" | "SUGGEST" | "CURVE" | "RANKING" | "WITHOUT", ..] =>
+    ["GAME" | "VOID" | "FIT" | "SUGGEST" | "CURVE" | "RANKING" | "WITHOUT", ..] =>
       fail Rejection.bad_arguments
     else => fail Rejection.unknown_command
   }

@@ -10,9 +10,12 @@ const max_games = 1_000_000
 // revision also names the fit that's made from them.
 pub type Revision = Size
 
-data Entry { game: Game, recorded_at: Revision }
+// A voided game keeps its row, so that a late retry of its GAME can't bring it back.
+data Entry { game: Game, recorded_at: Revision, voided_at: Revision? = none }
 
-fn Entry.counts_at(self, revision: Revision) -> Bool { @recorded_at <= revision }
+fn Entry.counts_at(self, revision: Revision) -> Bool {
+  @recorded_at <= revision and not (@voided_at is some(voided) and voided <= revision)
+}
 
 pub type State {
   pub readonly revision: Revision = 0,
@@ -26,20 +29,30 @@ pub const database = saved_state.Database<State>.new()
 
 pub State is saved_state.Stored {
   fn rules(before: State, after: State, edit tx: saved_state.Tx) {
-    games_are_fixed = after.games.all_old_rows(before.games, _ => false)
-    tx.guard_rule("a game is never changed or removed", games_are_fixed)
+    games_are_fixed = after.games.all_changes(before.games, (_, was, now) => {
+      was is none or was?.game == now?.game
+    })
+
+    kept_games = tx.keeps_rule("a game is never changed or removed", games_are_fixed)
+    proved require kept_games
 
     past_is_fixed = after.revision >= before.revision
-      and after.games.all_new_values(
+      and after.games.all_changes(
         before.games,
-        entry => entry.recorded_at,
-        revision => before.revision < revision <= after.revision,
+        (_, was, now) => is_stamped(was?.recorded_at, now?.recorded_at, before, after)
+          and is_stamped(was?.voided_at, now?.voided_at, before, after),
       )
-    tx.guard_rule("a past revision's games never change", past_is_fixed)
+    kept_past = tx.keeps_rule("a past revision's games never change", past_is_fixed)
+    proved require kept_past
 
     fit_moves_on = before.fitted <= after.fitted <= after.revision
     tx.guard_rule("the fit is never older than the last, or ahead of the games", fit_moves_on)
   }
+}
+
+// A stamp is set only once, and to a revision that's new in that change.
+fn is_stamped(was: Revision?, now: Revision?, before: State, after: State) -> Bool {
+  was == now or (was is none and now is some(stamp) and before.revision < stamp <= after.revision)
 }
 
 pub type Receipt = recorded | duplicate
@@ -70,6 +83,19 @@ pub fn State.record(edit self, id: GameId, game: Game) -> Receipt fails Rejectio
   @revision += 1
   @games.insert(id, Entry { game, recorded_at: @revision })
   :recorded
+}
+
+// Stops a game from counting. Doing that again changes nothing.
+pub fn State.void(edit self, id: GameId) {
+  claim succeeds == (old @games).has(id)
+  claim if succeeds {
+    @games.get(id) is some(entry) and entry.voided_at is not none
+  }
+
+  entry = @games.get(id) else fail Rejection.unknown_game
+  if entry.voided_at is not none { return }
+  @revision += 1
+  @games.put(id, Entry { ..entry, voided_at: @revision })
 }
 
 pub fn State.check_counted(self, id: GameId, revision: Revision) {

@@ -44,3 +44,18 @@ test "the fit can't be of games that don't exist yet" {
   expect is_allowed(state => state.mark_fitted(2))
   expect not is_allowed(state => state.mark_fitted(3))
 }
+
+test "a voided game counts in the revisions before it was voided, and can't come back" {
+  var state = with_two_games()
+  state.void("a")
+  state.void("a")
+  expect state.record("a", win(0, "bo", "cy")) == :duplicate
+  expect state.revision == 3
+  expect state.games_at(2).size == 2
+  expect state.games_at(3) == [win(5, "ann", "bo")]
+
+  expect is_allowed(it => it.void("a"))
+  expect not is_allowed(it => {
+    _ = it.games.update("a", entry => { entry.voided_at = 2 })
+  })
+}

@@ -58,6 +58,10 @@ pub fn send_goodbye(socket: net.Conn, reason: listener.EndReason) {
 fn respond(edit connection: listener.Connection, request: protocol.Request) {
   match request {
     :game(id, game) => connection.send("OK {record(id, game).name}\n")
+    :void(id) => {
+      database.change(rules.no_caller(), (state, _) => state.void(id))
+      connection.send("OK voided\n")
+    }
     :fit => follow_fit(edit connection)
     :suggest(first, second) => connection.send(replies.suggestion(Board.latest(), first, second))
     :curve(name) => stream(edit connection, emit => replies.curve(Board.latest(), name, emit))
