@@ -7,8 +7,10 @@ import server/scenarios {
 
 with scenarios
 
+const token = "a-token-of-more-than-16-bytes"
+
 fn with_server(scenario: fn()) {
-  scenarios.run(main, settings: ["--listen", "127.0.0.1:8090"], scenario)
+  scenarios.run(main, settings: ["TEACHERS=sato:{token}", "--listen", "127.0.0.1:8090"], scenario)
 }
 
 fn is_whole(reply: Str) -> Bool {
@@ -17,9 +19,15 @@ fn is_whole(reply: Str) -> Bool {
 }
 
 // Sends a request on the named connection, which stays open. Returns all the lines of its reply.
-fn send(connection: Str, request: Str) -> Text {
+fn ask(connection: Str, request: Str) -> Text {
   reply = write_bytes_until(connection, "{request}\n", 30s, it => is_whole(it.bytes().utf8_lossy()))
   reply.bytes().utf8_lossy().trim_end()
+}
+
+// The same, as a teacher.
+fn send(connection: Str, request: Str) -> Text {
+  signed_in = ask(connection, "AUTH {token}")
+  if signed_in == "OK teacher=sato" { ask(connection, request) } else { signed_in }
 }
 
 const ann_beats_bo = "GAME g1 2020-03-01 ann bo 0 6.5 black"
@@ -295,6 +303,7 @@ fn begin_slow_fit(connection: Str) {
   fit_small_academy()
   enter(["g6 2020-05-01 di cy 0 6.5 black"])
   set_disk_fault(:slow(2s))
+  expect ask(connection, "AUTH {token}") == "OK teacher=sato"
   expect last_line(write_bytes(connection, "FIT\n", 1s).bytes().utf8_lossy())
     .starts_with("PROGRESS")
 }
@@ -321,9 +330,27 @@ test "a shutdown tells a caller who is waiting for a fit" {
 
 // ## Connections
 
+test "anyone may read a fit, but the rest takes a teacher's token" {
+  with_server(() => {
+    fit_small_academy()
+    for request in ["RANKING", "CURVE ann", "SUGGEST ann bo"] {
+      expect last_line(ask("student", request)).starts_with("OK fit=5 ")
+    }
+
+    for request in ["GAME g6 2020-05-01 di cy 0 6.5 black", "VOID g1", "FIT", "WITHOUT g1"] {
+      expect ask("student", request) == "ERR teachers_only"
+    }
+
+    reply = write_bytes("student", "AUTH guess\nVOID g1\n", 10s)
+    expect reply.bytes() == "ERR bad_token\n"
+    expect reply.is_closed()
+    expect send("teacher", "FIT") == "OK fit=5 games=5 students=5"
+  })
+}
+
 test "a line that isn't a command closes the connection, and the lines after it aren't run" {
   with_server(() => {
-    reply = write_bytes("stranger", "HELLO\n{ann_beats_bo}\n", 1s)
+    reply = write_bytes("stranger", "HELLO\nAUTH {token}\n{ann_beats_bo}\n", 1s)
     expect reply.bytes() == "ERR unknown_command\n"
     expect reply.is_closed()
     expect send("a", "x".repeat(300)) == "ERR too_long"

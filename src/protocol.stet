@@ -5,6 +5,7 @@ import ./handicap { Handicap, Stones }
 import ./rejection { Rejection }
 
 pub type Request =
+  | auth(token: Text)
   | game(id: GameId, game: Game)
   | void(GameId)
   | fit
@@ -13,9 +14,18 @@ pub type Request =
   | ranking
   | without(GameId)
 
+// Anyone may read a finished fit. Changing the games, or starting a calculation, takes a teacher.
+pub fn Request.needs_teacher(self) -> Bool {
+  match self {
+    :game(_, _) | :void(_) | :fit | :without(_) => true
+    :auth(_) | :suggest(_, _) | :curve(_) | :ranking => false
+  }
+}
+
 pub fn parse(line: [u8]) -> Request {
   text = line.utf8() else fail Rejection.unknown_command
   match text.words().list()[..] {
+    ["AUTH", token] => :auth(token)
     ["GAME", id, day, black, white, stones, komi, winner] =>
       :game(parse_id(id), parse_game(day, black, white, parse_handicap(stones, komi), winner))
     ["VOID", id] => :void(parse_id(id))
@@ -27,7 +37,7 @@ pub fn parse(line: [u8]) -> Request {
     ["CURVE", name] => :curve(parse_name(name))
     ["RANKING"] => :ranking
     ["WITHOUT", id] => :without(parse_id(id))
-    ["GAME" | "VOID" | "FIT" | "SUGGEST" | "CURVE" | "RANKING" | "WITHOUT", ..] =>
+    ["AUTH" | "GAME" | "VOID" | "FIT" | "SUGGEST" | "CURVE" | "RANKING" | "WITHOUT", ..] =>
       fail Rejection.bad_arguments
     else => fail Rejection.unknown_command
   }

@@ -16,4 +16,6 @@ pub type Rejection =
   | fit_failed  // The fit was given up, and the log says why. Answers still come from the last one.
   | unknown_game
   | not_in_fit  // The fit doesn't count that game.
-  | busy        // Other long calls kept this one waiting for too long.
+  | busy        // There are too many long calls, or wrong tokens, so try later.
+  | bad_token
+  | teachers_only

@@ -2,6 +2,8 @@
 import error
 import net
 import tasks
+import server/auth_throttle
+import server/config
 import server/listener
 import server/rules
 import server/saved_state
@@ -27,14 +29,18 @@ pub const options: listener.Options = listener.Options {
   shutdown_timeout: 4s,
 }
 
-pub fn handle_connection(edit connection: listener.Connection) {
+data Session { is_teacher: Bool = false }
+
+pub fn handle_connection(edit connection: listener.Connection, teachers: config.Tokens) {
+  var session = Session {}
   loop {
     connection.mark_idle()  // A shutdown doesn't wait for a connection that is between requests.
     line = connection.read_line(max_line_size)
-    respond(edit connection, protocol.parse(line)) catch e {
+    respond(edit connection, edit session, teachers, protocol.parse(line)) catch e {
       match e {
         // The client may be speaking another protocol, so its later lines mustn't run as commands.
         Rejection(:unknown_command) => return connection.send("ERR unknown_command\n")
+        Rejection(:bad_token) => return connection.send("ERR bad_token\n")
         Rejection(reason) => connection.send("ERR {reason.name}\n")
         error.Error(failure) => {
           Log.line("can't save a change: {failure}")
@@ -55,8 +61,27 @@ pub fn send_goodbye(socket: net.Conn, reason: listener.EndReason) {
   }
 }
 
-fn respond(edit connection: listener.Connection, request: protocol.Request) {
+fn respond(
+  edit connection: listener.Connection,
+  edit session: Session,
+  teachers: config.Tokens,
+  request: protocol.Request,
+) {
+  // Only a teacher can change what's saved.
+  claim if not old session.is_teacher { saved_state.Database.change never called }
+
+  if request.needs_teacher() and not session.is_teacher { fail Rejection.teachers_only }
   match request {
+    :auth(token) => {
+      teacher = match auth_throttle.verify_token_text(connection.socket, token, teachers) {
+        :valid(name) => name
+        :invalid => fail Rejection.bad_token
+        :try_later => fail Rejection.busy
+      }
+
+      session.is_teacher = true
+      connection.send("OK teacher={teacher}\n")
+    }
     :game(id, game) => connection.send("OK {record(id, game).name}\n")
     :void(id) => {
       database.change(rules.no_caller(), (state, _) => state.void(id))
