@@ -1,0 +1,165 @@
+#!/usr/bin/env python3
+"""Runs the built server on a made-up academy: academy.py [GAMES [STUDENTS [DAYS]]].
+
+It enters the games from many connections, asks for suggestions while fits run, checks the ratings
+against the strengths that the games were drawn from, and kills and restarts the server.
+PROGRAM and PORT have to be set, and the current folder has to be empty.
+"""
+import datetime
+import os
+import random
+import socket
+import statistics
+import subprocess
+import sys
+import time
+from concurrent.futures import ThreadPoolExecutor
+
+GAMES, STUDENTS, DAYS = [int(n) for n in sys.argv[1:]] + [100_000, 200, 730][len(sys.argv) - 1:]
+MAX_GAMES = 1_000_000
+CONNECTIONS = 200
+PORT = int(os.environ["PORT"])
+TOKEN = "a-token-of-more-than-16-bytes"
+
+
+class Client:
+    def __init__(self):
+        self.socket = socket.create_connection(("127.0.0.1", PORT), timeout=600)
+        self.lines = self.socket.makefile("r")
+        assert self.call(f"AUTH {TOKEN}") == ["OK teacher=sato"]
+
+    def send(self, requests):
+        self.socket.sendall("".join(f"{request}\n" for request in requests).encode())
+
+    def reply(self):
+        lines = []
+        while not lines or not lines[-1].startswith(("OK", "ERR")):
+            line = self.lines.readline()
+            assert line, f"the server closed the connection after {lines[-3:]}"
+            lines.append(line.rstrip("\n"))
+        return lines
+
+    def call(self, request):
+        self.send([request])
+        return self.reply()
+
+
+def fields(line):
+    return dict(word.split("=") for word in line.split() if "=" in word)
+
+
+def timed(label, work):
+    began = time.monotonic()
+    result = work()
+    print(f"{label}: {time.monotonic() - began:.2f} s", flush=True)
+    return result
+
+
+def start_server():
+    server = subprocess.Popen(
+        [os.environ["PROGRAM"], "--listen", f"127.0.0.1:{PORT}"],
+        env={**os.environ, "TEACHERS": f"sato:{TOKEN}"},
+        stdout=subprocess.PIPE,
+    )
+    assert server.stdout.readline().startswith(b"listening on")
+    return server
+
+
+rng = random.Random(1)
+first_strengths = [rng.gauss(0, 300) for _ in range(STUDENTS)]
+gains = [rng.uniform(0, 400) for _ in range(STUDENTS)]
+
+
+def strength(student, day):
+    return first_strengths[student] + gains[student] * day / DAYS
+
+
+def draw_game(number):
+    day = rng.randrange(DAYS)
+    pair = (0, 1) if number == 0 else rng.sample(range(STUDENTS), 2)
+    black, white = sorted(pair, key=lambda student: strength(student, day))
+    gap = strength(white, day) - strength(black, day)
+    stones = min(9, max(1, round(gap / 100 + rng.gauss(0.5, 1))))
+    lead = 100 * (stones - 1 + 6 / 13) - gap
+    winner = "black" if rng.random() < 1 / (1 + 10 ** (-lead / 400)) else "white"
+    date = datetime.date(2024, 1, 1) - datetime.timedelta(DAYS - day)
+    return f"GAME g{number} {date} s{black} s{white} {stones} 0.5 {winner}"
+
+
+def enter(games):
+    client = Client()
+    for at in range(0, len(games), 100):
+        batch = games[at:at + 100]
+        client.send(batch)
+        for _ in batch:
+            assert client.reply() == ["OK recorded"]
+
+
+def with_suggestions_beside(request, pool):
+    """Makes a long call, and checks that suggestions are answered while it runs."""
+    long_call = pool.submit(Client().call, request)
+    client, waits = Client(), []
+    while not long_call.done():
+        began = time.monotonic()
+        assert client.call("SUGGEST s0 s1")[0].startswith(("OK fit=1 ", f"OK fit={GAMES} "))
+        waits.append(time.monotonic() - began)
+        time.sleep(0.002)
+
+    reply = long_call.result()
+    percents = [int(fields(line)["percent"]) for line in reply if line.startswith("PROGRESS")]
+    assert percents == sorted(percents) and percents[0] == 0 and percents[-1] == 100, reply[:50]
+    print(f"{len(percents) - 1} rounds, {len(waits)} suggestions, slowest {max(waits):.3f} s")
+    assert len(waits) > 5 and max(waits) < 2
+    return reply
+
+
+def check_against_truth(ranking):
+    rows = [fields(line) for line in ranking if line.startswith("RANK")]
+    misses = [int(row["rating"]) - strength(int(row["name"][1:]), DAYS) for row in rows]
+    miss = statistics.pstdev(misses)
+    claimed = statistics.mean(int(row["uncertainty"]) for row in rows)
+    print(f"ratings miss by {miss:.0f}, and their uncertainty is {claimed:.0f}")
+    assert miss < 1.5 * claimed
+
+
+def run(pool, servers):
+    games = [draw_game(number) for number in range(GAMES)]
+    servers.append(start_server())
+    enter(games[:1])
+    assert Client().call("FIT")[-1] == "OK fit=1 games=1 students=2"
+    shares = [games[1 + i::CONNECTIONS] for i in range(CONNECTIONS)]
+    timed("GAME", lambda: list(pool.map(enter, shares)))
+    assert Client().call(games[-1]) == ["OK duplicate"]
+    if GAMES == MAX_GAMES:
+        assert Client().call(draw_game(GAMES)) == ["ERR full"]
+
+    fit = timed("FIT", lambda: with_suggestions_beside("FIT", pool))
+    assert fit[-1].startswith(f"OK fit={GAMES} games={GAMES} ")
+    ranking = timed("RANKING", lambda: Client().call("RANKING"))
+    check_against_truth(ranking)
+    curve = timed("CURVE", lambda: Client().call("CURVE s0"))
+    assert len(curve) - 1 == len({game.split()[2] for game in games if " s0 " in game})
+    without = timed("WITHOUT", lambda: with_suggestions_beside("WITHOUT g0", pool))
+    assert without[-1].startswith(f"OK fit={GAMES} without=g0 games={GAMES - 1} ")
+
+    servers[-1].kill()
+    servers[-1].wait()
+    servers.append(timed("restart", start_server))
+    assert Client().call("RANKING") == ranking
+
+    # A shutdown doesn't wait for a calculation.
+    client = Client()
+    assert client.call("VOID g0") == ["OK voided"]
+    client.send(["FIT"])
+    assert client.lines.readline().startswith("PROGRESS")
+    servers[-1].terminate()
+    assert timed("shutdown", lambda: servers[-1].wait(10)) == 0
+
+
+with ThreadPoolExecutor(CONNECTIONS) as threads:
+    started = []
+    try:
+        run(threads, started)
+    finally:
+        for process in started:
+            process.kill()
