@@ -13,3 +13,15 @@
 5. Every rating is finite, even for a student who has never lost.
 6. A suggested handicap never favors the stronger student, and no other would make the game more even.
 7. Asking about a disputed game changes nothing, and shows the ranking as if that game had never been entered.
+
+## Other rules
+- A student exists from their first game. There's no enrollment, so a mistyped name is a new student until that game is voided.
+- A game can't be dated on a day that hasn't begun in any time zone.
+- Voiding is final, and the id stays taken: the same GAME again gets `OK duplicate` and doesn't count. A corrected result needs a new id. Voided games still use up the room for a million.
+- A ranking and a suggestion use each student's rating on the last day that they played, however long ago that was.
+- Students with the same whole rating share a place, and are listed by name. In a match between them, the first by name takes Black.
+- Groups are listed from the largest, and then by their first name. Their numbers can change from one fit to the next.
+- A suggestion never allows a draw. It uses komi for gaps between stones and beyond the ninth. A gap over 2,000 gets the largest handicap, and `black_wins` then shows that the game isn't even.
+- A FIT that arrives during an older fit shows that one's progress first, and then its own.
+- Two WITHOUT calls run at a time. Others wait up to a minute, and then get `ERR busy`. One ends if its caller leaves.
+- A connection that's idle for five minutes is closed.
