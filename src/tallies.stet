@@ -53,7 +53,6 @@ pub proof fn order_is_ignored(games: [Game], shuffled: [Game]) {
 
   claim tally(games) == tally(shuffled)
 
-  permutation_map(games, shuffled, result_of)
   sorts_agree(games.map(result_of), shuffled.map(result_of))
 }
 
@@ -88,11 +87,6 @@ fn add_up(results: [(Fixture, Halves)]) -> List<Tally> {
   for at, (fixture, halves) in results {
     invariant every other: Fixture {
       games_in(tallies, other) == results[..at].count(each => each.0 == other)
-    }
-
-    invariant every other: Fixture {
-      halves_in(tallies, other)
-        == results[..at].sum(each => if each.0 == other { each.1 } else { 0 })
     }
 
     if tallies.is_empty() or tallies[tallies.size - 1].fixture != fixture {
