@@ -11,7 +11,7 @@
 3. Two students are compared exactly when a chain of games joins them.
 4. Every answer comes from one finished fit, and nobody waits for a fit in order to get a handicap.
 5. Every rating is finite, even for a student who has never lost.
-6. A suggested handicap never favors the stronger student, and no other would make the game more even.
+6. A suggested handicap never gives the head start to the stronger student, and makes the game as even as it can be without allowing a draw.
 7. Asking about a disputed game changes nothing, and shows the ranking as if that game had never been entered.
 
 ## Other rules
