@@ -45,6 +45,10 @@ pub State is saved_state.Stored {
     kept_past = tx.keeps_rule("a past revision's games never change", past_is_fixed)
     proved require kept_past
 
+    if not tx.skips_proof {
+      proved require if before.is_valid() { after.is_valid() }
+    }
+
     fit_moves_on = before.fitted <= after.fitted <= after.revision
     tx.guard_rule("the fit is never older than the last, or ahead of the games", fit_moves_on)
   }
@@ -53,6 +57,34 @@ pub State is saved_state.Stored {
 // A stamp is set only once, and to a revision that's new in that change.
 fn is_stamped(was: Revision?, now: Revision?, before: State, after: State) -> Bool {
   was == now or (was is none and now is some(stamp) and before.revision < stamp <= after.revision)
+}
+
+// No game was recorded or voided at a revision that's still to come.
+spec fn State.is_valid(self) -> Bool {
+  every id: GameId {
+    if @games.row(id) is some(entry) {
+      entry.recorded_at <= @revision and (entry.voided_at else 0) <= @revision
+    }
+  }
+}
+
+pub proof fn new_state_is_valid() { claim State {}.is_valid() }
+
+// The game that counts under this id at that revision. This shares nothing with the code, and the
+// claims on `record` and `void` say what it is.
+pub spec fn State.counted(self, id: GameId, revision: Revision) -> Game? {
+  entry = @games.row(id) else return none
+  if revision < entry.recorded_at { return none }
+  if entry.voided_at is some(voided) and revision >= voided { return none }
+  entry.game
+}
+
+spec fn State.counts_others_as(self, before: State, id: GameId) -> Bool {
+  every other: GameId {
+    every revision: Revision {
+      other == id or @counted(other, revision) == before.counted(other, revision)
+    }
+  }
 }
 
 pub type Receipt = recorded | duplicate
@@ -65,14 +97,20 @@ pub fn State.record(edit self, id: GameId, game: Game) -> Receipt fails Rejectio
   }
 
   // A new game is always taken if there's room, and counts from the next revision.
-  claim if not (old @games).has(id) and (old @games).size() < max_games {
+  claim if not (old @games).has(id) and (old @games).size() < 1_000_000 {
     succeeds
       and result is :recorded
       and @revision == old @revision + 1
-      and @games.get(id) is some(entry)
-      and entry.game == game
-      and entry.counts_at(@revision)
+      and every revision: Revision {
+        @counted(id, revision) == if revision >= @revision { some(game) } else { none }
+      }
   }
+
+  claim if not (old @games).has(id) and (old @games).size() >= 1_000_000 {
+    fails :full and identical(self, old self)
+  }
+
+  claim @counts_others_as(old self, id)
 
   if @games.get(id) is some(known) {
     if known.game != game { fail Rejection.conflict }
@@ -92,6 +130,21 @@ pub fn State.void(edit self, id: GameId) {
     @games.get(id) is some(entry) and entry.voided_at is not none
   }
 
+  // **A voided game stops counting from the next revision,** and every other counts as before.
+  claim if succeeds and (old self).is_valid() {
+    every revision: Revision {
+      @counted(id, revision)
+        == if revision >= @revision { none } else { (old self).counted(id, revision) }
+    }
+  }
+
+  claim @counts_others_as(old self, id)
+  claim if (old @games).get(id) is some(entry) and entry.voided_at is none {
+    @revision == old @revision + 1
+  } else {
+    identical(self, old self)
+  }
+
   entry = @games.get(id) else fail Rejection.unknown_game
   if entry.voided_at is not none { return }
   @revision += 1
@@ -99,6 +152,8 @@ pub fn State.void(edit self, id: GameId) {
 }
 
 pub fn State.check_counted(self, id: GameId, revision: Revision) {
+  claim succeeds == (@counted(id, revision) is not none)
+
   entry = @games.get(id) else fail Rejection.unknown_game
   if not entry.counts_at(revision) { fail Rejection.not_in_fit }
 }

@@ -45,6 +45,15 @@ test "the fit can't be of games that don't exist yet" {
   expect not is_allowed(state => state.mark_fitted(3))
 }
 
+test "the fit can't go back to an older revision" {
+  var before = with_two_games()
+  before.mark_fitted(2)
+  var after = copy before, tx = saved_state.fake_tx("", Moment.epoch())
+  after.mark_fitted(1)
+  saved_state.run_rules(before, after, edit tx)
+  expect tx.broken_rule is not none
+}
+
 test "a voided game counts in the revisions before it was voided, and can't come back" {
   var state = with_two_games()
   state.void("a")
