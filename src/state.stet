@@ -47,6 +47,13 @@ pub State is saved_state.Stored {
 
     if not tx.skips_proof {
       proved require if before.is_valid() { after.is_valid() }
+
+      // So a fit can always be made again from its revision.
+      proved require every id: GameId {
+        every revision: Revision {
+          revision > before.revision or after.counted(id, revision) == before.counted(id, revision)
+        }
+      }
     }
 
     fit_moves_on = before.fitted <= after.fitted <= after.revision
@@ -158,14 +165,74 @@ pub fn State.check_counted(self, id: GameId, revision: Revision) {
   if not entry.counts_at(revision) { fail Rejection.not_in_fit }
 }
 
-pub fn State.games_at(self, revision: Revision, left_out: GameId? = none) -> List<Game> {
-  var found = List<Game>()
-  for row in @games.all() {
-    entry = row.value()
-    if entry.counts_at(revision) and left_out != row.key() { found.push(entry.game) }
+// Each stored id that counts at that revision, once and in order, but for one that's left out.
+pub spec fn State.ids_at(self, revision: Revision, left_out: GameId?) -> List<GameId> {
+  claim result.strictly_sorted((a, b) => a < b)
+  claim every id: GameId {
+    result.has(id) == (@counted(id, revision) is not none and left_out != id)
   }
 
+  @games.entries()
+    .map(row => row.0)
+    .filter(id => @counted(id, revision) is not none and left_out != id)
+}
+
+pub fn State.games_at(self, revision: Revision, left_out: GameId? = none) -> List<Game> {
+  // **A fit is given each game that counts, once,** and no other.
+  claim result.map(game => some(game))
+    == @ids_at(revision, left_out).map(id => @counted(id, revision))
+
+  var found = List<Game>()
+  spec var done = List<GameId>()
+  for row in @games.all() {
+    invariant found.map(game => some(game)) == done.map(id => @counted(id, revision))
+    invariant done.strictly_sorted((a, b) => a < b)
+    invariant every id in done {
+      every later, _ in _rest.rows_left() { id < later }
+    }
+
+    invariant every id: GameId {
+      _rest.rows_left().get(id) is none or _rest.rows_left().get(id) == @games.row(id)
+    }
+
+    invariant every id: GameId {
+      done.has(id)
+        == (not _rest.rows_left().has(id) and @counted(id, revision) is not none and left_out != id)
+    }
+
+    entry = row.value()
+    if entry.counts_at(revision) and left_out != row.key() {
+      found.push(entry.game)
+      spec done = done + [row.key()]
+    }
+  }
+
+  proof same_members_sorted(done, @ids_at(revision, left_out), (a, b) => a < b)
+
   found
+}
+
+// **Only the games that count matter.** So `other` may have had its games in another order, or have
+// moved on since that revision. It may have voided the game that's left out, or never had it.
+pub proof fn same_games_are_read(
+  state: State,
+  revision: Revision,
+  left_out: GameId?,
+  other: State,
+  other_revision: Revision,
+) {
+  require every id: GameId {
+    other.counted(id, other_revision)
+      == if left_out == id { none } else { state.counted(id, revision) }
+  }
+
+  claim state.games_at(revision, left_out) == other.games_at(other_revision)
+
+  same_members_sorted(
+    state.ids_at(revision, left_out),
+    other.ids_at(other_revision, none),
+    (a, b) => a < b,
+  )
 }
 
 pub fn State.mark_fitted(edit self, revision: Revision) { @fitted = revision }
