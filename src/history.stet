@@ -16,21 +16,60 @@ pub type History {
   pub readonly days: List<time.Date> = [],    // one for each point
   pub readonly pairings: List<Pairing> = [],
 }
-
-pub fn History.new(tallies: [Tally]) -> History {
-  var points = List<(Str, time.Date)>()
-  for tally in tallies {
-    points.push((tally.fixture.black, tally.fixture.day))
-    points.push((tally.fixture.white, tally.fixture.day))
+  // No student is numbered twice, and nor is any day of theirs.
+  claim are_in_order(@students, @days.size)
+  claim every student in @students {
+    every later in student.first..student.end {
+      every point in student.first..later { @days[point] < @days[later] }
+    }
   }
 
-  points.sort()
-  points.dedup()
+// The students go by name, and share out the points in that order.
+pub spec fn are_in_order(students: [Student], point_count: Int) -> Bool {
+  (every student in students { student.first < student.end <= point_count })
+    and every j in 0..students.size {
+      every i in 0..j {
+        students[i].name < students[j].name and students[i].end <= students[j].first
+      }
+    }
+}
 
-  var history = History { days: points.map(point => point.1) }, first: Size = 0
-  for run in points.chunks_by(point => point.0) {
-    history.students.push(Student { name: run[0].0, first, end: first + run.size })
-    first += run.size
+// Whether the point stands for the student of that name, on that day.
+pub spec fn History.is_point(self, point: Int, name: Str, day: time.Date) -> Bool {
+  @days.get(point) == day and any student in @students {
+    student.name == name and student.first <= point < student.end
+  }
+}
+
+// Whether these are the tallies, with a point in place of each name and day.
+pub spec fn History.is_of(self, tallies: [Tally]) -> Bool {
+  @pairings.size == tallies.size
+    and (every at, pairing in @pairings {
+      @is_point(pairing.black, tallies[at].fixture.black, tallies[at].fixture.day)
+        and @is_point(pairing.white, tallies[at].fixture.white, tallies[at].fixture.day)
+        and pairing.head_start == tallies[at].fixture.head_start
+        and pairing.games == tallies[at].games
+        and pairing.black_halves == tallies[at].black_halves
+    })
+    and every student in @students {
+      every point in student.first..student.end { has_played(tallies, student.name, @days[point]) }
+    }
+}
+
+pub spec fn has_played(tallies: [Tally], name: Str, day: time.Date) -> Bool {
+  any tally in tallies {
+    tally.fixture.day == day and (tally.fixture.black == name or tally.fixture.white == name)
+  }
+}
+
+pub fn History.new(tallies: [Tally]) -> History {
+  // **Numbering loses no game, adds none, and gives none to the wrong student or day.**
+  claim result.is_of(tallies)
+
+  points = points_of(tallies)
+  var history = History { students: students_of(points), days: points.map(point => point.1) }
+  prove every (name, day) in points {
+    any point in 0..points.size { history.is_point(point, name, day) }
   }
 
   history.pairings = tallies.map(tally => Pairing {
@@ -44,13 +83,77 @@ pub fn History.new(tallies: [Tally]) -> History {
   history
 }
 
+fn points_of(tallies: [Tally]) -> List<(Str, time.Date)> {
+  claim result.strictly_sorted((a, b) => a < b)
+  claim every (name, day) in result { has_played(tallies, name, day) }
+  claim every tally in tallies {
+    result.has((tally.fixture.black, tally.fixture.day))
+      and result.has((tally.fixture.white, tally.fixture.day))
+  }
+
+  var points = List<(Str, time.Date)>()
+  for tally in tallies {
+    points.push((tally.fixture.black, tally.fixture.day))
+    points.push((tally.fixture.white, tally.fixture.day))
+  }
+
+  points.sort()
+  points.dedup()
+  points
+}
+
+fn students_of(points: [(Str, time.Date)]) -> List<Student> {
+  proved require points.strictly_sorted((a, b) => a < b)
+
+  claim are_in_order(result, points.size)
+  claim every student in result {
+    every point in student.first..student.end { points[point].0 == student.name }
+  }
+
+  claim every point in 0..points.size {
+    any student in result { student.first <= point < student.end }
+  }
+
+  var students = List<Student>(), first: Size = 0
+  runs = points.chunks_by(point => point.0)
+  for at, run in runs {
+    invariant first <= points.size
+      and identical(runs[at..], points[first..].chunks_by(point => point.0))
+    invariant first == 0 or first == points.size or points[first - 1].0 != points[first].0
+    invariant are_in_order(students, first)
+    invariant every student in students {
+      every point in student.first..student.end { points[point].0 == student.name }
+    }
+
+    invariant every point in 0..first {
+      any student in students { student.first <= point < student.end }
+    }
+
+    prove first + run.size <= points.size
+    prove every point in first..first + run.size { points[point].0 == run[0].0 }
+    prove every student in students { student.name < run[0].0 }
+    students.push(Student { name: run[0].0, first, end: first + run.size })
+    first += run.size
+  }
+
+  students
+}
+
 fn History.point_of(self, name: Str, day: time.Date) -> Size {
+  claim every point in 0..@days.size {
+    if @is_point(point, name, day) { result == point }
+  }
+
   student = @students[@students.partition_point(it => it.name < name)]
   student.first + @days[student.first..student.end].partition_point(it => it < day)
 }
 
 // The number of the student that a point belongs to.
 fn History.student_at(self, point: Size) -> u32 {
+  claim every at, student in @students {
+    if student.first <= point < student.end { result == at }
+  }
+
   u32(@students.partition_point(student => student.end <= point))
 }
 
