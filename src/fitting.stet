@@ -6,7 +6,6 @@ import ./history { History }
 import ./model { Model }
 import ./solver
 import ./state { database, Revision }
-import ./tallies
 
 pub data Progress { round: Int, percent: Int }
 
@@ -27,7 +26,7 @@ pub fn run_saved<E>(
 // would depend a little on which games had been entered by then.
 fn run<E>(played: [Game], report: fn(Progress) fails E) -> Frozen<Fit>? fails E {
   report(Progress { round: 0, percent: 0 })
-  history = try cores.compute(() => Frozen.of(History(tallies.tally(played))))
+  history = try cores.compute(() => Frozen.of(History.of_games(played)))
   model = try cores.compute(() => Frozen.of(Model(history)))
   var estimate = try cores.compute(() => Frozen.of(solver.start(model)))
   while not estimate.is_settled() {

@@ -18,3 +18,7 @@ pub data Game { day: time.Date, black: Name, white: Name, handicap: Handicap, wi
 
 // A day begins in the earliest time zone 14 hours before it does in UTC.
 pub fn Game.is_in_future(self, now: Moment) -> Bool { @day.start_of_day() > now + 14h }
+
+pub spec fn Game.was_played_by(self, name: Str, day: time.Date) -> Bool {
+  @day == day and (@black == name or @white == name)
+}

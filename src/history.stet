@@ -1,7 +1,8 @@
 // Numbers the students and the days that each played on. A student on one such day is a *point*,
 // and a fit finds a rating for every point.
 import time
-import ./games { Name }
+import ./chains { are_joined }
+import ./games { Game, Name }
 import ./groups { Link }
 import ./tallies { Tally }
 
@@ -60,6 +61,35 @@ pub spec fn has_played(tallies: [Tally], name: Str, day: time.Date) -> Bool {
   any tally in tallies {
     tally.fixture.day == day and (tally.fixture.black == name or tally.fixture.white == name)
   }
+}
+
+// The same, of the games that the tallies came from.
+pub spec fn History.has_games(self, played: [Game]) -> Bool {
+  @pairings.sum(pairing => pairing.games) == played.size
+    and (every game in played {
+      any pairing in @pairings { @is_pairing(pairing, game) }
+    })
+    and (every pairing in @pairings {
+      any game in played { @is_pairing(pairing, game) }
+    })
+    and every student in @students {
+      every point in student.first..student.end {
+        any game in played { game.was_played_by(student.name, @days[point]) }
+      }
+    }
+}
+
+pub spec fn History.is_pairing(self, pairing: Pairing, game: Game) -> Bool {
+  @is_point(pairing.black, game.black, game.day) and @is_point(pairing.white, game.white, game.day)
+}
+
+pub fn History.of_games(played: [Game]) -> History {
+  claim result.has_games(played)
+
+  all = tallies.tally(played)
+  history = History(all)
+  prove history.pairings.map(pairing => pairing.games) == all.map(tally => tally.games)
+  history
 }
 
 pub fn History.new(tallies: [Tally]) -> History {
@@ -159,6 +189,35 @@ fn History.student_at(self, point: Size) -> u32 {
 
 // Returns a label for each student, which is shared by those who can be compared.
 pub fn History.group_labels(self) -> List<Size> {
+  claim result.size == @students.size
+  claim every played: List<Game> {
+    if @has_games(played) { @is_grouped_by(result, played) }
+  }
+
   links = @pairings.map(it => Link { black: @student_at(it.black), white: @student_at(it.white) })
-  groups.label(@students.size, links)
+  labels = groups.label(@students.size, links)
+  spec names = @students.map(student => student.name)
+  prove every played: List<Game> {
+    if @has_games(played) { @is_grouped_by(labels, played) }
+  } by {
+    prove every at, pairing in @pairings {
+      every game in played {
+        if @is_pairing(pairing, game) {
+          names.get(links[at].black) == game.black and names.get(links[at].white) == game.white
+        }
+      }
+    }
+
+    groups.labels_follow_names(labels, links, names, played)
+  }
+
+  labels
+}
+
+pub spec fn History.is_grouped_by(self, labels: [Size], played: [Game]) -> Bool {
+  every a, first in @students {
+    every b, second in @students {
+      (labels.get(a) == labels.get(b)) == are_joined(played, first.name, second.name)
+    }
+  }
 }

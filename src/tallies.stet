@@ -44,6 +44,9 @@ pub fn tally(games: [Game]) -> List<Tally> {
       == games.sum(game => if fixture_of(game) == fixture { halves_of(game) } else { 0 })
   }
 
+  claim result.sum(each => each.games) == games.size
+  claim have_same_fixtures(result, games)
+
   add_up(games.map(result_of).sorted())
 }
 
@@ -66,6 +69,16 @@ proof fn sorts_agree(a: [(Fixture, Halves)], b: [(Fixture, Halves)]) {
   permutation_sorted(a.sorted(), b.sorted(), (x, y) => x < y)
 }
 
+// Each game has a tally, and each tally has a game.
+pub spec fn have_same_fixtures(tallies: [Tally], games: [Game]) -> Bool {
+  (every game in games {
+    any each in tallies { each.fixture == fixture_of(game) }
+  })
+    and every each in tallies {
+      any game in games { each.fixture == fixture_of(game) }
+    }
+}
+
 spec fn games_in(tallies: [Tally], fixture: Fixture) -> Int {
   tallies.sum(each => if each.fixture == fixture { each.games } else { 0 })
 }
@@ -81,6 +94,15 @@ fn add_up(results: [(Fixture, Halves)]) -> List<Tally> {
 
   claim every fixture: Fixture {
     games_in(result, fixture) == results.count(each => each.0 == fixture)
+  }
+
+  claim result.sum(each => each.games) == results.size
+  claim every (fixture, _) in results {
+    any each in result { each.fixture == fixture }
+  }
+
+  claim every each in result {
+    any (fixture, _) in results { each.fixture == fixture }
   }
 
   var tallies = List<Tally>()
