@@ -1,6 +1,7 @@
 // A finished fit. It never changes, and holds all that an answer needs.
 import time
-import ./games { Name }
+import ./chains { are_joined }
+import ./games { Game, Name }
 import ./history { History }
 import ./model { rating_per_strength, Model }
 import ./ranking { Ranking }
@@ -22,10 +23,40 @@ pub type Fit {
   pub readonly students: List<Student>,  // in order of name
   pub readonly ranking: Ranking,
 }
+  // No student is there twice, and a curve goes by date, so its last point is the latest.
+  claim @students.strictly_sorted((a, b) => a.name < b.name)
+  claim every student in @students { student.curve.strictly_sorted((a, b) => a.day < b.day) }
+
+// All that's proved of a fit of these games. It says nothing about the ratings.
+pub spec fn Fit.is_of(self, played: [Game]) -> Bool {
+  @game_count == played.size
+    and (every game in played {
+      @has_point(game.black, game.day) and @has_point(game.white, game.day)
+    })
+    and (every student in @students {
+      every point in student.curve {
+        any game in played { game.was_played_by(student.name, point.day) }
+      }
+    })
+    and every a in @students {
+      every b in @students { (a.group == b.group) == are_joined(played, a.name, b.name) }
+    }
+}
+
+spec fn Fit.has_point(self, name: Str, day: time.Date) -> Bool {
+  any student in @students {
+    student.name == name and any point in student.curve { point.day == day }
+  }
+}
 
 pub fn Fit.new(history: History, model: Model, estimate: Estimate) -> Fit {
   // **Only a finished fit gives answers.**
   proved require estimate.is_settled()
+
+  // **It rates just those who played, on just those days, and groups them by chains of games.**
+  claim every played: List<Game> {
+    if history.has_games(played) { result.is_of(played) }
+  }
 
   variances = model.curvature(estimate.strengths).alone.variances()
   points = List.filled_by(history.days.size, i => Point {
@@ -37,6 +68,13 @@ pub fn Fit.new(history: History, model: Model, estimate: Estimate) -> Fit {
   labels = history.group_labels()
   var students = List<Student>()
   for i, student in history.students {
+    invariant students.size == i
+    invariant every at in 0..i {
+      students[at].name == history.students[at].name
+        and students[at].group == labels[at]
+        and students[at].curve == points[history.students[at].first..history.students[at].end]
+    }
+
     curve = copy points[student.first..student.end]
     students.push(Student { name: student.name, group: labels[i], curve })
   }
@@ -54,6 +92,12 @@ fn whole(rating: F64) -> i32 {
 
 // Returns the student's position in `students`.
 pub fn Fit.find(self, name: Str) -> Size? {
+  claim if result is some(at) {
+    @students.get(at)?.name == name
+  } else {
+    every student in @students { student.name != name }
+  }
+
   at = @students.partition_point(it => it.name < name)
   if at < @students.size and @students[at].name == name { at } else { none }
 }

@@ -2,19 +2,37 @@
 // a fit, and it goes on if they leave.
 import tasks
 import server/rules
+import server/saved_state
 import ./board { Board, Published, Report }
 import ./fitting
-import ./state { database, Revision }
+import ./state { database, Revision, State }
 
 // Makes the last published fit again, at startup. Only its revision was saved, since the same games
 // always give the same fit. Returns none if it's canceled.
 pub fn restore() -> Published? {
+  claim if result is some(published) {
+    is_fit_of_all(published) and any saved_state.Database<State>.state(_) returned saved {
+      published.revision == saved.fitted
+    }
+  }
+
   revision = database.state().fitted
   Published { revision, fit: try fitting.run_saved(revision, left_out: none, _ => {}) }
 }
 
+// Whether the fit was made of the revision that it names, with no game left out.
+spec fn is_fit_of_all(published: Published) -> Bool {
+  any saved_state.Database<State>.state(_) returned saved {
+    published.fit.is_of(saved.games_at(published.revision))
+  }
+}
+
 // Runs until it's canceled.
 pub fn run() {
+  claim before Board.publish(published) {
+    any fit_and_save(_) returned some(made) { identical(made, published) }
+  }
+
   while board.changed.wait_until(forever, has_work) and not tasks.is_canceled() {
     revision = database.state().revision
     published = tasks.isolated(() => fit_and_save(revision)) catch e {
@@ -34,6 +52,12 @@ fn has_work() -> Bool {
 // The revision is saved before any answer comes from it, so a restart never goes back to an older
 // fit.
 fn fit_and_save(revision: Revision) -> Published? {
+  claim if succeeds and result is some(published) {
+    published.revision == revision
+      and is_fit_of_all(published)
+      and saved_state.Database.change returned _
+  }
+
   fit = try fitting.run_saved(revision, left_out: none, progress => Board.report(Report {
     revision,
     progress,

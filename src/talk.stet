@@ -14,7 +14,7 @@ import ./games { Game, GameId }
 import ./protocol
 import ./rejection { Rejection }
 import ./replies
-import ./state { database }
+import ./state { database, State }
 
 const max_line_size = 256
 const chunk_size = 16 << 10
@@ -128,6 +128,15 @@ fn rank_without(edit connection: listener.Connection, id: GameId) {
   // **A dispute changes nothing.**
   claim saved_state.Database.change never called
   claim Board.publish never called
+
+  // What it shows is a fit of the published revision's games, without that one.
+  claim before replies.ranking_without(shown, named, other, _) {
+    named == id
+      and (last Board.latest returned latest and identical(shown, latest))
+      and any saved_state.Database<State>.state(_) returned saved {
+        other.is_of(saved.games_at(shown.revision, left_out: id))
+      }
+  }
 
   published = Board.latest()
   revision = published.revision
