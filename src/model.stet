@@ -21,6 +21,14 @@ pub type Model {
 }
 
 pub fn Model.new(history: History) -> Model {
+  // Each tally is weighed once, between its own points.
+  claim result.point_count == history.days.size and result.contests.size == history.pairings.size
+  claim every at, pairing in history.pairings {
+    result.contests[at].black == pairing.black
+      and result.contests[at].white == pairing.white
+      and identical(result.contests[at].games, F64(pairing.games))
+  }
+
   point_count = history.days.size
   var holds = List.filled(point_count, 0.0), ties = List.filled(point_count, 0.0)
   for student in history.students {

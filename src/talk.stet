@@ -134,7 +134,7 @@ fn rank_without(edit connection: listener.Connection, id: GameId) {
     named == id
       and (last Board.latest returned latest and identical(shown, latest))
       and any saved_state.Database<State>.state(_) returned saved {
-        other.is_of(saved.games_at(shown.revision, left_out: id))
+        fitting.is_fit_of(other, saved.games_at(shown.revision, left_out: id))
       }
   }
 
