@@ -26,6 +26,7 @@ pub type Fit {
   // No student is there twice, and a curve goes by date, so its last point is the latest.
   claim @students.strictly_sorted((a, b) => a.name < b.name)
   claim every student in @students { student.curve.strictly_sorted((a, b) => a.day < b.day) }
+  claim @ranking.is_of(@students)
 
 // All that's proved of a fit of these games. It says nothing about the ratings.
 pub spec fn Fit.is_of(self, played: [Game]) -> Bool {
