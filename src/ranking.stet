@@ -17,6 +17,13 @@ pub spec fn Ranking.is_of(self, students: [Student]) -> Bool {
     and every i, student in students { @places[i] == place_of(student, students) }
 }
 
+// Whether the student at that position comes before `groups[group][done]`.
+pub spec fn Ranking.has_before(self, at: Int, group: Int, done: Int) -> Bool {
+  any g, listed in @groups {
+    any k, each in listed { each == at and (g < group or (g == group and k < done)) }
+  }
+}
+
 // Only a stronger student who can be compared with this one comes ahead of them.
 pub spec fn place_of(student: Student, students: [Student]) -> Int {
   1 + students.count(

@@ -1,11 +1,13 @@
 // Words the replies that come from a fit. A reply is any number of lines of data, and then one that
 // begins with OK.
 import ./board { Published }
-import ./fits { Fit, Point }
+import ./chains { are_joined }
+import ./fits { Fit, Point, Student }
 import ./fitting { Progress }
-import ./games { GameId, Name }
+import ./games { Game, GameId, Name }
 import ./handicap
 import ./matches
+import ./ranking { place_of }
 import ./rejection { Rejection }
 import ./state { Revision }
 
@@ -19,6 +21,17 @@ pub fn summary(published: Published) -> Text {
 }
 
 pub fn suggestion(published: Published, first: Name, second: Name) -> Text {
+  claim succeeds
+    == (published.fit.find(first) is not none and published.fit.find(second) is not none)
+
+  // **The reply is `incomparable` exactly when no chain of games joins the two.**
+  claim every played: List<Game> {
+    if succeeds and published.fit.is_of(played) {
+      (result == "OK fit={published.revision} incomparable\n")
+        == not are_joined(played, first, second)
+    }
+  }
+
   Published { revision, fit } = published
   it = matches.suggest(fit.student(first), fit.student(second))
     else return "OK fit={revision} incomparable\n"
@@ -61,13 +74,58 @@ pub fn ranking_without<E>(published: Published, id: GameId, other: Fit, emit: fn
 }
 
 fn emit_groups<E>(fit: Fit, more_fields: fn(Str) -> Text, emit: fn(Str) fails E) fails E {
+  // **A heading counts the students of its group,** and all the others as incomparable.
+  claim before group_line(number, size, others) {
+    size == fit.students.count(student => is_under(fit, number, student))
+      and size + others == fit.students.size
+  }
+
+  // **A student is listed under their own group's heading, with their place in that group.**
+  claim before rank_line(place, student, _) {
+    place == place_of(student, fit.students)
+      and last group_line(number, _, _) returned _
+      and is_under(fit, number, student)
+  }
+
+  // Each is listed once.
+  claim before rank_line(_, student, _) { not is_listed(student) }
+  claim if succeeds {
+    every student in fit.students { is_listed(student) }
+  }
+
   for i, group in fit.ranking.groups {
-    others = fit.students.size - group.size
-    emit("GROUP number={i + 1} students={group.size} incomparable={others}\n")
-    for at in group {
+    invariant every other, student in fit.students {
+      is_listed(student) == fit.ranking.has_before(other, i, 0)
+    }
+
+    emit(group_line(i + 1, group.size, fit.students.size - group.size))
+    for done, at in group {
+      invariant every other, student in fit.students {
+        is_listed(student) == fit.ranking.has_before(other, i, done)
+      }
+
+      proof fit.ranking.lists_once(fit.students, i, done)
       student = fit.students[at]
-      fields = point_fields(student.latest()) + more_fields(student.name)
-      emit("RANK place={fit.ranking.places[at]} name={student.name} {fields}\n")
+      emit(rank_line(fit.ranking.places[at], student, more_fields(student.name)))
     }
   }
+}
+
+spec fn is_listed(student: Student) -> Bool {
+  any rank_line(_, listed, _) returned _ { listed.name == student.name }
+}
+
+// Whether the student can be compared with the first who is listed under that heading.
+spec fn is_under(fit: Fit, number: Int, student: Student) -> Bool {
+  group = fit.ranking.groups.get(number - 1) else return false
+  first = group.first() else return false
+  fit.students.get(first)?.group == student.group
+}
+
+fn group_line(number: Int, size: Int, others: Int) -> Text {
+  "GROUP number={number} students={size} incomparable={others}\n"
+}
+
+fn rank_line(place: Int, student: Student, more_fields: Str) -> Text {
+  "RANK place={place} name={student.name} {point_fields(student.latest())}{more_fields}\n"
 }

@@ -51,3 +51,13 @@ proof fn place_in_group(group: [Size], students: [Student], at: Int) {
     == 1 + group.count(i => rating_at(students, i) > rating_of(student))
   prove group[at..].count(i => rating_at(students, i) > rating_of(student)) == 0
 }
+
+pub proof fn Ranking.lists_once(self, students: [Student], group: Int, done: Int) {
+  require @is_of(students), 0 <= group < @groups.size, 0 <= done < @groups[group].size
+
+  claim not @has_before(@groups[group][done], group, done)
+
+  prove every listed in @groups {
+    every i in listed { label_at(students, i) == label_at(students, listed[0]) }
+  }
+}
