@@ -20,6 +20,15 @@ pub fn suggest(first: Student, second: Student) -> Match? {
       and (lead >= 0 or (it.black == first.name and it.white == second.name))
   }
 
+  // Between equals, the first by name takes Black.
+  claim if result is some(it) and lead == 0 {
+    if first.name < second.name {
+      it.black == first.name and it.white == second.name
+    } else {
+      it.black == second.name and it.white == first.name
+    }
+  }
+
   if first.group != second.group { return none }
 
   // Names break a tie, so that it doesn't matter which student is named first.

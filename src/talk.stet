@@ -67,8 +67,28 @@ fn respond(
   teachers: config.Tokens,
   request: protocol.Request,
 ) {
-  // Only a teacher can change what's saved.
-  claim if not old session.is_teacher { saved_state.Database.change never called }
+  // Only a teacher can change what's saved, or start a calculation.
+  claim if not old session.is_teacher {
+    saved_state.Database.change never called
+      and Board.want never called
+      and fitting.run_saved never called
+  }
+
+  claim if session.is_teacher and not old session.is_teacher {
+    auth_throttle.verify_token_text returned :valid(_)
+  }
+
+  // **An answer comes from one fit.**
+  claim Board.latest.calls.size <= 1
+
+  // **A suggestion, a curve or a ranking neither starts a fit nor waits for one.**
+  claim if request is :suggest(_, _) | :curve(_) | :ranking {
+    Board.news never called
+      and Board.want never called
+      and fitting.run_saved never called
+      and slots.run_when_free never called
+      and saved_state.Database.change never called
+  }
 
   if request.needs_teacher() and not session.is_teacher { fail Rejection.teachers_only }
   match request {
@@ -97,6 +117,12 @@ fn respond(
 
 // Returns once the game is on disk.
 fn record(id: GameId, game: Game) -> state.Receipt {
+  claim if succeeds {
+    any saved_state.Database<State>.change<state.Receipt>(_, _, _) returned receipt {
+      receipt == result
+    }
+  }
+
   if game.is_in_future(Clock.now()) { fail Rejection.future_date }
   database.change(rules.no_caller(), (state, _) => state.record(id, game))
 }
