@@ -23,5 +23,5 @@
 - Groups are listed from the largest, and then by their first name. Their numbers can change from one fit to the next.
 - A suggestion never allows a draw. It uses komi for gaps between stones and beyond the ninth. A gap over 2,000 gets the largest handicap, and `black_wins` then shows that the game isn't even.
 - A FIT that arrives during an older fit shows that one's progress first, and then its own.
-- Two WITHOUT calls run at a time. Others wait up to a minute, and then get `ERR busy`. One ends if its caller leaves.
+- Two WITHOUT calls run at a time. Others wait up to a minute, and then get `ERR busy`. One ends if its caller leaves, or reads nothing for a minute. A shutdown gives those who wait `ERR stopping`.
 - A connection that's idle for five minutes is closed.

@@ -262,6 +262,145 @@ test "voiding a disputed game gives the ranking that was shown without it" {
   })
 }
 
+// ## Turns for disputes
+
+// Sends bytes, and returns what has arrived by the first pause.
+fn peek(connection: Str, bytes: Str, timeout: Duration) -> Text {
+  write_bytes(connection, bytes, timeout).bytes().utf8_lossy()
+}
+
+fn sign_in(connection: Str) { expect ask(connection, "AUTH {token}") == "OK teacher=sato" }
+
+// Their ranking is longer than the 64 KB that a connection holds unread.
+fn enter_large_academy() {
+  games = List.filled_by(300, i => {
+    "GAME g{i} 2020-03-01 b{i.zero_pad(31)} w{i.zero_pad(31)} 0 6.5 black\n"
+  })
+
+  sign_in("teacher")
+  all_recorded = "OK recorded\n".repeat(games.size)
+  reply =
+    write_bytes_until("teacher", games.join(""), 30s, it => it.bytes().size >= all_recorded.size)
+  expect reply.bytes() == all_recorded
+}
+
+// Each of these callers takes a turn, and keeps it by not reading its ranking. A slow FIT goes
+// first, so that the test has stopped reading before the WITHOUT begins.
+fn take_turns(connections: [Text]) {
+  enter_large_academy()
+  for connection in connections { sign_in(connection) }
+
+  set_disk_fault(:slow(2s))
+  for connection in connections {
+    expect last_line(peek(connection, "FIT\nWITHOUT g0\n", 1s)).starts_with("PROGRESS")
+  }
+
+  wait(3s)
+  set_disk_fault(:ok)
+}
+
+fn wait_in_line(connection: Str) {
+  sign_in(connection)
+  expect peek(connection, "WITHOUT g1\n", 1s) == ""
+}
+
+// The last line of the reply that's on its way, or nothing if none comes in that time.
+fn outcome(connection: Str, timeout: Duration) -> Text {
+  reply = write_bytes_until(connection, "", timeout, it => is_whole(it.bytes().utf8_lossy()))
+  last_line(reply.bytes().utf8_lossy())
+}
+
+const without_g1 = "OK fit=300 without=g1 games=299 students=598"
+
+test "one dispute doesn't hold up a second" {
+  with_server(() => {
+    take_turns(["first"])
+    expect last_line(send("second", "WITHOUT g1")) == without_g1
+  })
+}
+
+test "a third dispute waits until a caller leaves, or has read its answer" {
+  does_leave = each(true, false)
+  with_server(() => {
+    take_turns(["first", "second"])
+    wait_in_line("third")
+    expect outcome("third", 10s) == ""
+    if does_leave {
+      close("first")
+    } else {
+      expect outcome("first", 1s) == "OK fit=300 without=g0 games=299 students=598"
+    }
+
+    expect outcome("third", 1s) == without_g1
+  })
+}
+
+test "callers who leave the line don't keep the turns that they're given" {
+  with_server(() => {
+    take_turns(["first", "second"])
+    for leaver in ["third", "fourth"] {
+      wait_in_line(leaver)
+      close(leaver)
+    }
+
+    wait_in_line("fifth")
+    close("first")
+    expect outcome("fifth", 1s) == without_g1
+  })
+}
+
+test "a caller who stops reading loses its turn after a minute" {
+  with_server(() => {
+    take_turns(["first", "second"])
+    wait(30s)
+    wait_in_line("third")
+    expect outcome("third", 25s) == ""
+    expect outcome("third", 5s) == without_g1
+    expect write_bytes("first", "", 1s).is_closed()
+  })
+}
+
+test "a dispute that gets no turn in a minute is refused, and can be asked again" {
+  with_server(() => {
+    take_turns(["first", "second"])
+    wait(10s)
+
+    // These take over when the first two are cut off, and don't read either.
+    wait_in_line("third")
+    wait_in_line("fourth")
+    wait_in_line("fifth")
+    expect outcome("fifth", 58s) == ""
+    expect outcome("fifth", 2s) == "ERR busy"
+
+    close("third")
+    expect last_line(ask("fifth", "WITHOUT g1")) == without_g1
+  })
+}
+
+test "disputes hold up no other call, and one that waits keeps to the fit that it asked about" {
+  with_server(() => {
+    take_turns(["first", "second"])
+    wait_in_line("third")
+    enter(["late 2020-03-01 ann bo 0 6.5 black"])
+    expect send("teacher", "VOID g2") == "OK voided"
+    expect last_line(send("teacher", "FIT")) == "OK fit=302 games=300 students=600"
+    expect ask("student", "SUGGEST ann bo").starts_with("OK fit=302 black=bo ")
+    close("first")
+    expect outcome("third", 1s) == without_g1
+  })
+}
+
+test "a shutdown tells a caller who is waiting for a turn" {
+  with_server(() => {
+    take_turns(["first", "second"])
+    wait_in_line("third")
+    since = checkpoint()
+    send_sigterm()
+    expect peek("third", "", 1s) == "ERR stopping\n"
+    expect since.exit_codes() == [0]
+  })
+}
+
 // ## Fits that are slow, or cut short
 
 test "after a power failure, answers come from the same fit as before" {

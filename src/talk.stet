@@ -176,7 +176,10 @@ fn rank_without(edit connection: listener.Connection, id: GameId) {
     }) else fail listener.EndReason.aborted
 
     stream(edit connection, emit => replies.ranking_without(published, id, other, emit))
-  }) else fail Rejection.busy
+  }) else {
+    give_way_to_shutdown(edit connection)  // A shutdown also ends the wait.
+    fail Rejection.busy
+  }
 }
 
 fn dispute_slots() -> Int? {
