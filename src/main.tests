@@ -1,8 +1,8 @@
 // These tests run the real main on a simulated network, disk and clock.
 import tasks
 import server/scenarios {
-  checkpoint, close, wait, power_loss, send_sigterm, set_disk_fault, start, write_bytes,
-  write_bytes_until,
+  checkpoint, close, count_writes_containing, move_clock, wait, power_loss, send_sigterm,
+  set_disk_fault, start, write_bytes, write_bytes_until,
 }
 
 with scenarios
@@ -49,10 +49,35 @@ test "a game can't be dated in the future" {
   })
 }
 
+test "a game can be dated on a day as soon as that day has begun anywhere" {
+  with_server(() => {
+    // It's just after 09:00 UTC, and tomorrow begins in Kiribati at 10:00.
+    tomorrow = "GAME g1 2027-03-02 ann bo 0 6.5 black"
+    move_clock(55m)
+    expect send("a", tomorrow) == "ERR future_date"
+    move_clock(5m)
+    expect send("a", tomorrow) == "OK recorded"
+  })
+}
+
 test "when teachers send the same game at once, only one records it" {
   with_server(() => {
     replies = simulate(only: [], () => tasks.map_index(3, i => send("teacher-{i}", ann_beats_bo)))
     expect replies.sorted() == ["OK duplicate", "OK duplicate", "OK recorded"]
+  })
+}
+
+test "when teachers give one id to different games at once, only the confirmed one counts" {
+  with_server(() => {
+    replies = simulate(only: [], () => tasks.map_index(3, i => {
+      send("teacher-{i}", "GAME g1 2020-03-01 ann s{i} 0 6.5 black")
+    }))
+
+    expect replies.sorted() == ["ERR conflict", "ERR conflict", "OK recorded"]
+    expect last_line(send("a", "FIT")) == "OK fit=1 games=1 students=2"
+    for i, reply in replies {
+      expect (send("a", "CURVE s{i}") == "ERR unrated") == (reply == "ERR conflict")
+    }
   })
 }
 
@@ -72,6 +97,20 @@ test "whatever fails, a confirmed game is kept" {
     start([])
     retry = send("second", ann_beats_bo)
     expect retry == "OK duplicate" or (retry == "OK recorded" and reply != "OK recorded")
+  })
+}
+
+test "whatever fails, a confirmed VOID is kept, and one that's sent again counts once" {
+  with_server(() => {
+    enter(small_academy[..2])
+    reply = simulate(() => send("first", "VOID g1"))
+    power_loss()
+    start([])
+    kept = last_line(send("second", "FIT"))
+    voided = "OK fit=3 games=1 students=2"
+    expect kept == voided or (kept == "OK fit=2 games=2 students=2" and reply != "OK voided")
+    expect send("second", "VOID g1") == "OK voided"
+    expect last_line(send("second", "FIT")) == voided
   })
 }
 
@@ -494,6 +533,67 @@ test "a line that isn't a command closes the connection, and the lines after it 
     expect reply.is_closed()
     expect send("a", "x".repeat(300)) == "ERR too_long"
     expect send("b", ann_beats_bo) == "OK recorded"
+  })
+}
+
+test "a connection is closed after five idle minutes, and each request starts them again" {
+  with_server(() => {
+    for _ in 0..2 {
+      expect ask("a", "RANKING") == "OK fit=0 games=0 students=0"
+      wait(295s)
+      expect not write_bytes("a", "", 1s).is_closed()
+    }
+
+    reply = write_bytes("a", "", 10s)
+    expect reply.is_closed() and reply.bytes().is_empty()
+  })
+}
+
+test "a request that's cut off isn't run" {
+  does_leave = each(true, false)
+  with_server(() => {
+    sign_in("a")
+    expect peek("a", ann_beats_bo, 1s) == ""
+    if does_leave { close("a") } else { expect write_bytes("a", "", 31s).is_closed() }
+    expect send("b", ann_beats_bo) == "OK recorded"
+  })
+}
+
+test "signing in lasts for one connection, and wrong tokens don't lock a teacher out" {
+  with_server(() => {
+    sign_in("a")
+    close("a")
+    expect ask("a", ann_beats_bo) == "ERR teachers_only"
+
+    for i in 0..40 {
+      expect ask("guesser-{i}", "AUTH guess-{i}") == "ERR bad_token"
+    }
+
+    expect ask("guesser-39", ann_beats_bo) == "ERR teachers_only"
+    expect send("teacher", ann_beats_bo) == "OK recorded"
+  })
+}
+
+test "a token is never sent back, logged or saved" {
+  with_server(() => {
+    since = checkpoint()
+    fit_small_academy()
+    for i, line in [
+      "AUTH {token}x",
+      "AUTH {token} x",
+      "auth {token}",
+      "{token}",
+      "AUTH {token.repeat(10)}",
+    ] {
+      expect not ask("slip-{i}", line).contains(token)
+    }
+
+    set_disk_fault(:full)
+    expect send("a", "VOID g1") == "ERR down"
+    expect since.places_reached(token).is_empty() and count_writes_containing(token) == 0
+
+    // The same searches do find what's there.
+    expect since.places_reached("can't save") == [:log] and count_writes_containing("eve") > 0
   })
 }
 
