@@ -4,6 +4,10 @@ import server/scenarios {
   checkpoint, close, count_writes_containing, move_clock, wait, power_loss, send_sigterm,
   set_disk_fault, start, write_bytes, write_bytes_until,
 }
+import ./games { Game, Winner }
+import ./handicap { Handicap }
+import ./plain { Standing }
+import ./samples
 
 with scenarios
 
@@ -605,5 +609,173 @@ test "a shutdown doesn't wait for an idle client" {
     expect since.exit_codes() == [0]
     elapsed_ms = checkpoint().at - since.at
     expect elapsed_ms < 1000
+  })
+}
+
+// ## The whole server, against a plain list of games
+
+// There are few ids and students, so that ids are sent again, and groups join and split.
+type Id = Int where 0 <= it < 10
+type Pupil = Int where 0 <= it < 6
+type Few = Int where 0 <= it < 3
+data Result { id: Id, day: Few, black: Pupil, white: Pupil, stones: Few, winner: Winner }
+type Results = List<Result> where it.size <= 5
+type Action = enter(Results) | void(Id) | fit | without(Id) | crash
+type Actions = List<Action> where it.size <= 12
+
+data Academy {
+  games: Map<Id, Game> = Map(),
+  voided: Set<Id> = Set(),
+  fit: Int = 0,
+  fitted: List<(Id, Game)> = [],
+}
+
+fn Academy.enter(edit self, result: Result) {
+  (day, black, white) = (samples.day(30 * result.day), "s{result.black}", "s{result.white}")
+  reply =
+    send("a", "GAME g{result.id} {day} {black} {white} {result.stones} 6.5 {result.winner.name}")
+
+  if black == white {
+    expect reply == "ERR same_student"
+    return
+  }
+
+  handicap = Handicap { stones: result.stones, komi: 13 }
+  game = Game { day, black, white, handicap, winner: result.winner }
+  if @games.get(result.id) is some(known) {
+    expect reply == if known == game { "OK duplicate" } else { "ERR conflict" }
+  } else {
+    expect reply == "OK recorded"
+    @games[result.id] = game
+  }
+}
+
+fn Academy.void(edit self, id: Id) {
+  expect send("a", "VOID g{id}") == if @games.has(id) { "OK voided" } else { "ERR unknown_game" }
+  if @games.has(id) { _ = @voided.add(id) }
+}
+
+fn Academy.refit(edit self) {
+  @fit = @games.size + @voided.size
+  @fitted = @games.map((id, game) => (id, game)).filter(it => not @voided.has(it.0))
+  expect last_line(send("a", "FIT")).starts_with("OK fit={@fit} games={@fitted.size} ")
+}
+
+fn field(line: Str, name: Str) -> Text {
+  rest = line.cut_text(" {name}=").1 else panic("there's no {name} in {line}")
+  rest.cut(' ').0
+}
+
+fn number_in(line: Str, name: Str) -> Int {
+  field(line, name).to_int() else panic("{name} isn't a number in {line}")
+}
+
+// Rounding accounts for 0.5, and the solver's tolerance for the rest.
+fn checked_standing(line: Str, rated: plain.Rated) -> Standing {
+  (rating, uncertainty) = (number_in(line, "rating"), number_in(line, "uncertainty"))
+  expect (F64(rating) - rated.rating).abs() <= 0.51
+  expect (F64(uncertainty) - rated.uncertainty).abs() <= 0.51
+  Standing { name: rated.name, rating, uncertainty, day: rated.day }
+}
+
+// Each student's numbers in a ranking, once they've been checked against a plain fit.
+fn checked_standings(reply: Str, played: [Game]) -> List<Standing> {
+  plain.fit(played).chunks_by(it => it.name[..]).map(curve => {
+    line = reply.lines().first_where(it => it.contains(" name={curve[0].name} ")) else ""
+    checked_standing(line, curve[curve.size - 1])
+  })
+}
+
+fn Academy.check_ranking(self) -> List<Standing> {
+  (reply, played) = (ask("a", "RANKING"), @fitted.map(it => it.1))
+  shown = checked_standings(reply, played)
+  var lines = plain.ranking(played, shown, _ => "")
+  lines.push("OK fit={@fit} games={played.size} students={shown.size}")
+  expect reply == lines.join("\n")
+  shown
+}
+
+fn Academy.check_without(self, id: Id) {
+  reply = send("a", "WITHOUT g{id}")
+  if not @fitted.any(it => it.0 == id) {
+    expect reply == if @games.has(id) { "ERR not_in_fit" } else { "ERR unknown_game" }
+    return
+  }
+
+  (played, rest) = (@fitted.map(it => it.1), @fitted.filter(it => it.0 != id).map(it => it.1))
+  (before, shown) = (@check_ranking(), checked_standings(reply, rest))
+  var lines = plain.ranking(rest, shown, name => {
+    was = before.first_where(it => it.name == name) else panic("{name} is new")
+    " was_place={plain.place(played, before, was)} was_rating={was.rating}"
+  })
+
+  for was in before {
+    if not shown.any(it => it.name == was.name) { lines.push("UNRATED name={was.name}") }
+  }
+
+  lines.push("OK fit={@fit} without=g{id} games={rest.size} students={shown.size}")
+  expect reply.lines().filter(it => not it.starts_with("PROGRESS ")).join("\n") == lines.join("\n")
+}
+
+fn Academy.check_curves(self) {
+  for curve in plain.fit(@fitted.map(it => it.1)).chunks_by(it => it.name[..]) {
+    reply = ask("a", "CURVE {curve[0].name}")
+    lines = reply.lines()
+    expect lines[curve.size..] == ["OK fit={@fit} points={curve.size}"]
+    for i, rated in curve {
+      expect lines[i].ends_with(" date={checked_standing(lines[i], rated).day}")
+    }
+  }
+}
+
+// Komi goes by whole points, so a handicap may be off by half of one, which is a 26th of a stone.
+fn check_is_even(reply: Str, gap: Int) {
+  komi = field(reply, "komi").to_float() else panic("there's no komi in {reply}")
+  stones = F64(max(number_in(reply, "stones"), 1) - 1) + (6.5 - komi) / 13.0
+  lead = 100.0 * stones - F64(gap)
+  expect lead.abs() <= 100.0 / 26.0 + 1e-9
+  chance = 1.0 / (1.0 + F64(10).pow(-lead / 400.0))
+  expect reply.ends_with(" gap={gap} black_wins={chance.to_fixed(2)}")
+}
+
+fn Academy.check_suggestions(self) {
+  shown = @check_ranking().sorted_by(it => (it.rating, it.name[..]))
+  for i, white in shown {
+    names = plain.circle(@fitted.map(it => it.1), white.name)
+    for black in shown[..i] {
+      reply = ask("a", "SUGGEST {white.name} {black.name}")
+      if names.has(black.name) {
+        expect reply.starts_with("OK fit={@fit} black={black.name} white={white.name} ")
+        check_is_even(reply, gap: white.rating - black.rating)
+      } else {
+        expect reply == "OK fit={@fit} incomparable"
+      }
+    }
+  }
+}
+
+test "every reply agrees with a plain list of games" (first: Results, actions: Actions) {
+  with_server(() => {
+    var academy = Academy {}
+    for action in [Action.enter(first), :fit] + actions + [:fit] {
+      match action {
+        :enter(results) => for result in results { academy.enter(result) }
+        :void(id) => academy.void(id)
+        :fit => academy.refit()
+        :without(id) => academy.check_without(id)
+        :crash => {
+          power_loss()
+          start([])
+          close("a")
+        }
+      }
+
+      _ = academy.check_ranking()
+    }
+
+    for (id, _) in academy.fitted { academy.check_without(id) }
+
+    academy.check_curves()
+    academy.check_suggestions()
   })
 }

@@ -90,3 +90,44 @@ fn solve(take matrix: List<List<F64>>, take right: List<F64>) -> List<F64> {
 
   List.filled_by(right.size, i => right[i] / matrix[i][i])
 }
+
+// The names of those whom a chain of games joins to this student, in order.
+pub fn circle(played: [Game], name: Str) -> List<Text> {
+  var names: List<Text> = [name]
+  for _ in played {
+    for game in played {
+      if names.has(game.black) { names.push_unique(game.white) }
+      if names.has(game.white) { names.push_unique(game.black) }
+    }
+  }
+
+  names.sorted()
+}
+
+pub data Standing { name: Text, rating: Int, uncertainty: Int, day: time.Date }
+
+pub fn place(played: [Game], standings: [Standing], student: Standing) -> Int {
+  names = circle(played, student.name)
+  1 + standings.count(other => names.has(other.name) and other.rating > student.rating)
+}
+
+// The GROUP and RANK lines for these students.
+pub fn ranking(played: [Game], standings: [Standing], more: fn(Str) -> Text) -> List<Text> {
+  var circles = List<List<Text>>(), lines = List<Text>()
+  for student in standings { circles.push_unique(circle(played, student.name)) }
+
+  circles.sort_by(names => (-names.size, names[0][..]))
+  for i, names in circles {
+    others = standings.size - names.size
+    lines.push("GROUP number={i + 1} students={names.size} incomparable={others}")
+    members = standings.filter(it => names.has(it.name))
+    for it in members.sorted_by(it => (-it.rating, it.name[..])) {
+      lines.push(
+        "RANK place={place(played, standings, it)} name={it.name} rating={it.rating}"
+          + " uncertainty={it.uncertainty} date={it.day}{more(it.name)}"
+      )
+    }
+  }
+
+  lines
+}
