@@ -6,42 +6,17 @@ against the strengths that the games were drawn from, and kills and restarts the
 PROGRAM and PORT have to be set, and the current folder has to be empty.
 """
 import datetime
-import os
 import random
-import socket
 import statistics
-import subprocess
 import sys
 import time
 from concurrent.futures import ThreadPoolExecutor
 
+sys.dont_write_bytecode = True
+from server import MAX_GAMES, Client, start_server
+
 GAMES, STUDENTS, DAYS = [int(n) for n in sys.argv[1:]] + [100_000, 200, 730][len(sys.argv) - 1:]
-MAX_GAMES = 1_000_000
 CONNECTIONS = 200
-PORT = int(os.environ["PORT"])
-TOKEN = "a-token-of-more-than-16-bytes"
-
-
-class Client:
-    def __init__(self):
-        self.socket = socket.create_connection(("127.0.0.1", PORT), timeout=600)
-        self.lines = self.socket.makefile("r")
-        assert self.call(f"AUTH {TOKEN}") == ["OK teacher=sato"]
-
-    def send(self, requests):
-        self.socket.sendall("".join(f"{request}\n" for request in requests).encode())
-
-    def reply(self):
-        lines = []
-        while not lines or not lines[-1].startswith(("OK", "ERR")):
-            line = self.lines.readline()
-            assert line, f"the server closed the connection after {lines[-3:]}"
-            lines.append(line.rstrip("\n"))
-        return lines
-
-    def call(self, request):
-        self.send([request])
-        return self.reply()
 
 
 def fields(line):
@@ -53,16 +28,6 @@ def timed(label, work):
     result = work()
     print(f"{label}: {time.monotonic() - began:.2f} s", flush=True)
     return result
-
-
-def start_server():
-    server = subprocess.Popen(
-        [os.environ["PROGRAM"], "--listen", f"127.0.0.1:{PORT}"],
-        env={**os.environ, "TEACHERS": f"sato:{TOKEN}"},
-        stdout=subprocess.PIPE,
-    )
-    assert server.stdout.readline().startswith(b"listening on")
-    return server
 
 
 rng = random.Random(1)

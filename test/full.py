@@ -1,0 +1,70 @@
+#!/usr/bin/env python3
+"""Fills the built server to its limit of a million games, with teachers racing for the last places.
+
+PROGRAM and PORT have to be set, and the current folder has to be empty.
+"""
+import sys
+from concurrent.futures import ThreadPoolExecutor
+
+sys.dont_write_bytecode = True
+from server import MAX_GAMES, Client, start_server
+
+CONNECTIONS = 200
+SENT = MAX_GAMES + 1000
+
+
+def game(number, winner="black"):
+    return f"GAME g{number} 2020-03-01 ann bo 0 6.5 {winner}"
+
+
+def enter(numbers):
+    """Returns the numbers of the games that there was no room for."""
+    client, refused = Client(), []
+    for at in range(0, len(numbers), 100):
+        batch = numbers[at:at + 100]
+        client.send(game(number) for number in batch)
+        for number in batch:
+            reply = client.reply()
+            if reply != ["OK recorded"]:
+                assert reply == ["ERR full"], reply
+                refused.append(number)
+    return refused
+
+
+def run(servers):
+    servers.append(start_server())
+    with ThreadPoolExecutor(CONNECTIONS) as pool:
+        shares = [range(i, SENT, CONNECTIONS) for i in range(CONNECTIONS)]
+        refused = sum(pool.map(enter, shares), [])
+    assert len(refused) == SENT - MAX_GAMES, len(refused)
+
+    # All but a new game still works, and a refused one has left no trace.
+    client = Client()
+    assert client.call(game(0)) == ["OK duplicate"]
+    assert client.call(game(0, "white")) == ["ERR conflict"]
+    assert client.call(f"VOID g{refused[0]}") == ["ERR unknown_game"]
+    assert client.call("VOID g0") == ["OK voided"]
+    assert client.call(game(refused[0])) == ["ERR full"]
+    fit = f"OK fit={MAX_GAMES + 1} games={MAX_GAMES - 1} students=2"
+    assert client.call("FIT")[-1] == fit
+
+    # Ann has never lost, and her rating is still an ordinary number.
+    ranking = client.call("RANKING")
+    assert ranking[1].startswith("RANK place=1 name=ann rating=2"), ranking
+    without = f"OK fit={MAX_GAMES + 1} without=g1 games={MAX_GAMES - 2} students=2"
+    assert client.call("WITHOUT g1")[-1] == without
+
+    servers[-1].kill()
+    servers[-1].wait()
+    servers.append(start_server())
+    client = Client()
+    assert client.call("RANKING") == ranking
+    assert client.call(game(refused[0])) == ["ERR full"]
+
+
+started = []
+try:
+    run(started)
+finally:
+    for process in started:
+        process.kill()
