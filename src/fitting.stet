@@ -24,9 +24,17 @@ pub fn run_saved<E>(
   }
 
   saved = database.state()
-  played = try cores.compute(() => Frozen.of(saved.games_at(revision, left_out)))
-  prove identical(played.value, saved.games_at(revision, left_out))
+  played = try read_games(saved, revision, left_out)
   run(played, report)
+}
+
+fn read_games(saved: Frozen<State>, revision: Revision, left_out: GameId?) -> Frozen<List<Game>>? {
+  claim if result is some(played) {
+    saved.games_at(revision, left_out) returns _
+      and identical(played.value, saved.games_at(revision, left_out))
+  }
+
+  cores.compute(() => Frozen.of(saved.games_at(revision, left_out)))
 }
 
 // Reports its progress as it starts, and after each round. Returns none if it's canceled.
@@ -78,7 +86,9 @@ fn improve(model: Frozen<Model>, last: Frozen<solver.Estimate>) -> Frozen<solver
 
 // Whether this is the one fit that those games have.
 pub spec fn is_fit_of(fit: Fit, played: [Game]) -> Bool {
-  fit.is_of(played)
+  opaque
+  played.size <= 1 << 48  // which any real list is
+    and fit.is_of(played)
     and History.of_games(played) returns _
     and fit_at_once(History.of_games(played)) returns _
     and identical(fit, fit_at_once(History.of_games(played)))

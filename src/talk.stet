@@ -155,6 +155,11 @@ fn rank_without(edit connection: listener.Connection, id: GameId) {
   claim saved_state.Database.change never called
   claim Board.publish never called
 
+  // It works no further once it finds that its caller has gone.
+  claim before fitting.improve(_, _) {
+    listener.Connection.send never failed and listener.Connection.flush never failed
+  }
+
   // What it shows is a fit of the published revision's games, without that one.
   claim before replies.ranking_without(shown, named, other, _) {
     named == id
