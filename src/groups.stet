@@ -73,10 +73,6 @@ pub proof fn labels_follow_names(labels: [Size], links: [Link], names: [Name], p
     link_is_chain(links, at)
   }
 
-  prove every game in played {
-    label_of(labels, names, game.black) == label_of(labels, names, game.white)
-  }
-
   prove every a in 0..names.size {
     every b in 0..names.size {
       (labels[a] == labels[b]) == are_joined(played, names[a], names[b])
@@ -118,6 +114,8 @@ proof fn chain_was_played(links: [Link], names: [Name], played: [Game], a: Int, 
     chains.joins_across(played, names[a], names[last.black], names[last.white], names[b])
     chain_was_played(rest, names, played, a, last.white)
     chain_was_played(rest, names, played, last.black, b)
+
+    // The chain may cross the last link in the other direction too.
     chains.joins_across(played, names[a], names[last.white], names[last.black], names[b])
   } else {
     chains.joins_self(played, names[a])

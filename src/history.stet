@@ -200,14 +200,6 @@ pub fn History.group_labels(self) -> List<Size> {
   prove every played: List<Game> {
     if @has_games(played) { @is_grouped_by(labels, played) }
   } by {
-    prove every at, pairing in @pairings {
-      every game in played {
-        if @is_pairing(pairing, game) {
-          names.get(links[at].black) == game.black and names.get(links[at].white) == game.white
-        }
-      }
-    }
-
     groups.labels_follow_names(labels, links, names, played)
   }
 

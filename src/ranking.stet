@@ -91,7 +91,6 @@ pub fn rank(students: [Student]) -> Ranking {
 
   var places = List<Size>.filled(students.size, 0)
   for done, group in groups {
-    invariant places.size == students.size
     invariant every earlier in groups[..done] {
       every i in earlier { places[i] == place_of(students[i], students) }
     }
@@ -112,7 +111,6 @@ fn in_order(students: [Student]) -> List<Size> {
   claim is_in_order(result, students)
 
   var order = List.filled_by(students.size, i => Size(i))
-  prove order == positions(students)
   order.sort_by(i => (students[i].group, -Int(students[i].latest().rating)))
   order
 }
@@ -123,7 +121,6 @@ fn split(order: [Size], students: [Student]) -> List<List<Size>> {
   claim are_groups_of(result, students)
 
   groups = order.chunks_by(i => students[i].group).map(group => copy group)
-  prove identical(order.map(i => students[i].group), order.map(i => label_at(students, i)))
   prove groups == order.chunks_by(i => label_at(students, i))
   proof runs_of_sorted(order, i => label_at(students, i))
   prove every group in groups { is_group_of(group, students) } by {
@@ -133,10 +130,8 @@ fn split(order: [Size], students: [Student]) -> List<List<Size>> {
       i => label_at(students, i) == label,
       (i, j) => is_ahead(students, i, j),
     )
-    permutation_filter(order, positions(students), i => label_at(students, i) == label)
   }
 
-  prove every i in 0..students.size { positions(students)[i] == i and order.has(Size(i)) }
   groups
 }
 

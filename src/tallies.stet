@@ -106,11 +106,7 @@ fn add_up(results: [(Fixture, Halves)]) -> List<Tally> {
   }
 
   var tallies = List<Tally>()
-  for at, (fixture, halves) in results {
-    invariant every other: Fixture {
-      games_in(tallies, other) == results[..at].count(each => each.0 == other)
-    }
-
+  for (fixture, halves) in results {
     if tallies.is_empty() or tallies[tallies.size - 1].fixture != fixture {
       tallies.push(Tally { fixture, games: 0, black_halves: 0 })
     }
