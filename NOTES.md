@@ -13,6 +13,7 @@
 5. Every rating is finite, even for a student who has never lost.
 6. A suggested handicap never gives the head start to the stronger student, and makes the game as even as it can be without allowing a draw.
 7. Asking about a disputed game changes nothing, and shows the ranking as if that game had never been entered.
+8. The saved fit is never older than the last one, or ahead of the games.
 
 ## Other rules
 - A student exists from their first game. There's no enrollment, so a mistyped name is a new student until that game is voided.
@@ -24,4 +25,4 @@
 - A suggestion never allows a draw. It uses komi for gaps between stones and beyond the ninth. A gap over 2,000 gets the largest handicap, and `black_wins` then shows that the game isn't even.
 - A FIT that arrives during an older fit shows that one's progress first, and then its own.
 - Two WITHOUT calls run at a time. Others wait up to a minute, and then get `ERR busy`. One ends if its caller leaves, or reads nothing for a minute. A shutdown gives those who wait `ERR stopping`.
-- A connection that's idle for five minutes is closed.
+- A connection that's idle for five minutes is closed, and so is one that takes over 30 seconds to finish a line. A line that's cut off isn't run.

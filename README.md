@@ -57,7 +57,7 @@ A request is one line of at most 256 bytes. Its reply is any number of lines of 
 | `RANKING` | anyone | Lists each `GROUP` of comparable students, by their latest ratings. `incomparable` counts the students outside it. |
 
 - An id or a name is 1 to 32 of `a-z`, `0-9`, `-`, `_` and `.`. Stones go from 0 to 9, and komi from -150 to 150 in halves. The winner is `black`, `white` or `draw`.
-- `fit=N` names the fit that an answer came from. N is how many games had been recorded or voided when it began. New games change no answer until the next `FIT`.
+- `fit=N` names the fit that an answer came from. N is its *revision*, which is how many games had been recorded or voided when it began. New games change no answer until the next `FIT`.
 - src/rejection.stet lists the words that follow `ERR`. After `unknown_command`, `bad_token`, `too_long`, `stopping` or `down`, the server closes the connection. `down` means that a write may not have been saved. It's always safe to send a request again.
 
 ## The model
@@ -70,20 +70,31 @@ This is Whole-History Rating, on Elo's scale, where a lead of 400 points gives o
 The server holds a million games. With that many, from 2,000 students over ten years, a fit took 12 s on a four-core machine, and no suggestion waited over 20 ms beside it. Startup makes the last fit again before it listens, so it takes about as long.
 
 ## How sure is it?
-**Proved**
-- Sending a game again adds nothing, a saved game is never changed or removed, and a new one is always taken while there's room.
-- The tallies that a fit starts from count each game that they're given exactly once, and are the same for any order of those games. Reading the games out of the store is only tested.
-- Two students are put in one group exactly when a chain of games joins them, and a match is suggested exactly for students of one group. Numbering the students for that is only tested.
-- In a suggestion, the weaker student takes Black, and no other handicap that rules out a draw is fairer for the gap in their ratings.
-- A fit is only made from an estimate that has passed the solver's test for being finished, and publishing a fit never replaces a newer one.
-- `WITHOUT` saves and publishes nothing, and a connection that isn't marked as a teacher's saves nothing. Checking the token is only tested.
+The proofs take the store and Stet's other libraries at their word, and assume that only this server has written the data folder. They're about calls that finish, so that a fit does finish is only tested.
 
-**Checked on every fit:** that it settled, and that every rating is finite. Otherwise the caller gets no result, and answers go on coming from the last fit.
+**Proved**
+- **Entering games.** Sending a game again adds nothing, and a saved game is never changed or removed. A new one is taken exactly when there are fewer than a million. It counts from the next revision, and a voided one stops counting from the next. Neither changes which other games count, and nothing changes the games of a past revision.
+- **Each game counts once.** A fit is given each game that counts at its revision, once, and no other. Adding them up and numbering them loses none, adds none, and gives none to the wrong student or day. The fit has a point for just those students and days that have a game. What a head start or a result is worth is only tested.
+- **The order of entry changes nothing.** The same games in any order give the same fit, down to every rating and place.
+- **Chains.** Two students are in one group exactly when a chain of the fit's games joins their names. `SUGGEST` answers for any two students of the fit, and says `incomparable` exactly when there's no such chain.
+- **Rankings.** Each student gets one `RANK` line, under their own group's heading. The heading counts that group, and all other students as incomparable. A place is one more than the number of students in the group who have a higher latest rating. The proof stops at the values that these lines are made from, so their wording and sending, the order of groups and of the lines in one, and the `was_` fields are only tested.
+- **Suggestions.** The weaker student takes Black, or between equals the first by name, and no other handicap that rules out a draw is fairer for the gap in their ratings. The wording of the reply is only tested.
+- **One finished fit.** A request fetches the published fit at most once, and `SUGGEST`, `CURVE` and `RANKING` start no fit and don't follow one. A fit is only made from an estimate that has passed the solver's test for being finished. One that's published was made from the revision that it names, and never replaces a newer one.
+- **Disputes.** `WITHOUT` saves and publishes nothing. It ranks the very fit that a server would make if it had never had that game, or had voided it. It starts no further round once a write to its caller has failed.
+- **Teachers.** A connection that isn't marked as a teacher's saves nothing and starts no calculation, and a request only marks it if the library's token check passes. That a new connection is unmarked is only tested.
+
+**Checked as the server runs, and not proved**
+- On every fit: that it settled within 500 rounds, and that every rating is finite. Otherwise the caller gets no result, and answers go on coming from the last fit.
+- On every save: that the saved fit is never older than the last one, or ahead of the games. A change that broke this would be refused.
 
 **Only tested**
 - The ratings and uncertainties, against a slow, plain fit, and against made-up students whose true strengths are known. That includes a million straight wins.
-- That confirmed games and fits survive crashes, power failures and a bad disk.
-- That calls beside a fit don't wait for it, and answer wholly from the old fit or the new one.
-- The places in a ranking, and that `WITHOUT` matches a server that never had the game.
+- Parsing requests and wording replies. Random runs of commands and power failures are compared with a plain list of games.
+- That confirmed games, voids and fits survive crashes, power failures and a bad disk, and that `FIT` has every game that was confirmed before it.
+- That calls beside a fit are answered promptly, and that teachers who act at once get consistent answers.
+- The limits on `WITHOUT`: two at a time, `ERR busy` after a minute, and a turn coming free when its caller leaves or stops reading. Also the five idle minutes.
+- That a token is never sent back, logged or saved.
 
-test/academy.py runs the built server on 100,000 games, and slow/largest.sh on a million.
+**Not tested:** the `ERR busy` for too many connections, or for too many wrong tokens. Wrong tokens are only limited from a public address, so make tokens long and random.
+
+test/academy.py runs the built server on 100,000 games, and test/full.py fills it to its limit. slow/largest.sh fits a million games in a few shapes.
