@@ -578,6 +578,14 @@ test "signing in lasts for one connection, and wrong tokens don't lock a teacher
   })
 }
 
+test "a teacher can sign in with a passphrase, or with a token that's longer than other requests" {
+  secret = each(Text("my long pass phrase here"), "0123456789abcdef".repeat(16))
+  with_server(() => {
+    start(["TEACHERS=ito:{secret}"])
+    expect ask("a", "AUTH {secret}") == "OK teacher=ito"
+  })
+}
+
 test "a token is never sent back, logged or saved" {
   with_server(() => {
     since = checkpoint()
