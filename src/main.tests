@@ -1,4 +1,5 @@
 // These tests run the real main on a simulated network, disk and clock.
+import json
 import tasks
 import server/scenarios {
   checkpoint, close, count_writes_containing, move_clock, wait, power_loss, send_sigterm,
@@ -583,6 +584,32 @@ test "a teacher can sign in with a passphrase, or with a token that's longer tha
   with_server(() => {
     start(["TEACHERS=ito:{secret}"])
     expect ask("a", "AUTH {secret}") == "OK teacher=ito"
+  })
+}
+
+// Startup decides which tokens are allowed, so these include some that it refuses.
+type Piece = text(Text) | space | letters(Length)
+type Length = Int where 0 <= it <= 16_400
+
+test "any token that the server starts with signs its teacher in" (pieces: List<Piece>) {
+  secret = pieces
+    .map(piece => match piece {
+      :text(text) => text
+      :space => " "
+      :letters(length) => "x".repeat(length)
+    })
+    .join("")
+
+  with_server(() => {
+    since = checkpoint()
+    start(["TEACHERS=\{{json.quote(secret).replace("}", `\u007d`)}:\"ito\"}"])
+    if since.was_logged("error: TEACHERS") {
+      expect since.exit_codes() == [0, 2]  // The first is from the server that was running.
+      return
+    }
+
+    expect ask("a", "AUTH {secret}") == "OK teacher=ito"
+    expect ask("a", "AUTH {secret}x").starts_with("ERR ")
   })
 }
 
