@@ -43,11 +43,11 @@ Connect with any line-based client, and type the lines that are marked `>`.
     OK fit=3 games=3 students=4
 
 ## The protocol
-A request is one line of at most 256 bytes. Its reply is any number of lines of data, and then one that begins with `OK` or `ERR`. A connection makes one call at a time, so open more for calls that should run side by side.
+A request is one line of at most 256 bytes, except that `AUTH` has room for a token of 16,384. Its reply is any number of lines of data, and then one that begins with `OK` or `ERR`. A connection makes one call at a time, so open more for calls that should run side by side.
 
 | Request | Who | What it does |
 |-|-|-|
-| `AUTH token` | anyone | Signs this connection in as a teacher. |
+| `AUTH token` | anyone | Signs this connection in as a teacher. The token is the rest of the line, so it may have spaces in it. |
 | `GAME id date black white stones komi winner` | teachers | Saves a result, and replies `OK recorded` once it's on disk. The same game again gets `OK duplicate`, and a different one with that id `ERR conflict`. |
 | `VOID id` | teachers | Stops a game from counting, from the next fit on. |
 | `FIT` | teachers | Fits all the games confirmed so far, with a `PROGRESS` line for each round. Callers share a fit, and it goes on if they leave. |
@@ -93,7 +93,7 @@ The proofs take the store and Stet's other libraries at their word, and assume t
 - That confirmed games, voids and fits survive crashes, power failures and a bad disk, and that `FIT` has every game that was confirmed before it.
 - That calls beside a fit are answered promptly, and that teachers who act at once get consistent answers.
 - The limits on `WITHOUT`: two at a time, `ERR busy` after a minute, and a turn coming free when its caller leaves or stops reading. Also the five idle minutes.
-- That a token is never sent back, logged or saved.
+- That any token the server starts with signs its teacher in, and that a token is never sent back, logged or saved.
 
 **Not tested:** the `ERR busy` for too many connections, or for too many wrong tokens. Wrong tokens are only limited from a public address, so make tokens long and random.
 

@@ -580,10 +580,19 @@ test "signing in lasts for one connection, and wrong tokens don't lock a teacher
 }
 
 test "a teacher can sign in with a passphrase, or with a token that's longer than other requests" {
-  secret = each(Text("my long pass phrase here"), "0123456789abcdef".repeat(16))
+  secret = each(Text("my long pass phrase here"), "0123456789abcdef".repeat(16), "x".repeat(16_384))
   with_server(() => {
     start(["TEACHERS=ito:{secret}"])
     expect ask("a", "AUTH {secret}") == "OK teacher=ito"
+  })
+}
+
+test "only AUTH may be over 256 bytes, and no longer than the longest token needs" {
+  with_server(() => {
+    expect ask("a", "RANKING".pad_end(256)) == "OK fit=0 games=0 students=0"
+    expect ask("a", "RANKING".pad_end(257)) == "ERR too_long"
+    expect ask("b", "AUTH {"x".repeat(16_384)}") == "ERR bad_token"
+    expect ask("c", "AUTH {"x".repeat(16_385)}") == "ERR too_long"
   })
 }
 

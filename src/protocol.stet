@@ -25,7 +25,8 @@ pub fn Request.needs_teacher(self) -> Bool {
 pub fn parse(line: [u8]) -> Request {
   text = line.utf8() else fail Rejection.unknown_command
   match text.words().list()[..] {
-    ["AUTH", token] => :auth(token)
+    // A token may have spaces in it, so it's the whole rest of the line.
+    ["AUTH", _, ..] => :auth(text.trim().trim_prefix("AUTH").trim())
     ["GAME", id, day, black, white, stones, komi, winner] =>
       :game(parse_id(id), parse_game(day, black, white, parse_handicap(stones, komi), winner))
     ["VOID", id] => :void(parse_id(id))

@@ -8,6 +8,11 @@ test "a game is read from its words" {
   })
 }
 
+test "a token is the rest of the line, with the spaces inside it" {
+  expect parse(" AUTH  AUTH two  words ") == :auth("AUTH two  words")
+  expect parse("AUTH ") fails :bad_arguments
+}
+
 test "a rejection names the word that's wrong" {
   expect parse("") fails :unknown_command
   expect parse([0xff]) fails :unknown_command

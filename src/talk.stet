@@ -17,6 +17,7 @@ import ./replies
 import ./state { database, State }
 
 const max_line_size = 256
+const max_token_size = 16_384  // the longest that `config.tokens_from_env` accepts
 const chunk_size = 16 << 10
 
 // Each WITHOUT takes a core, and as much memory as a fit.
@@ -35,7 +36,7 @@ pub fn handle_connection(edit connection: listener.Connection, teachers: config.
   var session = Session {}
   loop {
     connection.mark_idle()  // A shutdown doesn't wait for a connection that is between requests.
-    line = connection.read_line(max_line_size)
+    line = read_request(edit connection)
     respond(edit connection, edit session, teachers, protocol.parse(line)) catch e {
       match e {
         // The client may be speaking another protocol, so its later lines mustn't run as commands.
@@ -49,6 +50,14 @@ pub fn handle_connection(edit connection: listener.Connection, teachers: config.
         listener.EndReason(reason) => fail reason
       }
     }
+  }
+}
+
+// Only AUTH may go over the limit on a line, since it has to carry any token.
+fn read_request(edit connection: listener.Connection) -> List<u8> {
+  connection.read_line(max_line_size) catch :too_long {
+    if not connection.buffered().starts_with("AUTH ") { fail listener.EndReason.too_long }
+    connection.read_line("AUTH ".size + max_token_size)
   }
 }
 
