@@ -92,9 +92,9 @@ The proofs take the store and Stet's other libraries at their word, and assume t
 - Parsing requests and wording replies. Random runs of commands and power failures are compared with a plain list of games.
 - That confirmed games, voids and fits survive crashes, power failures and a bad disk, and that `FIT` has every game that was confirmed before it.
 - That calls beside a fit are answered promptly, and that teachers who act at once get consistent answers.
-- The limits on `WITHOUT`: two at a time, `ERR busy` after a minute, and a turn coming free when its caller leaves or stops reading. Also the five idle minutes.
+- The limits on `WITHOUT`: two at a time, `ERR busy` after a minute, and a turn coming free when its caller leaves or stops reading. Also the five idle minutes, and `ERR busy` when there are too many connections.
 - That any token the server starts with signs its teacher in, and that a token is never sent back, logged or saved.
 
-**Not tested:** the `ERR busy` for too many connections, or for too many wrong tokens. Wrong tokens are only limited from a public address, so make tokens long and random.
+**Not tested:** the `ERR busy` for too many wrong tokens. Wrong tokens are only limited from a public address, so make tokens long and random.
 
-test/academy.py runs the built server on 100,000 games, and test/full.py fills it to its limit. slow/largest.sh fits a million games in a few shapes.
+test/academy.py runs the built server on 100,000 games, test/full.py fills it with games, and test/crowd.py with connections. slow/largest.sh fits a million games in a few shapes.

@@ -9,10 +9,15 @@ TOKEN = "a-token-of-more-than-16-bytes"
 
 
 class Client:
-    def __init__(self):
+    def __init__(self, is_teacher=True):
         self.socket = socket.create_connection(("127.0.0.1", PORT), timeout=600)
         self.lines = self.socket.makefile("r")
-        assert self.call(f"AUTH {TOKEN}") == ["OK teacher=sato"]
+        if is_teacher:
+            assert self.call(f"AUTH {TOKEN}") == ["OK teacher=sato"]
+
+    def close(self):
+        self.lines.close()
+        self.socket.close()
 
     def send(self, requests):
         self.socket.sendall("".join(f"{request}\n" for request in requests).encode())
