@@ -70,16 +70,16 @@ This is Whole-History Rating, on Elo's scale, where a lead of 400 points gives o
 The server holds a million games. With that many, from 2,000 students over ten years, a fit took 12 s on a four-core machine, and no suggestion waited over 20 ms beside it. Startup makes the last fit again before it listens, so it takes about as long.
 
 ## How sure is it?
-The proofs take the store and Stet's other libraries at their word, and assume that only this server has written the data folder. They're about calls that finish, so that a fit does finish is only tested.
+The proofs take the store and Stet's other libraries at their word, and assume that only this server has written the data folder. They're about calls that finish, so that a fit does finish is only tested. So is the step from a request's line to these rules: that `GAME`, `VOID` or `SUGGEST` acts on the very game or students that it names, and replies with what came of it.
 
 **Proved**
-- **Entering games.** Sending a game again adds nothing, and a saved game is never changed or removed. A new one is taken exactly when there are fewer than a million. It counts from the next revision, and a voided one stops counting from the next. Neither changes which other games count, and nothing changes the games of a past revision.
-- **Each game counts once.** A fit is given each game that counts at its revision, once, and no other. Adding them up and numbering them loses none, adds none, and gives none to the wrong student or day. The fit has a point for just those students and days that have a game. What a head start or a result is worth is only tested.
+- **Entering games.** Sending a game again adds nothing, and a saved game is never changed or removed. A valid new one has room exactly when there are fewer than a million, though saving it can still fail. It counts from the next revision, and a voided one stops counting from the next. Neither changes which other games count, and nothing changes the games of a past revision.
+- **Each game counts once.** A fit is given each game that counts at its revision, once, and no other. Adding them up and numbering them loses none, adds none, and gives none to the wrong student or day. The fit has a point for just those students and days that have a game. The arithmetic that turns those totals into ratings is only tested, including that it uses them all, and what a head start or a result is worth.
 - **The order of entry changes nothing.** The same games in any order give the same fit, down to every rating and place.
 - **Chains.** Two students are in one group exactly when a chain of the fit's games joins their names. `SUGGEST` answers for any two students of the fit, and says `incomparable` exactly when there's no such chain.
 - **Rankings.** Each student gets one `RANK` line, under their own group's heading. The heading counts that group, and all other students as incomparable. A place is one more than the number of students in the group who have a higher latest rating. The proof stops at the values that these lines are made from, so their wording and sending, the order of groups and of the lines in one, and the `was_` fields are only tested.
 - **Suggestions.** The weaker student takes Black, or between equals the first by name, and no other handicap that rules out a draw is fairer for the gap in their ratings. The wording of the reply is only tested.
-- **One finished fit.** A request fetches the published fit at most once, and `SUGGEST`, `CURVE` and `RANKING` start no fit and don't follow one. A fit is only made from an estimate that has passed the solver's test for being finished. One that's published was made from the revision that it names, and never replaces a newer one.
+- **One finished fit.** A request fetches the published fit at most once, and `SUGGEST`, `CURVE` and `RANKING` start no fit and don't follow one. A fit is only made from an estimate that has passed the solver's test for being finished, but that this means within 0.01 is only tested. A fit that's published was made from the revision that it names, and never replaces a newer one.
 - **Disputes.** `WITHOUT` saves and publishes nothing. It ranks the very fit that a server would make if it had never had that game, or had voided it. It starts no further round once a write to its caller has failed.
 - **Teachers.** A connection that isn't marked as a teacher's saves nothing and starts no calculation, and a request only marks it if the library's token check passes. That a new connection is unmarked is only tested.
 
