@@ -4,6 +4,11 @@
 - **When are two entries the same game?** Two students may play twice in a day with the same result, so the teacher gives each game an id, such as its score sheet's number. One game that's entered under two ids counts twice.
 - **Do "concurrent calls" share a connection?** Here a connection makes one call at a time, and a client opens another for each call that it wants alongside.
 - **How fast do students change, and what is a stone worth?** The spec gives no numbers. Those in README.md are guesses from go's customs, and weren't fitted to an academy's games.
+- **Should a voided game that's sent again say that it doesn't count?** It gets `OK duplicate`, like one that counts. So a teacher who voids the wrong id and enters the game again loses it without a warning. It could get a reply of its own, which clients would have to know.
+- **Should an answer show how weakly two circles are joined?** `uncertainty` takes the opponents' ratings as known. Take two pairs who have each split 1,000 games, with one game between the pairs. All four get `uncertainty=11`, and `SUGGEST` gives three stones across them with `black_wins=0.50`, on the strength of that one game. The full uncertainty would be in the hundreds, and costs far more to work out.
+- **Is there a first day for games?** Any year from 0000 is taken. A win that's mistyped as 1026, beside one in 2026, gives a newcomer 2107, where the second alone gives 1673. Many such games slow a fit. A first day would refuse them, but only the academy knows how far back its records go.
+- **Is everyone on the academy's network trusted?** One machine there can try about 2,000 tokens a second, with nothing logged, or hold every connection so that teachers get `ERR busy`. Limits for each address would stop that, but would also fall on a whole classroom behind one router.
+- **May a restart keep suggestions waiting?** Only a fit's revision is saved, so the server refuses connections while it makes that fit again, which takes 10 s or more at a million games. Saving the ratings too would avoid that, at the cost of a large write for each fit.
 
 ## Rules that must always hold
 1. Each game counts exactly once. Sending it again adds nothing, and a game that was confirmed is never lost.
@@ -26,3 +31,6 @@
 - A FIT that arrives during an older fit shows that one's progress first, and then its own.
 - Two WITHOUT calls run at a time. Others wait up to a minute, and then get `ERR busy`. One ends if its caller leaves, or reads nothing for a minute. A shutdown gives those who wait `ERR stopping`.
 - A connection that's idle for five minutes is closed, and so is one that takes over 30 seconds to finish a line. A line that's cut off isn't run.
+- A connection whose first line looks like an HTTP request is closed with no reply, even if that line is an `AUTH`.
+- When memory runs out, a FIT gets `ERR fit_failed`, and a WITHOUT's connection is reset with no `ERR`.
+- A data file that was cut short is refused at startup if the server had shut down cleanly. After a crash it can't be told from an unfinished write, so the server starts without the games that were cut off.

@@ -51,7 +51,7 @@ A request is one line of at most 256 bytes, except that `AUTH` has room for a to
 | `GAME id date black white stones komi winner` | teachers | Saves a result, and replies `OK recorded` once it's on disk. The same game again gets `OK duplicate`, and a different one with that id `ERR conflict`. |
 | `VOID id` | teachers | Stops a game from counting, from the next fit on. |
 | `FIT` | teachers | Fits all the games confirmed so far, with a `PROGRESS` line for each round. Callers share a fit, and it goes on if they leave. |
-| `WITHOUT id` | teachers | Fits the current fit's games again but for that one, and shows that ranking with each student's `was_place` and `was_rating`. It changes nothing. |
+| `WITHOUT id` | teachers | Fits the current fit's games again but for that one, and shows that ranking with each student's `was_place` and `was_rating`. A student who had no other game gets an `UNRATED` line. It changes nothing. |
 | `SUGGEST name name` | anyone | Gives colors, stones and komi for an even game, or `incomparable`. |
 | `CURVE name` | anyone | Streams a `POINT` for each day that the student played. |
 | `RANKING` | anyone | Lists each `GROUP` of comparable students, by their latest ratings. `incomparable` counts the students outside it. |
@@ -67,7 +67,7 @@ This is Whole-History Rating, on Elo's scale, where a lead of 400 points gives o
 - A fit finds the likeliest ratings for all students and days together, to within 0.01, and shows them as whole numbers.
 - `uncertainty` is one standard deviation on that date, taking the opponents' ratings as they were fitted. So it leaves out doubt about the level of a whole circle of students who seldom play anyone else.
 
-The server holds a million games. With that many, from 2,000 students over ten years, a fit took 12 s on a four-core machine, and no suggestion waited over 20 ms beside it. Startup makes the last fit again before it listens, so it takes about as long.
+The server holds a million games. With that many, from 2,000 students over ten years, a fit took 12 s on a four-core machine, and no suggestion waited over 20 ms beside it. It took 19 s when students only played those nearest in strength, and over a minute when 3,000 of those games also had the wrong century. A fit of a million needs about 0.5 GB of memory, or 1.5 GB with two `WITHOUT` calls beside it. Startup makes the last fit again before it listens, so it takes about as long.
 
 ## How sure is it?
 The proofs take the store and Stet's other libraries at their word, and assume that only this server has written the data folder. They're about calls that finish, so that a fit does finish is only tested. So is the step from a request's line to these rules: that `GAME`, `VOID` or `SUGGEST` acts on the very game or students that it names, and replies with what came of it.
