@@ -48,6 +48,32 @@ test "a game that's sent again isn't added, and its id can't be given to another
   })
 }
 
+test "a voided game that's sent again is refused, and counts once it has a new id" {
+  (g1, g2) = ("GAME g1 2026-03-01 ann bo 0 6.5 black", "GAME g2 2026-04-01 bo ann 0 6.5 white")
+  with_server(() => {
+    expect send("a", g1) == "OK recorded"
+    expect ask("a", g2) == "OK recorded"
+    expect ask("a", "VOID g1") == "OK voided"
+    expect ask("a", g1) == "ERR voided"
+    expect ask("a", g2) == "OK duplicate"  // It's still signed in, so it wasn't closed.
+
+    expect ask("a", "GAME g1 2026-03-01 ann bo 0 6.5 white") == "ERR conflict"
+    expect ask("a", "VOID g1") == "OK voided"
+    expect last_line(ask("a", "FIT")) == "OK fit=3 games=1 students=2"
+    expect ask("a", g1) == "ERR voided"
+
+    send_sigterm()
+    start([])
+    expect send("b", g1) == "ERR voided"
+    expect ask("student", g1) == "ERR teachers_only"
+
+    expect ask("b", "GAME g1b 2026-03-01 ann bo 0 6.5 black") == "OK recorded"
+    expect last_line(ask("b", "FIT")) == "OK fit=4 games=2 students=2"
+    ranking = ask("b", "RANKING")
+    expect ranking.contains(" name=ann rating=1719 ") and ranking.contains(" name=bo rating=1281 ")
+  })
+}
+
 test "a game can't be dated in the future" {
   with_server(() => {
     expect send("a", "GAME g1 2999-03-01 ann bo 0 6.5 black") == "ERR future_date"
