@@ -690,7 +690,7 @@ type Pupil = Int where 0 <= it < 6
 type Few = Int where 0 <= it < 3
 data Result { id: Id, day: Few, black: Pupil, white: Pupil, stones: Few, winner: Winner }
 type Results = List<Result> where it.size <= 5
-type Action = enter(Results) | void(Id) | fit | without(Id) | crash
+type Action = enter(Results) | enter_again | void(Id) | fit | without(Id) | crash
 type Actions = List<Action> where it.size <= 12
 
 data Academy {
@@ -713,7 +713,8 @@ fn Academy.enter(edit self, result: Result) {
   handicap = Handicap { stones: result.stones, komi: 13 }
   game = Game { day, black, white, handicap, winner: result.winner }
   if @games.get(result.id) is some(known) {
-    expect reply == if known == game { "OK duplicate" } else { "ERR conflict" }
+    again = if @voided.has(result.id) { "ERR voided" } else { "OK duplicate" }
+    expect reply == if known == game { again } else { "ERR conflict" }
   } else {
     expect reply == "OK recorded"
     @games[result.id] = game
@@ -826,10 +827,14 @@ fn Academy.check_suggestions(self) {
 
 test "every reply agrees with a plain list of games" (first: Results, actions: Actions) {
   with_server(() => {
-    var academy = Academy {}
-    for action in [Action.enter(first), :fit] + actions + [:fit] {
+    var academy = Academy {}, sent = List<Result>()
+    for action in [Action.enter(first), :fit] + actions + [:enter_again, :fit] {
       match action {
-        :enter(results) => for result in results { academy.enter(result) }
+        :enter(results) => {
+          for result in results { academy.enter(result) }
+          sent.extend(results)
+        }
+        :enter_again => for result in sent { academy.enter(result) }
         :void(id) => academy.void(id)
         :fit => academy.refit()
         :without(id) => academy.check_without(id)

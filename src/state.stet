@@ -97,6 +97,14 @@ spec fn State.counts_others_as(self, before: State, id: GameId) -> Bool {
 pub type Receipt = recorded | duplicate
 
 pub fn State.record(edit self, id: GameId, game: Game) -> Receipt fails Rejection {
+  // **A receipt means that this very game is saved, and counts from now on.**
+  claim if succeeds and (old self).is_valid() {
+    every revision: Revision { revision < @revision or @counted(id, revision) == game }
+  }
+
+  // **A game that's refused changes nothing.**
+  claim if fails { identical(self, old self) }
+
   // **Sending a game again adds nothing.**
   claim if (old @games).get(id) is some(known) {
     identical(self, old self)
