@@ -4,7 +4,6 @@
 - **When are two entries the same game?** Two students may play twice in a day with the same result, so the teacher gives each game an id, such as its score sheet's number. One game that's entered under two ids counts twice.
 - **Do "concurrent calls" share a connection?** Here a connection makes one call at a time, and a client opens another for each call that it wants alongside.
 - **How fast do students change, and what is a stone worth?** The spec gives no numbers. Those in README.md are guesses from go's customs, and weren't fitted to an academy's games.
-- **Should a voided game that's sent again say that it doesn't count?** It gets `OK duplicate`, like one that counts. So a teacher who voids the wrong id and enters the game again loses it without a warning. It could get a reply of its own, which clients would have to know.
 - **Should an answer show how weakly two circles are joined?** `uncertainty` takes the opponents' ratings as known. Take two pairs who have each split 1,000 games, with one game between the pairs. All four get `uncertainty=11`, and `SUGGEST` gives three stones across them with `black_wins=0.50`, on the strength of that one game. The full uncertainty would be in the hundreds, and costs far more to work out.
 - **Is there a first day for games?** Any year from 0000 is taken. A win that's mistyped as 1026, beside one in 2026, gives a newcomer 2107, where the second alone gives 1673. Many such games slow a fit. A first day would refuse them, but only the academy knows how far back its records go.
 - **Is everyone on the academy's network trusted?** One machine there can try about 2,000 tokens a second, with nothing logged, or hold every connection so that teachers get `ERR busy`. Limits for each address would stop that, but would also fall on a whole classroom behind one router.
@@ -19,11 +18,13 @@
 6. A suggested handicap never gives the head start to the stronger student, and makes the game as even as it can be without allowing a draw.
 7. Asking about a disputed game changes nothing, and shows the ranking as if that game had never been entered.
 8. The saved fit is never older than the last one, or ahead of the games.
+9. `OK` in reply to a GAME means that this very game is saved and hasn't been voided.
+10. A refused GAME changes nothing.
 
 ## Other rules
 - A student exists from their first game. There's no enrollment, so a mistyped name is a new student until that game is voided.
 - A game can't be dated on a day that hasn't begun in any time zone.
-- Voiding is final, and the id stays taken: the same GAME again gets `OK duplicate` and doesn't count. A corrected result needs a new id. Voided games still use up the room for a million.
+- A voided game's id stays taken, and a second VOID gets `OK voided`. Voided games still use up the room for a million.
 - A ranking and a suggestion use each student's rating on the last day that they played, however long ago that was.
 - Students with the same whole rating share a place, and are listed by name. In a match between them, the first by name takes Black.
 - Groups are listed from the largest, and then by their first name. Their numbers can change from one fit to the next.

@@ -48,8 +48,8 @@ A request is one line of at most 256 bytes, except that `AUTH` has room for a to
 | Request | Who | What it does |
 |-|-|-|
 | `AUTH token` | anyone | Signs this connection in as a teacher. The token is the rest of the line, so it may have spaces in it. |
-| `GAME id date black white stones komi winner` | teachers | Saves a result, and replies `OK recorded` once it's on disk. The same game again gets `OK duplicate`, and a different one with that id `ERR conflict`. |
-| `VOID id` | teachers | Stops a game from counting, from the next fit on. |
+| `GAME id date black white stones komi winner` | teachers | Saves a result, and replies `OK recorded` once it's on disk. The same game again gets `OK duplicate`, or `ERR voided` if it has been voided. A different one with that id gets `ERR conflict`. |
+| `VOID id` | teachers | Stops a game from counting, from the next fit on. That's final, so if you voided it by mistake or want to correct it, enter the game under a new id. |
 | `FIT` | teachers | Fits all the games confirmed so far, with a `PROGRESS` line for each round. Callers share a fit, and it goes on if they leave. |
 | `WITHOUT id` | teachers | Fits the current fit's games again but for that one, and shows that ranking with each student's `was_place` and `was_rating`. A student who had no other game gets an `UNRATED` line. It changes nothing. |
 | `SUGGEST name name` | anyone | Gives colors, stones and komi for an even game, or `incomparable`. |
@@ -73,7 +73,7 @@ The server holds a million games. With that many, from 2,000 students over ten y
 The proofs take the store and Stet's other libraries at their word, and assume that only this server has written the data folder. They're about calls that finish, so that a fit does finish is only tested. So is the step from a request's line to these rules: that `GAME`, `VOID` or `SUGGEST` acts on the very game or students that it names, and replies with what came of it.
 
 **Proved**
-- **Entering games.** Sending a game again adds nothing, and a saved game is never changed or removed. A valid new one has room exactly when there are fewer than a million, though saving it can still fail. It counts from the next revision, and a voided one stops counting from the next. Neither changes which other games count, and nothing changes the games of a past revision.
+- **Entering games.** A game is only accepted, as new or as a duplicate, if that very game is then saved and not voided. One that's refused changes nothing. Sending a game again adds nothing, and a saved game is never changed or removed. A valid new one has room exactly when there are fewer than a million, though saving it can still fail. It counts from the next revision, and a voided one stops counting from the next. Neither changes which other games count, and nothing changes the games of a past revision.
 - **Each game counts once.** A fit is given each game that counts at its revision, once, and no other. Adding them up and numbering them loses none, adds none, and gives none to the wrong student or day. The fit has a point for just those students and days that have a game. The arithmetic that turns those totals into ratings is only tested, including that it uses them all, and what a head start or a result is worth.
 - **The order of entry changes nothing.** The same games in any order give the same fit, down to every rating and place.
 - **Chains.** Two students are in one group exactly when a chain of the fit's games joins their names. `SUGGEST` answers for any two students of the fit, and says `incomparable` exactly when there's no such chain.

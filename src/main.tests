@@ -112,6 +112,19 @@ test "when teachers give one id to different games at once, only the confirmed o
   })
 }
 
+test "while teachers send a game again, none gets OK once its VOID is confirmed" {
+  with_server(() => {
+    expect send("a", ann_beats_bo) == "OK recorded"
+    simulate(only: [], () => tasks.each_index(3, i => {
+      expect send("teacher-{i}", ann_beats_bo) is "OK duplicate" | "ERR voided"
+      expect ask("teacher-{i}", "VOID g1") == "OK voided"
+      expect send("other-{i}", ann_beats_bo) == "ERR voided"
+    }))
+
+    expect last_line(send("a", "FIT")) == "OK fit=2 games=0 students=0"
+  })
+}
+
 test "a game that can't be saved isn't confirmed" {
   with_server(() => {
     set_disk_fault(:full)
@@ -140,6 +153,8 @@ test "whatever fails, a confirmed VOID is kept, and one that's sent again counts
     kept = last_line(send("second", "FIT"))
     voided = "OK fit=3 games=1 students=2"
     expect kept == voided or (kept == "OK fit=2 games=2 students=2" and reply != "OK voided")
+    expect send("second", ann_beats_bo)
+      == if kept == voided { "ERR voided" } else { "OK duplicate" }
     expect send("second", "VOID g1") == "OK voided"
     expect last_line(send("second", "FIT")) == voided
   })

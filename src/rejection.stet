@@ -11,6 +11,7 @@ pub type Rejection =
   | same_student  // Both names are the same.
   | future_date  // That day hasn't begun anywhere.
   | conflict  // A different game already has that id.
+  | voided  // That game was voided, so it needs a new id to count.
   | full  // There's no room for another game.
   | unrated  // The fit has no game of that student's.
   | fit_failed  // The fit was given up, and the log says why. Answers still come from the last one.

@@ -108,7 +108,13 @@ pub fn State.record(edit self, id: GameId, game: Game) -> Receipt fails Rejectio
   // **Sending a game again adds nothing.**
   claim if (old @games).get(id) is some(known) {
     identical(self, old self)
-      and if known.game == game { succeeds and result is :duplicate } else { fails }
+      and if known.game != game {
+        fails :conflict
+      } else if known.voided_at is not none {
+        fails :voided
+      } else {
+        succeeds and result is :duplicate
+      }
   }
 
   // A new game is always taken if there's room, and counts from the next revision.
@@ -129,6 +135,7 @@ pub fn State.record(edit self, id: GameId, game: Game) -> Receipt fails Rejectio
 
   if @games.get(id) is some(known) {
     if known.game != game { fail Rejection.conflict }
+    if known.voided_at is not none { fail Rejection.voided }
     return :duplicate
   }
 

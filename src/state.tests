@@ -58,7 +58,7 @@ test "a voided game counts in the revisions before it was voided, and can't come
   var state = with_two_games()
   state.void("a")
   state.void("a")
-  expect state.record("a", win(0, "bo", "cy")) == :duplicate
+  expect state.record("a", win(0, "bo", "cy")) fails :voided
   expect state.revision == 3
   expect state.games_at(2).size == 2
   expect state.games_at(3) == [win(5, "ann", "bo")]

@@ -44,6 +44,7 @@ def run(servers):
     assert client.call(game(0, "white")) == ["ERR conflict"]
     assert client.call(f"VOID g{refused[0]}") == ["ERR unknown_game"]
     assert client.call("VOID g0") == ["OK voided"]
+    assert client.call(game(0)) == ["ERR voided"]
     assert client.call(game(refused[0])) == ["ERR full"]
     fit = f"OK fit={MAX_GAMES + 1} games={MAX_GAMES - 1} students=2"
     assert client.call("FIT")[-1] == fit
