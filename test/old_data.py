@@ -1,0 +1,51 @@
+#!/usr/bin/env python3
+"""Starts the built server on a data folder that has a game from the year 1026.
+
+early-game.tar.gz is the folder that commit 2789e30 wrote, given RIGHT, MISTYPED and FIT.
+PROGRAM and PORT have to be set, and the current folder has to be empty.
+"""
+import pathlib
+import subprocess
+import sys
+
+sys.dont_write_bytecode = True
+from server import Client, start_server
+
+RIGHT = "GAME g1 2026-03-01 ann bo 0 6.5 black"
+MISTYPED = "GAME g2 1026-03-01 ann bo 0 6.5 black"
+
+
+def check_ranking(client, ann, bo, summary):
+    _, first, second, last = client.call("RANKING")
+    assert first.startswith(f"RANK place=1 name=ann rating={ann} "), first
+    assert second.startswith(f"RANK place=2 name=bo rating={bo} "), second
+    assert last == summary, last
+
+
+def run(servers):
+    servers.append(start_server())
+    client = Client()
+    check_ranking(client, 2107, 893, "OK fit=2 games=2 students=2")
+    assert client.call(MISTYPED) == ["OK duplicate"]
+    assert client.call(MISTYPED.replace("black", "white")) == ["ERR conflict"]
+
+    assert client.call("VOID g2") == ["OK voided"]
+    assert client.call(MISTYPED) == ["ERR voided"]
+    assert client.call("FIT")[-1] == "OK fit=3 games=1 students=2"
+    check_ranking(client, 1673, 1327, "OK fit=3 games=1 students=2")
+
+    servers[-1].kill()
+    servers[-1].wait()
+    servers.append(start_server())
+    client = Client()
+    assert client.call(RIGHT) == ["OK duplicate"]
+    assert client.call(MISTYPED) == ["ERR voided"]
+
+
+subprocess.run(["tar", "-xzf", pathlib.Path(__file__).with_name("early-game.tar.gz")], check=True)
+started = []
+try:
+    run(started)
+finally:
+    for process in started:
+        process.kill()
