@@ -74,6 +74,26 @@ test "a voided game that's sent again is refused, and counts once it has a new i
   })
 }
 
+test "a new game can't be dated before 1950, and its id stays free" {
+  with_server(() => {
+    expect send("a", "GAME g1 2026-03-01 ann bo 0 6.5 black") == "OK recorded"
+    for year in ["1026", "1926"] {
+      expect ask("a", "GAME g2 {year}-03-01 ann bo 0 6.5 black") == "ERR early_date"
+    }
+
+    expect ask("a", "GAME g2 0000-01-01 ann bo 0 6.5 black") == "ERR early_date"
+    expect ask("a", "GAME g2 2026-03-01 ann bo 0 6.5 black") == "OK recorded"
+    expect last_line(ask("a", "FIT")) == "OK fit=2 games=2 students=2"
+    expect ask("a", "SUGGEST ann bo")
+      == "OK fit=2 black=bo white=ann stones=5 komi=1.5 gap=436 black_wins=0.50"
+
+    expect ask("a", "GAME g3 1949-12-31 cy di 0 6.5 black") == "ERR early_date"
+    expect ask("a", "GAME g3 1949-02-30 cy di 0 6.5 black") == "ERR bad_date"
+    expect ask("a", "GAME g3 1950-01-01 cy di 0 6.5 black") == "OK recorded"
+    expect ask("a", "GAME g1 1026-03-01 ann bo 0 6.5 black") == "ERR conflict"
+  })
+}
+
 test "a game can't be dated in the future" {
   with_server(() => {
     expect send("a", "GAME g1 2999-03-01 ann bo 0 6.5 black") == "ERR future_date"
