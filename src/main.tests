@@ -1,6 +1,7 @@
 // These tests run the real main on a simulated network, disk and clock.
 import json
 import tasks
+import time
 import server/scenarios {
   checkpoint, close, count_writes_containing, move_clock, wait, power_loss, send_sigterm,
   set_disk_fault, start, write_bytes, write_bytes_until,
@@ -8,7 +9,6 @@ import server/scenarios {
 import ./games { Game, Winner }
 import ./handicap { Handicap }
 import ./plain { Standing }
-import ./samples
 
 with scenarios
 
@@ -723,10 +723,16 @@ test "a shutdown doesn't wait for an idle client" {
 type Id = Int where 0 <= it < 10
 type Pupil = Int where 0 <= it < 6
 type Few = Int where 0 <= it < 3
-data Result { id: Id, day: Few, black: Pupil, white: Pupil, stones: Few, winner: Winner }
+type DayIndex = Int where 0 <= it < 6
+data Result { id: Id, day: DayIndex, black: Pupil, white: Pupil, stones: Few, winner: Winner }
 type Results = List<Result> where it.size <= 5
 type Action = enter(Results) | enter_again | void(Id) | fit | without(Id) | crash
 type Actions = List<Action> where it.size <= 12
+
+// The last two are too early.
+const days: List<Text> = [
+  "2020-01-01", "2020-01-31", "2020-03-01", "1950-01-01", "1949-12-31", "1020-01-01",
+]
 
 data Academy {
   games: Map<Id, Game> = Map(),
@@ -736,7 +742,8 @@ data Academy {
 }
 
 fn Academy.enter(edit self, result: Result) {
-  (day, black, white) = (samples.day(30 * result.day), "s{result.black}", "s{result.white}")
+  day = time.Date.parse(days[result.day]) else panic("there's no such day")
+  (black, white) = ("s{result.black}", "s{result.white}")
   reply =
     send("a", "GAME g{result.id} {day} {black} {white} {result.stones} 6.5 {result.winner.name}")
 
@@ -750,6 +757,8 @@ fn Academy.enter(edit self, result: Result) {
   if @games.get(result.id) is some(known) {
     again = if @voided.has(result.id) { "ERR voided" } else { "OK duplicate" }
     expect reply == if known == game { again } else { "ERR conflict" }
+  } else if day.year < 1950 {
+    expect reply == "ERR early_date"
   } else {
     expect reply == "OK recorded"
     @games[result.id] = game

@@ -45,6 +45,14 @@ pub State is saved_state.Stored {
     kept_past = tx.keeps_rule("a past revision's games never change", past_is_fixed)
     proved require kept_past
 
+    // Some games were saved before there was a first day, so this isn't a rule of Game's.
+    dates_are_possible = after.games.all_changes(before.games, (_, was, now) => {
+      if was is none and now is some(added) { added.game.day.year >= 1950 } else { true }
+    })
+
+    kept_dates = tx.keeps_rule("no game from before 1950 is added", dates_are_possible)
+    proved require kept_dates
+
     if not tx.skips_proof {
       proved require if before.is_valid() { after.is_valid() }
 

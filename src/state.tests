@@ -1,3 +1,4 @@
+import time
 import ./samples { win }
 
 fn with_two_games() -> State {
@@ -38,6 +39,14 @@ test "the rules refuse any change to the past" {
   }))
 
   expect not is_allowed(state => { state.revision = 1 })
+}
+
+test "the rules refuse to add a game from before 1950, whatever adds it" (day: time.Date) {
+  entry = Entry { game: Game { ..win(0, "ann", "cy"), day }, recorded_at: 3 }
+  expect (day >= time.Date { year: 1950, month: 1, day: 1 }) == is_allowed(state => {
+    state.revision = 3
+    state.games.insert("new", entry)
+  })
 }
 
 test "the fit can't be of games that don't exist yet" {
