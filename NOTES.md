@@ -5,12 +5,11 @@
 - **Do "concurrent calls" share a connection?** Here a connection makes one call at a time, and a client opens another for each call that it wants alongside.
 - **How fast do students change, and what is a stone worth?** The spec gives no numbers. Those in README.md are guesses from go's customs, and weren't fitted to an academy's games.
 - **Should an answer show how weakly two circles are joined?** `uncertainty` takes the opponents' ratings as known. Take two pairs who have each split 1,000 games, with one game between the pairs. All four get `uncertainty=11`, and `SUGGEST` gives three stones across them with `black_wins=0.50`, on the strength of that one game. The full uncertainty would be in the hundreds, and costs far more to work out.
-- **Is there a first day for games?** Any year from 0000 is taken. A win that's mistyped as 1026, beside one in 2026, gives a newcomer 2107, where the second alone gives 1673. Many such games slow a fit. A first day would refuse them, but only the academy knows how far back its records go.
 - **Is everyone on the academy's network trusted?** One machine there can try about 2,000 tokens a second, with nothing logged, or hold every connection so that teachers get `ERR busy`. Limits for each address would stop that, but would also fall on a whole classroom behind one router.
 - **May a restart keep suggestions waiting?** Only a fit's revision is saved, so the server refuses connections while it makes that fit again, which takes 10 s or more at a million games. Saving the ratings too would avoid that, at the cost of a large write for each fit.
 
 ## Rules that must always hold
-1. Each game counts exactly once. Sending it again adds nothing, and a game that was confirmed is never lost.
+1. Each game counts exactly once. Sending it again adds nothing, and a game that was confirmed is never lost, whatever its date.
 2. The order in which games were entered never changes the ranking.
 3. Two students are compared exactly when a chain of games joins them.
 4. Every answer comes from one finished fit, and nobody waits for a fit in order to get a handicap.
@@ -24,6 +23,8 @@
 ## Other rules
 - A student exists from their first game. There's no enrollment, so a mistyped name is a new student until that game is voided.
 - A game can't be dated on a day that hasn't begun in any time zone.
+- Any other reason to refuse a GAME comes before `ERR early_date`, except for `ERR full`.
+- A game from before 1950 that's already saved counts until it's voided, and sending it again gets the same reply as any other saved game.
 - A voided game's id stays taken, and a second VOID gets `OK voided`. Voided games still use up the room for a million.
 - A ranking and a suggestion use each student's rating on the last day that they played, however long ago that was.
 - Students with the same whole rating share a place, and are listed by name. In a match between them, the first by name takes Black.

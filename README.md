@@ -57,6 +57,7 @@ A request is one line of at most 256 bytes, except that `AUTH` has room for a to
 | `RANKING` | anyone | Lists each `GROUP` of comparable students, by their latest ratings. `incomparable` counts the students outside it. |
 
 - An id or a name is 1 to 32 of `a-z`, `0-9`, `-`, `_` and `.`. Stones go from 0 to 9, and komi from -150 to 150 in halves. The winner is `black`, `white` or `draw`.
+- The first day for a game is 1950-01-01. A new one that's dated earlier gets `ERR early_date`, and its id stays free. A wrong year after that can't be told from a true one, so it's taken.
 - `fit=N` names the fit that an answer came from. N is its *revision*, which is how many games had been recorded or voided when it began. New games change no answer until the next `FIT`.
 - src/rejection.stet lists the words that follow `ERR`. After `unknown_command`, `bad_token`, `too_long`, `stopping` or `down`, the server closes the connection. `down` means that a write may not have been saved. It's always safe to send a request again.
 
@@ -73,7 +74,7 @@ The server holds a million games. With that many, from 2,000 students over ten y
 The proofs take the store and Stet's other libraries at their word, and assume that only this server has written the data folder. They're about calls that finish, so that a fit does finish is only tested. So is the step from a request's line to these rules: that `GAME`, `VOID` or `SUGGEST` acts on the very game or students that it names, and replies with what came of it.
 
 **Proved**
-- **Entering games.** A game is only accepted, as new or as a duplicate, if that very game is then saved and not voided. One that's refused changes nothing. Sending a game again adds nothing, and a saved game is never changed or removed. A valid new one has room exactly when there are fewer than a million, though saving it can still fail. It counts from the next revision, and a voided one stops counting from the next. Neither changes which other games count, and nothing changes the games of a past revision.
+- **Entering games.** A game is only accepted, as new or as a duplicate, if that very game is then saved and not voided. One that's refused changes nothing. Sending a game again adds nothing, and a saved game is never changed or removed. No game from before 1950 is ever added, and one that's already saved is treated like any other when it's sent again, voided or given to a fit. A valid new one has room exactly when there are fewer than a million, though saving it can still fail. It counts from the next revision, and a voided one stops counting from the next. Neither changes which other games count, and nothing changes the games of a past revision.
 - **Each game counts once.** A fit is given each game that counts at its revision, once, and no other. Adding them up and numbering them loses none, adds none, and gives none to the wrong student or day. The fit has a point for just those students and days that have a game. The arithmetic that turns those totals into ratings is only tested, including that it uses them all, and what a head start or a result is worth.
 - **The order of entry changes nothing.** The same games in any order give the same fit, down to every rating and place.
 - **Chains.** Two students are in one group exactly when a chain of the fit's games joins their names. `SUGGEST` answers for any two students of the fit, and says `incomparable` exactly when there's no such chain.
@@ -97,4 +98,4 @@ The proofs take the store and Stet's other libraries at their word, and assume t
 
 **Not tested:** the `ERR busy` for too many wrong tokens. Wrong tokens are only limited from a public address, so make tokens long and random.
 
-test/academy.py runs the built server on 100,000 games, test/full.py fills it with games, and test/crowd.py with connections. slow/largest.sh fits a million games in a few shapes.
+test/academy.py runs the built server on 100,000 games, test/full.py fills it with games, and test/crowd.py with connections. test/old_data.py starts it on a data folder from before there was a first day. slow/largest.sh fits a million games in a few shapes.

@@ -89,6 +89,8 @@ test "a new game can't be dated before 1950, and its id stays free" {
 
     expect ask("a", "GAME g3 1949-12-31 cy di 0 6.5 black") == "ERR early_date"
     expect ask("a", "GAME g3 1949-02-30 cy di 0 6.5 black") == "ERR bad_date"
+    expect ask("a", "GAME g3 1949-12-31 cy di 0 6.5 cy") == "ERR bad_winner"
+    expect ask("student", "GAME g3 1949-12-31 cy di 0 6.5 black") == "ERR teachers_only"
     expect ask("a", "GAME g3 1950-01-01 cy di 0 6.5 black") == "OK recorded"
     expect ask("a", "GAME g1 1026-03-01 ann bo 0 6.5 black") == "ERR conflict"
   })

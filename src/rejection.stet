@@ -10,6 +10,7 @@ pub type Rejection =
   | bad_winner
   | same_student  // Both names are the same.
   | future_date  // That day hasn't begun anywhere.
+  | early_date  // A new game is dated before 1950.
   | conflict  // A different game already has that id.
   | voided  // That game was voided, so it needs a new id to count.
   | full  // There's no room for another game.

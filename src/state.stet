@@ -125,8 +125,11 @@ pub fn State.record(edit self, id: GameId, game: Game) -> Receipt fails Rejectio
       }
   }
 
-  // A new game is always taken if there's room, and counts from the next revision.
-  claim if not (old @games).has(id) and (old @games).size() < 1_000_000 {
+  // A new game from before 1950 is refused as that, even if there's no room.
+  claim if not (old @games).has(id) and game.day.year < 1950 { fails :early_date }
+
+  // Any other is always taken if there's room, and counts from the next revision.
+  claim if not (old @games).has(id) and game.day.year >= 1950 and (old @games).size() < 1_000_000 {
     succeeds
       and result is :recorded
       and @revision == old @revision + 1
@@ -135,7 +138,7 @@ pub fn State.record(edit self, id: GameId, game: Game) -> Receipt fails Rejectio
       }
   }
 
-  claim if not (old @games).has(id) and (old @games).size() >= 1_000_000 {
+  claim if not (old @games).has(id) and game.day.year >= 1950 and (old @games).size() >= 1_000_000 {
     fails :full and identical(self, old self)
   }
 
@@ -147,6 +150,7 @@ pub fn State.record(edit self, id: GameId, game: Game) -> Receipt fails Rejectio
     return :duplicate
   }
 
+  if game.is_too_early() { fail Rejection.early_date }
   if @games.size() >= max_games { fail Rejection.full }
   @revision += 1
   @games.insert(id, Entry { game, recorded_at: @revision })

@@ -46,6 +46,7 @@ def run(servers):
     assert client.call("VOID g0") == ["OK voided"]
     assert client.call(game(0)) == ["ERR voided"]
     assert client.call(game(refused[0])) == ["ERR full"]
+    assert client.call(game(refused[0]).replace(" 2020-", " 1020-")) == ["ERR early_date"]
     fit = f"OK fit={MAX_GAMES + 1} games={MAX_GAMES - 1} students=2"
     assert client.call("FIT")[-1] == fit
 
