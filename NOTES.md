@@ -18,7 +18,7 @@
 7. Asking about a disputed game changes nothing, and shows the ranking as if that game had never been entered.
 8. The saved fit is never older than the last one, or ahead of the games.
 9. `OK` in reply to a GAME means that this very game is saved and hasn't been voided.
-10. A refused GAME changes nothing.
+10. A refused GAME changes nothing. `ERR down` isn't a refusal, since the game may have been saved.
 
 ## Other rules
 - A student exists from their first game. There's no enrollment, so a mistyped name is a new student until that game is voided.

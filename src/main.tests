@@ -3,8 +3,8 @@ import json
 import tasks
 import time
 import server/scenarios {
-  checkpoint, close, count_writes_containing, move_clock, wait, power_loss, send_sigterm,
-  set_disk_fault, start, write_bytes, write_bytes_until,
+  DiskFault, checkpoint, close, count_writes_containing, kill, move_clock, wait, power_loss,
+  send_sigterm, set_disk_fault, start, write_bytes, write_bytes_until,
 }
 import ./games { Game, Winner }
 import ./handicap { Handicap }
@@ -179,6 +179,22 @@ test "whatever fails, a confirmed VOID is kept, and one that's sent again counts
       == if kept == voided { "ERR voided" } else { "OK duplicate" }
     expect send("second", "VOID g1") == "OK voided"
     expect last_line(send("second", "FIT")) == voided
+  })
+}
+
+test "an OK that follows a failed GAME or VOID is still true after a crash" {
+  (fault, was_void) = (each(DiskFault.full, :error), each(false, true))
+  crashes_by_power = each(false, true)
+  with_server(() => {
+    if was_void { expect send("a", ann_beats_bo) == "OK recorded" }
+    set_disk_fault(fault)
+    expect send("a", if was_void { "VOID g1" } else { ann_beats_bo }) == "ERR down"
+    set_disk_fault(:ok)
+    expect send("b", ann_beats_bo) == if was_void { "OK duplicate" } else { "OK recorded" }
+
+    if crashes_by_power { power_loss() } else { kill() }
+    start([])
+    expect last_line(send("c", "FIT")) == "OK fit=1 games=1 students=2"
   })
 }
 
