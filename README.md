@@ -70,6 +70,19 @@ This is Whole-History Rating, on Elo's scale, where a lead of 400 points gives o
 
 The server holds a million games. With that many, from 2,000 students over ten years, a fit took 12 s on a four-core machine, and no suggestion waited over 20 ms beside it. It took 19 s when students only played those nearest in strength, and over a minute when 3,000 of those games also had the wrong century. A fit of a million needs about 0.5 GB of memory, or 1.5 GB with two `WITHOUT` calls beside it. Startup makes the last fit again before it listens, so it takes about as long.
 
+## Copying the data
+Copy the data folder only while the server is stopped, since a running one can change its files partway through the copy.
+1. Stop the server with Ctrl-C or SIGTERM, and wait for it to exit.
+2. Copy the whole folder, as in `tar -czf copy.tar.gz data && sync`. Give each copy a new name, and keep it on another machine. It has the students' names and games, but no tokens.
+3. Start the server again.
+
+To start from a copy:
+1. Stop the server, and move any data folder aside, as in `mv data data.before`. Never unpack a copy over one.
+2. Run `tar -xzf copy.tar.gz`, and keep the archive.
+3. Start the server as usual, with `DATA_THERE=1` beside `TEACHERS`. It then refuses to start if the folder is missing, where it would otherwise begin with no games.
+
+The server has the games, voids and fit that it had when the copy was taken. Send any later `GAME` and `VOID` lines again, which is safe even for those that it has, and then `FIT`. The fit numbers since the copy are used again, and may name different games.
+
 ## How sure is it?
 The proofs take the store and Stet's other libraries at their word, and assume that only this server has written the data folder. They're about calls that finish, so that a fit does finish is only tested. So is the step from a request's line to these rules: that `GAME`, `VOID` or `SUGGEST` acts on the very game or students that it names, and replies with what came of it.
 
@@ -98,4 +111,4 @@ The proofs take the store and Stet's other libraries at their word, and assume t
 
 **Not tested:** the `ERR busy` for too many wrong tokens. Wrong tokens are only limited from a public address, so make tokens long and random.
 
-test/academy.py runs the built server on 100,000 games, test/full.py fills it with games, and test/crowd.py with connections. test/old_data.py starts it on a data folder from before there was a first day. slow/largest.sh fits a million games in a few shapes.
+test/academy.py runs the built server on 100,000 games, test/full.py fills it with games, and test/crowd.py with connections. test/old_data.py starts it on a data folder from before there was a first day, and test/copy_data.py on a copy that's taken as above. slow/largest.sh fits a million games in a few shapes.

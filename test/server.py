@@ -35,11 +35,15 @@ class Client:
         return self.reply()
 
 
-def start_server():
-    server = subprocess.Popen(
+def launch_server():
+    return subprocess.Popen(
         [os.environ["PROGRAM"], "--listen", f"127.0.0.1:{PORT}"],
         env={**os.environ, "TEACHERS": f"sato:{TOKEN}"},
         stdout=subprocess.PIPE,
     )
+
+
+def start_server():
+    server = launch_server()
     assert server.stdout.readline().startswith(b"listening on")
     return server
