@@ -1,18 +1,13 @@
 # Notes
 
 ## Open questions
-- **When are two entries the same game?** Two students may play twice in a day with the same result, so the teacher gives each game an id, such as its score sheet's number. One game that's entered under two ids counts twice.
-- **Do "concurrent calls" share a connection?** Here a connection makes one call at a time, and a client opens another for each call that it wants alongside.
-- **How fast do students change, and what is a stone worth?** The spec gives no numbers. Those in README.md are guesses from go's customs, and weren't fitted to an academy's games.
-- **Should an answer show how weakly two circles are joined?** `uncertainty` takes the opponents' ratings as known. Take two pairs who have each split 1,000 games, with one game between the pairs. All four get `uncertainty=11`, and `SUGGEST` gives three stones across them with `black_wins=0.50`, on the strength of that one game. The full uncertainty would be in the hundreds, and costs far more to work out.
-- **Is everyone on the academy's network trusted?** One machine there can try about 2,000 tokens a second, with nothing logged, or hold every connection so that teachers get `ERR busy`. Limits for each address would stop that, but would also fall on a whole classroom behind one router.
-- **May a restart keep suggestions waiting?** Only a fit's revision is saved, so the server refuses connections while it makes that fit again, which takes 10 s or more at a million games. Saving the ratings too would avoid that, at the cost of a large write for each fit.
+There are none.
 
 ## Rules that must always hold
 1. Each game counts exactly once. Sending it again adds nothing, and a game that was confirmed is never lost, whatever its date.
 2. The order in which games were entered never changes the ranking.
 3. Two students are compared exactly when a chain of games joins them.
-4. Every answer comes from one finished fit, and nobody waits for a fit in order to get a handicap.
+4. Every answer comes from one finished fit. Once the server listens, nobody waits for a fit in order to get a handicap.
 5. Every rating is finite, even for a student who has never lost.
 6. A suggested handicap never gives the head start to the stronger student, and makes the game as even as it can be without allowing a draw.
 7. Asking about a disputed game changes nothing, and shows the ranking as if that game had never been entered.

@@ -5,7 +5,7 @@ A TCP server that rates a go academy's students from their handicap games. Teach
     stet build
     TEACHERS=sato:change-me-to-a-random-token tmp/main --listen 127.0.0.1:7000 --data data
 
-`TEACHERS` is a list of `name:token` pairs, with commas between. The connection isn't encrypted, so listen only on a network that you trust.
+`TEACHERS` is a list of `name:token` pairs, with commas between. The connection isn't encrypted, so listen only on a network that you trust. There are no limits for each address on the academy's network, so one machine there can guess tokens freely, or hold every connection.
 
 ## A session
 Connect with any line-based client, and type the lines that are marked `>`.
@@ -57,18 +57,19 @@ A request is one line of at most 256 bytes, except that `AUTH` has room for a to
 | `RANKING` | anyone | Lists each `GROUP` of comparable students, by their latest ratings. `incomparable` counts the students outside it. |
 
 - An id or a name is 1 to 32 of `a-z`, `0-9`, `-`, `_` and `.`. Stones go from 0 to 9, and komi from -150 to 150 in halves. The winner is `black`, `white` or `draw`.
+- A game is its id, such as its score sheet's number. One that's entered under two ids counts twice.
 - The first day for a game is 1950-01-01. A new one that's dated earlier gets `ERR early_date`, and its id stays free. A wrong year after that can't be told from a true one, so it's taken.
 - `fit=N` names the fit that an answer came from. N is its *revision*, which is how many games had been recorded or voided when it began. New games change no answer until the next `FIT`.
 - src/rejection.stet lists the words that follow `ERR`. After `unknown_command`, `bad_token`, `too_long`, `stopping` or `down`, the server closes the connection. `down` means that a write may not have been saved. It's always safe to send a request again.
 
 ## The model
-This is Whole-History Rating, on Elo's scale, where a lead of 400 points gives odds of ten to one.
+This is Whole-History Rating, on Elo's scale, where a lead of 400 points gives odds of ten to one. Its numbers are fixed. They come from go's customs, and weren't fitted to the academy's games.
 - Black's head start is `max(stones, 1) - 1 + (6.5 - komi) / 13` stones, and a stone is worth 100 points. A draw is half a win.
 - A student starts at 1500, with a standard deviation of 500, which is what keeps an unbeaten student's rating finite. Over n days their strength drifts with a standard deviation of 15√n.
 - A fit finds the likeliest ratings for all students and days together, to within 0.01, and shows them as whole numbers.
-- `uncertainty` is one standard deviation on that date, taking the opponents' ratings as they were fitted. So it leaves out doubt about the level of a whole circle of students who seldom play anyone else.
+- `uncertainty` is one standard deviation on that date, taking the opponents' ratings as they were fitted. So it leaves out doubt about the level of a whole circle of students who seldom play anyone else. **A suggestion between two circles that few games join can be stones out, however small their uncertainties are.**
 
-The server holds a million games. With that many, from 2,000 students over ten years, a fit took 12 s on a four-core machine, and no suggestion waited over 20 ms beside it. It took 19 s when students only played those nearest in strength, and over a minute when 3,000 of those games also had the wrong century. A fit of a million needs about 0.5 GB of memory, or 1.5 GB with two `WITHOUT` calls beside it. Startup makes the last fit again before it listens, so it takes about as long.
+The server holds a million games. With that many, from 2,000 students over ten years, a fit took 12 s on a four-core machine, and no suggestion waited over 20 ms beside it. It took 19 s when students only played those nearest in strength, and over a minute when 3,000 of those games also had the wrong century, as games in an older data folder can. A fit of a million needs about 0.5 GB of memory, or 1.5 GB with two `WITHOUT` calls beside it. Startup makes the last fit again before it listens, so it refuses connections for about as long as that fit took.
 
 ## Copying the data
 Copy the data folder only while the server is stopped, since a running one can change its files partway through the copy.
@@ -105,6 +106,7 @@ The proofs take the store and Stet's other libraries at their word, and assume t
 - The ratings and uncertainties, against a slow, plain fit, and against made-up students whose true strengths are known. That includes a million straight wins.
 - Parsing requests and wording replies. Random runs of commands and power failures are compared with a plain list of games.
 - That confirmed games, voids and fits survive crashes, power failures and a bad disk, and that `FIT` has every game that was confirmed before it.
+- That a copy of the data folder has all that was confirmed before it was taken.
 - That calls beside a fit are answered promptly, and that teachers who act at once get consistent answers.
 - The limits on `WITHOUT`: two at a time, `ERR busy` after a minute, and a turn coming free when its caller leaves or stops reading. Also the five idle minutes, and `ERR busy` when there are too many connections.
 - That any token the server starts with signs its teacher in, and that a token is never sent back, logged or saved.
