@@ -4,24 +4,27 @@
 There are none.
 
 ## Rules that must always hold
-1. Each game counts exactly once. Sending it again adds nothing, and a game that was confirmed is never lost, whatever its date.
-2. The order in which games were entered never changes the ranking.
-3. Two students are compared exactly when a chain of games joins them.
+1. Each game and each assessment counts exactly once. Sending it again adds nothing, and one that was confirmed is never lost, whatever its date.
+2. The order in which games and assessments were entered never changes an answer.
+3. Two students are in one group exactly when a chain of games joins them, and any others are marked as incomparable. Those get a handicap, marked as provisional, exactly when both their groups are anchored.
 4. Every answer comes from one finished fit. Once the server listens, nobody waits for a fit in order to get a handicap.
 5. Every rating is finite, even for a student who has never lost.
 6. A suggested handicap never gives the head start to the stronger student, and makes the game as even as it can be without allowing a draw.
-7. Asking about a disputed game changes nothing, and shows the ranking as if that game had never been entered.
-8. The saved fit is never older than the last one, or ahead of the games.
-9. `OK` in reply to a GAME means that this very game is saved and hasn't been voided.
-10. A refused GAME changes nothing. `ERR down` isn't a refusal, since the game may have been saved.
+7. Asking about a disputed game or assessment changes nothing, and shows the ranking as if it had never been entered.
+8. The saved fit is never older than the last one, or ahead of the games and assessments.
+9. `OK` in reply to a GAME or an ASSESS means that this very game or assessment is saved and hasn't been voided.
+10. A refused GAME or ASSESS changes nothing. `ERR down` isn't a refusal, since it may have been saved.
+11. A student is shown a rank exactly when that fit has an assessment of them, or of someone whom a chain of games joins to them.
 
 ## Other rules
-- A student exists from their first game. There's no enrollment, so a mistyped name is a new student until that game is voided.
-- A game can't be dated on a day that hasn't begun in any time zone.
-- Any other reason to refuse a GAME comes before `ERR early_date`, except for `ERR full`.
+- A student exists from their first game or assessment. There's no enrollment, so a mistyped name is a new student until that is voided.
+- A game or an assessment can't be dated on a day that hasn't begun in any time zone.
+- Any other reason to refuse a GAME or an ASSESS comes before `ERR early_date`, except for `ERR full`.
+- An ASSESS with several bad words is refused for the first of them. As with a GAME, a bad word comes before `ERR teachers_only`.
+- VOID and WITHOUT answer `ERR unknown_game` for an id that's neither a game's nor an assessment's.
 - A game from before 1950 that's already saved counts until it's voided, and sending it again gets the same reply as any other saved game.
-- A voided game's id stays taken, and a second VOID gets `OK voided`. Voided games still use up the room for a million.
-- A ranking and a suggestion use each student's rating on the last day that they played, however long ago that was.
+- A voided id stays taken, and a second VOID gets `OK voided`. Voided games and assessments still use up the room for a million.
+- A ranking and a suggestion use each student's rating on the last day that they played or were assessed, however long ago that was.
 - Students with the same whole rating share a place, and are listed by name. In a match between them, the first by name takes Black.
 - Groups are listed from the largest, and then by their first name. Their numbers can change from one fit to the next.
 - A suggestion never allows a draw. It uses komi for gaps between stones and beyond the ninth. A gap over 2,000 gets the largest handicap, and `black_wins` then shows that the game isn't even.
