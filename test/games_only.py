@@ -1,0 +1,43 @@
+#!/usr/bin/env python3
+"""Starts the built server on a data folder from before there were assessments.
+
+games-only.tar.gz is the folder that commit 6dea903 wrote, given GAMES, VOID g3 and FIT.
+PROGRAM and PORT have to be set, and the current folder has to be empty.
+"""
+import pathlib
+import subprocess
+import sys
+
+sys.dont_write_bytecode = True
+from server import Client, start_server
+
+GAMES = [
+    "GAME g1 2026-03-01 ann bo 0 6.5 black",
+    "GAME g2 2026-04-01 bo ann 0 6.5 white",
+    "GAME g3 2026-04-01 bo ann 0 6.5 black",
+]
+
+
+def check_games(client):
+    assert [client.call(game) for game in GAMES] == [["OK duplicate"]] * 2 + [["ERR voided"]]
+
+
+def run(servers):
+    servers.append(start_server())
+    client = Client()
+    assert client.call("RANKING") == [
+        "GROUP number=1 students=2 incomparable=0",
+        "RANK place=1 name=ann rating=1719 uncertainty=346 date=2026-04-01",
+        "RANK place=2 name=bo rating=1281 uncertainty=346 date=2026-04-01",
+        "OK fit=4 games=2 students=2",
+    ]
+    check_games(client)
+
+
+subprocess.run(["tar", "-xzf", pathlib.Path(__file__).with_name("games-only.tar.gz")], check=True)
+started = []
+try:
+    run(started)
+finally:
+    for process in started:
+        process.kill()
