@@ -2,7 +2,7 @@
 import cores
 import server/saved_state
 import ./fits { Fit }
-import ./games { Game, GameId }
+import ./games { Game, EntryId }
 import ./history { History }
 import ./model { Model }
 import ./solver
@@ -14,7 +14,7 @@ pub data Progress { round: Int, percent: Int }
 // Fits the stored games as they were at that revision.
 pub fn run_saved<E>(
   revision: Revision,
-  left_out: GameId?,
+  left_out: EntryId?,
   report: fn(Progress) fails E,
 ) -> Frozen<Fit>? fails E {
   claim if succeeds and result is some(fit) {
@@ -28,7 +28,7 @@ pub fn run_saved<E>(
   run(played, report)
 }
 
-fn read_games(saved: Frozen<State>, revision: Revision, left_out: GameId?) -> Frozen<List<Game>>? {
+fn read_games(saved: Frozen<State>, revision: Revision, left_out: EntryId?) -> Frozen<List<Game>>? {
   claim if result is some(played) {
     saved.games_at(revision, left_out) returns _
       and identical(played.value, saved.games_at(revision, left_out))

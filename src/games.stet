@@ -4,7 +4,7 @@ import time
 import ./handicap { Handicap }
 
 pub type Name = Text where is_word(it)
-pub type GameId = Text where is_word(it)
+pub type EntryId = Text where is_word(it)
 
 // There are no capitals, so that one student can't be both "Ann" and "ann".
 fn is_word(text: Str) -> Bool {

@@ -1,18 +1,18 @@
 // Parses a line into a request. README.md lists the commands.
 import time
-import ./games { Game, GameId, Name, Winner }
+import ./games { Game, EntryId, Name, Winner }
 import ./handicap { Handicap, Stones }
 import ./rejection { Rejection }
 
 pub type Request =
   | auth(token: Text)
-  | game(id: GameId, game: Game)
-  | void(GameId)
+  | game(id: EntryId, game: Game)
+  | void(EntryId)
   | fit
   | suggest(Name, Name)
   | curve(Name)
   | ranking
-  | without(GameId)
+  | without(EntryId)
 
 // Anyone may read a finished fit. Changing the games, or starting a calculation, takes a teacher.
 pub fn Request.needs_teacher(self) -> Bool {
@@ -63,6 +63,6 @@ fn parse_handicap(stones: Str, komi: Str) -> Handicap {
   }
 }
 
-fn parse_id(word: Str) -> GameId { GameId.of(word) else fail Rejection.bad_id }
+fn parse_id(word: Str) -> EntryId { EntryId.of(word) else fail Rejection.bad_id }
 
 fn parse_name(word: Str) -> Name { Name.of(word) else fail Rejection.bad_name }

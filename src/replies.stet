@@ -4,7 +4,7 @@ import ./board { Published }
 import ./chains { are_joined }
 import ./fits { Fit, Point, Student }
 import ./fitting { Progress }
-import ./games { Game, GameId, Name }
+import ./games { Game, EntryId, Name }
 import ./handicap
 import ./matches
 import ./ranking { place_of }
@@ -58,7 +58,7 @@ pub fn ranking<E>(published: Published, emit: fn(Str) fails E) fails E {
 }
 
 // `other` is the published fit, made again without one game.
-pub fn ranking_without<E>(published: Published, id: GameId, other: Fit, emit: fn(Str) fails E)
+pub fn ranking_without<E>(published: Published, id: EntryId, other: Fit, emit: fn(Str) fails E)
     fails E {
   Published { revision, fit } = published
   emit_groups(other, name => {

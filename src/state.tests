@@ -28,12 +28,12 @@ fn is_allowed(make_edit: fn(edit State) fails Rejection) -> Bool {
 // These break each rule on purpose, which the commands never do.
 test "the rules refuse any change to the past" {
   expect is_allowed(state => { _ = state.record("new", win(0, "ann", "cy")) })
-  expect not is_allowed(state => state.games.remove("a"))
+  expect not is_allowed(state => state.entries.remove("a"))
   expect not is_allowed(state => {
-    _ = state.games.update("a", it => { it.game.winner = :draw })
+    _ = state.entries.update("a", it => { it.game.winner = :draw })
   })
 
-  expect not is_allowed(state => state.games.insert("new", Entry {
+  expect not is_allowed(state => state.entries.insert("new", Entry {
     game: win(0, "ann", "cy"),
     recorded_at: 2,
   }))
@@ -45,7 +45,7 @@ test "the rules refuse to add a game from before 1950, whatever adds it" (day: t
   entry = Entry { game: Game { ..win(0, "ann", "cy"), day }, recorded_at: 3 }
   expect (day >= time.Date { year: 1950, month: 1, day: 1 }) == is_allowed(state => {
     state.revision = 3
-    state.games.insert("new", entry)
+    state.entries.insert("new", entry)
   })
 }
 
@@ -74,6 +74,6 @@ test "a voided game counts in the revisions before it was voided, and can't come
 
   expect is_allowed(it => it.void("a"))
   expect not is_allowed(it => {
-    _ = it.games.update("a", entry => { entry.voided_at = 2 })
+    _ = it.entries.update("a", entry => { entry.voided_at = 2 })
   })
 }

@@ -10,7 +10,7 @@ import server/saved_state
 import server/slots
 import ./board { Board }
 import ./fitting
-import ./games { Game, GameId }
+import ./games { Game, EntryId }
 import ./protocol
 import ./rejection { Rejection }
 import ./replies
@@ -125,7 +125,7 @@ fn respond(
 }
 
 // Returns once the game is on disk.
-fn record(id: GameId, game: Game) -> state.Receipt {
+fn record(id: EntryId, game: Game) -> state.Receipt {
   claim if succeeds {
     any saved_state.Database<State>.change<state.Receipt>(_, _, _) returned receipt {
       receipt == result
@@ -159,7 +159,7 @@ fn follow_fit(edit connection: listener.Connection) {
 }
 
 // Fits the published fit's games again, but for one.
-fn rank_without(edit connection: listener.Connection, id: GameId) {
+fn rank_without(edit connection: listener.Connection, id: EntryId) {
   // **A dispute changes nothing.**
   claim saved_state.Database.change never called
   claim Board.publish never called
