@@ -1,14 +1,14 @@
 // A finished fit. It never changes, and holds all that an answer needs.
 import time
+import ./assessments { Assessed }
 import ./chains { are_joined }
-import ./games { Game, Name }
+import ./evidence { Evidence }
+import ./games { Name }
 import ./history { History }
-import ./model { rating_per_strength, Model }
+import ./model { newcomer_rating, rating_per_strength, Model }
 import ./ranking { Ranking }
 import ./rejection { Rejection }
 import ./solver { Estimate }
-
-const newcomer_rating = 1500.0
 
 // The uncertainty is one standard deviation, taking the opponents' ratings as they were fitted.
 pub data Point { day: time.Date, rating: i32, uncertainty: i32 }
@@ -20,7 +20,8 @@ pub fn Student.latest(self) -> Point { @curve[@curve.size - 1] }
 
 pub type Fit {
   pub readonly game_count: Int,
-  pub readonly students: List<Student>,  // in order of name
+  pub readonly assessments: List<Assessed>,  // in order
+  pub readonly students: List<Student>,      // in order of name
   pub readonly ranking: Ranking,
 }
   // No student is there twice, and a curve goes by date, so its last point is the latest.
@@ -28,16 +29,18 @@ pub type Fit {
   claim every student in @students { student.curve.strictly_sorted((a, b) => a.day < b.day) }
   claim @ranking.is_of(@students)
 
-// All that's proved of a fit of these games. It says nothing about the ratings.
-pub spec fn Fit.is_of(self, played: [Game]) -> Bool {
+// All that's proved of a fit of this evidence. It says nothing about the ratings.
+pub spec fn Fit.is_of(self, evidence: Evidence) -> Bool {
+  played = evidence.games
   @game_count == played.size
+    and is_permutation(@assessments, evidence.assessments)
+    and @assessments.sorted((a, b) => a < b)
+    and (every it in evidence.assessments { @has_point(it.name, it.day) })
     and (every game in played {
       @has_point(game.black, game.day) and @has_point(game.white, game.day)
     })
     and (every student in @students {
-      every point in student.curve {
-        any game in played { game.was_played_by(student.name, point.day) }
-      }
+      every point in student.curve { evidence.has_day(student.name, point.day) }
     })
     and every a in @students {
       every b in @students { (a.group == b.group) == are_joined(played, a.name, b.name) }
@@ -54,9 +57,10 @@ pub fn Fit.new(history: History, model: Model, estimate: Estimate) -> Fit {
   // **Only a finished fit gives answers.**
   proved require estimate.is_settled()
 
-  // **It rates just those who played, on just those days, and groups them by chains of games.**
-  claim every played: List<Game> {
-    if history.has_games(played) { result.is_of(played) }
+  // **It rates just those who played or were assessed, on just those days, and groups them by
+  // chains of games.**
+  claim every evidence: Evidence {
+    if history.has_evidence(evidence) { result.is_of(evidence) }
   }
 
   variances = model.curvature(estimate.strengths).alone.variances()
@@ -82,6 +86,7 @@ pub fn Fit.new(history: History, model: Model, estimate: Estimate) -> Fit {
 
   Fit {
     game_count: history.pairings.sum(pairing => pairing.games),
+    assessments: history.assessments,
     ranking: ranking.rank(students),
     students,
   }

@@ -23,7 +23,7 @@ pub fn restore() -> Published? {
 // Whether the fit was made of the revision that it names, with no game left out.
 spec fn is_fit_of_all(published: Published) -> Bool {
   any saved_state.Database<State>.state(_) returned saved {
-    fitting.is_fit_of(published.fit, saved.games_at(published.revision))
+    fitting.is_fit_of(published.fit, saved.evidence_at(published.revision))
   }
 }
 

@@ -1,8 +1,9 @@
 // Runs a whole fit on a helper thread, so that the server goes on answering meanwhile.
 import cores
 import server/saved_state
+import ./evidence { Evidence }
 import ./fits { Fit }
-import ./games { Game, EntryId }
+import ./games { EntryId }
 import ./history { History }
 import ./model { Model }
 import ./solver
@@ -11,7 +12,7 @@ import ./tallies
 
 pub data Progress { round: Int, percent: Int }
 
-// Fits the stored games as they were at that revision.
+// Fits the stored evidence as it was at that revision.
 pub fn run_saved<E>(
   revision: Revision,
   left_out: EntryId?,
@@ -19,35 +20,39 @@ pub fn run_saved<E>(
 ) -> Frozen<Fit>? fails E {
   claim if succeeds and result is some(fit) {
     any saved_state.Database<State>.state(_) returned saved {
-      is_fit_of(fit, saved.games_at(revision, left_out))
+      is_fit_of(fit, saved.evidence_at(revision, left_out))
     }
   }
 
   saved = database.state()
-  played = try read_games(saved, revision, left_out)
-  run(played, report)
+  evidence = try read_evidence(saved, revision, left_out)
+  run(evidence, report)
 }
 
-fn read_games(saved: Frozen<State>, revision: Revision, left_out: EntryId?) -> Frozen<List<Game>>? {
-  claim if result is some(played) {
-    saved.games_at(revision, left_out) returns _
-      and identical(played.value, saved.games_at(revision, left_out))
+fn read_evidence(
+  saved: Frozen<State>,
+  revision: Revision,
+  left_out: EntryId?,
+) -> Frozen<Evidence>? {
+  claim if result is some(evidence) {
+    saved.evidence_at(revision, left_out) returns _
+      and identical(evidence.value, saved.evidence_at(revision, left_out))
   }
 
-  cores.compute(() => Frozen.of(saved.games_at(revision, left_out)))
+  cores.compute(() => Frozen.of(saved.evidence_at(revision, left_out)))
 }
 
 // Reports its progress as it starts, and after each round. Returns none if it's canceled.
 //
 // It always starts from nothing. Starting from the last fit would be quicker, but then the answer
-// would depend a little on which games had been entered by then.
-fn run<E>(played: [Game], report: fn(Progress) fails E) -> Frozen<Fit>? fails E {
-  claim if succeeds and result is some(fit) { is_fit_of(fit, played) }
+// would depend a little on what had been entered by then.
+fn run<E>(evidence: Evidence, report: fn(Progress) fails E) -> Frozen<Fit>? fails E {
+  claim if succeeds and result is some(fit) { is_fit_of(fit, evidence) }
 
   report(Progress { round: 0, percent: 0 })
-  history = try cores.compute(() => Frozen.of(History.of_games(played)))
-  prove history.has_games(played)
-  prove identical(history.value, History.of_games(played))
+  history = try cores.compute(() => Frozen.of(History.of_evidence(evidence)))
+  prove history.has_evidence(evidence)
+  prove identical(history.value, History.of_evidence(evidence))
   model = try cores.compute(() => Frozen.of(Model(history)))
   prove identical(model.value, Model(history))
   var estimate = try start(model)
@@ -62,7 +67,7 @@ fn run<E>(played: [Game], report: fn(Progress) fails E) -> Frozen<Fit>? fails E 
 
   cores.compute(() => {
     fit = Fit(history, model, estimate)
-    prove fit.is_of(played)
+    prove fit.is_of(evidence)
     prove identical(fit, fit_at_once(history))
     Frozen.of(fit)
   })
@@ -84,14 +89,15 @@ fn improve(model: Frozen<Model>, last: Frozen<solver.Estimate>) -> Frozen<solver
   cores.compute(() => Frozen.of(solver.improve(model, last)))
 }
 
-// Whether this is the one fit that those games have.
-pub spec fn is_fit_of(fit: Fit, played: [Game]) -> Bool {
+// Whether this is the one fit that the evidence has.
+pub spec fn is_fit_of(fit: Fit, evidence: Evidence) -> Bool {
   opaque
-  played.size <= 1 << 48  // which any real list is
-    and fit.is_of(played)
-    and History.of_games(played) returns _
-    and fit_at_once(History.of_games(played)) returns _
-    and identical(fit, fit_at_once(History.of_games(played)))
+  evidence.games.size <= 1 << 48  // which any real list is
+    and evidence.assessments.size <= 1 << 48
+    and fit.is_of(evidence)
+    and History.of_evidence(evidence) returns _
+    and fit_at_once(History.of_evidence(evidence)) returns _
+    and identical(fit, fit_at_once(History.of_evidence(evidence)))
 }
 
 // What `run` works out. It can't wait or see anything but its argument. Only proofs use it.
@@ -104,10 +110,10 @@ fn fit_at_once(history: History) -> Fit {
 }
 
 // **The order of entry changes nothing in a fit,** down to its last rating and place.
-pub proof fn order_is_ignored(played: [Game], fit: Fit, shuffled: [Game], other: Fit) {
-  require is_permutation(played, shuffled), is_fit_of(fit, played), is_fit_of(other, shuffled)
+pub proof fn order_is_ignored(evidence: Evidence, fit: Fit, shuffled: Evidence, other: Fit) {
+  require evidence.is_reordering_of(shuffled), is_fit_of(fit, evidence), is_fit_of(other, shuffled)
 
   claim identical(fit, other)
 
-  tallies.order_is_ignored(played, shuffled)
+  tallies.order_is_ignored(evidence.games, shuffled.games)
 }

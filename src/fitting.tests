@@ -1,18 +1,24 @@
 import random
+import ./assessments { Assessed }
+import ./games { Game }
 import ./handicap { Handicap }
 import ./plain
-import ./samples { win, Sketch }
+import ./samples { assessed, win, Opinion, Sketch }
 
-fn fit_of(played: [Game]) -> Frozen<Fit> {
-  run(played, _ => {}) else panic("it was canceled")
+fn fit_of(played: [Game], assessments: [Assessed] = []) -> Frozen<Fit> {
+  run(Evidence { games: played, assessments }, _ => {}) else panic("it was canceled")
 }
 
-test "every rating and uncertainty matches a plain fit's" (sketches: List<Sketch>) {
-  played = samples.games_of(sketches)
-  fit = fit_of(played)
-  expect fit.game_count == played.size
+test "every rating and uncertainty matches a plain fit's" (
+  sketches: List<Sketch>,
+  opinions: List<Opinion>,
+) {
+  Evidence { games, assessments } =
+    samples.evidence_of(sketches, opinions[..each(0, min(2, opinions.size), opinions.size)])
+  fit = fit_of(games, assessments)
+  expect fit.game_count == games.size and fit.assessments.size == assessments.size
 
-  expected = plain.fit(played)
+  expected = plain.fit(games, assessments)
   found = fit.students.flat_map(student => student.curve.map(point => (student.name, point)))
   expect found.size == expected.size
   for i, (name, point) in found {
@@ -24,11 +30,32 @@ test "every rating and uncertainty matches a plain fit's" (sketches: List<Sketch
   }
 }
 
-test "shuffling the games changes nothing" (sketches: List<Sketch>, seed: u8) {
-  var played = samples.games_of(sketches), rng = random.new(seed)
-  before = fit_of(played)
-  rng.shuffle(edit played)
-  expect fit_of(played) == before
+test "shuffling the games and assessments changes nothing" (
+  sketches: List<Sketch>,
+  opinions: List<Opinion>,
+  seed: u8,
+) {
+  var evidence = samples.evidence_of(sketches, opinions[..each(0, opinions.size)])
+  var rng = random.new(seed)
+  before = fit_of(evidence.games, evidence.assessments)
+  rng.shuffle(edit evidence.games)
+  rng.shuffle(edit evidence.assessments)
+  expect fit_of(evidence.games, evidence.assessments) == before
+}
+
+test "an assessed student isn't pulled toward 1500, even on a day before the assessment" {
+  draw = Game { ..win(0, "ann", "bo"), winner: :draw }
+  fit = fit_of([draw], [assessed(900, "ann", "30k"), assessed(900, "bo", "30k")])
+  expect fit.student("ann").curve.map(point => point.rating) == [-900, -900]
+}
+
+test "assessments show that a whole class has improved, which its games can't" {
+  draws = List.filled_by(730, day => Game { ..win(day, "ann", "bo"), winner: :draw })
+  terms = List.filled_by(7, term => assessed(120 * term, "ann", "{20 - term}k"))
+  fit = fit_of(draws, terms + terms.map(it => Assessed { ..it, name: "bo" }))
+  for student in fit.students {
+    expect 500 < student.latest().rating - student.curve[0].rating < 600
+  }
 }
 
 test "an opponent's later wins raise the worth of having beaten them" {

@@ -1,7 +1,9 @@
-// Numbers the students and the days that each played on. A student on one such day is a *point*,
-// and a fit finds a rating for every point.
+// Numbers the students and the days that each played or was assessed on. A student on one such day
+// is a *point*, and a fit finds a rating for every point.
 import time
+import ./assessments { Assessed }
 import ./chains { are_joined }
+import ./evidence { Evidence }
 import ./games { Game, Name }
 import ./groups { Link }
 import ./tallies { Tally }
@@ -16,6 +18,8 @@ pub type History {
   pub readonly students: List<Student> = [],  // in order of name
   pub readonly days: List<time.Date> = [],    // one for each point
   pub readonly pairings: List<Pairing> = [],
+  pub readonly assessments: List<Assessed> = [],
+  pub readonly assessed_points: List<Size> = [],  // one for each assessment
 }
   // No student is numbered twice, and nor is any day of theirs.
   claim are_in_order(@students, @days.size)
@@ -42,9 +46,11 @@ pub spec fn History.is_point(self, point: Int, name: Str, day: time.Date) -> Boo
   }
 }
 
-// Whether these are the tallies, with a point in place of each name and day.
-pub spec fn History.is_of(self, tallies: [Tally]) -> Bool {
-  @pairings.size == tallies.size
+// Whether these are the tallies and the assessments, with a point for each name and day.
+pub spec fn History.is_of(self, tallies: [Tally], assessments: [Assessed]) -> Bool {
+  identical(@assessments, assessments)
+    and @has_assessed_points()
+    and @pairings.size == tallies.size
     and (every at, pairing in @pairings {
       @is_point(pairing.black, tallies[at].fixture.black, tallies[at].fixture.day)
         and @is_point(pairing.white, tallies[at].fixture.white, tallies[at].fixture.day)
@@ -53,19 +59,30 @@ pub spec fn History.is_of(self, tallies: [Tally]) -> Bool {
         and pairing.black_halves == tallies[at].black_halves
     })
     and every student in @students {
-      every point in student.first..student.end { has_played(tallies, student.name, @days[point]) }
+      every point in student.first..student.end {
+        has_day(tallies, assessments, student.name, @days[point])
+      }
     }
 }
 
-pub spec fn has_played(tallies: [Tally], name: Str, day: time.Date) -> Bool {
-  any tally in tallies {
-    tally.fixture.day == day and (tally.fixture.black == name or tally.fixture.white == name)
-  }
+pub spec fn History.has_assessed_points(self) -> Bool {
+  @assessed_points.size == @assessments.size
+    and every at, it in @assessments { @is_point(@assessed_points[at], it.name, it.day) }
 }
 
-// The same, of the games that the tallies came from.
-pub spec fn History.has_games(self, played: [Game]) -> Bool {
-  @pairings.sum(pairing => pairing.games) == played.size
+pub spec fn has_day(tallies: [Tally], assessments: [Assessed], name: Str, day: time.Date) -> Bool {
+  (any tally in tallies {
+    tally.fixture.day == day and (tally.fixture.black == name or tally.fixture.white == name)
+  }) or any it in assessments { it.name == name and it.day == day }
+}
+
+// The same, of the evidence that they came from.
+pub spec fn History.has_evidence(self, evidence: Evidence) -> Bool {
+  played = evidence.games
+  is_permutation(@assessments, evidence.assessments)
+    and @assessments.sorted((a, b) => a < b)
+    and @has_assessed_points()
+    and @pairings.sum(pairing => pairing.games) == played.size
     and (every game in played {
       any pairing in @pairings { @is_pairing(pairing, game) }
     })
@@ -73,9 +90,7 @@ pub spec fn History.has_games(self, played: [Game]) -> Bool {
       any game in played { @is_pairing(pairing, game) }
     })
     and every student in @students {
-      every point in student.first..student.end {
-        any game in played { game.was_played_by(student.name, @days[point]) }
-      }
+      every point in student.first..student.end { evidence.has_day(student.name, @days[point]) }
     }
 }
 
@@ -83,20 +98,21 @@ pub spec fn History.is_pairing(self, pairing: Pairing, game: Game) -> Bool {
   @is_point(pairing.black, game.black, game.day) and @is_point(pairing.white, game.white, game.day)
 }
 
-pub fn History.of_games(played: [Game]) -> History {
-  claim result.has_games(played)
+pub fn History.of_evidence(evidence: Evidence) -> History {
+  claim result.has_evidence(evidence)
 
-  all = tallies.tally(played)
-  history = History(all)
+  all = tallies.tally(evidence.games)
+  history = History(all, evidence.assessments.sorted())
   prove history.pairings.map(pairing => pairing.games) == all.map(tally => tally.games)
   history
 }
 
-pub fn History.new(tallies: [Tally]) -> History {
-  // **Numbering loses no game, adds none, and gives none to the wrong student or day.**
-  claim result.is_of(tallies)
+pub fn History.new(tallies: [Tally], take assessments: List<Assessed> = []) -> History {
+  // **Numbering loses no game or assessment, adds none, and gives none to the wrong student or
+  // day.**
+  claim result.is_of(tallies, assessments)
 
-  points = points_of(tallies)
+  points = points_of(tallies, assessments)
   var history = History { students: students_of(points), days: points.map(point => point.1) }
   prove every (name, day) in points {
     any point in 0..points.size { history.is_point(point, name, day) }
@@ -110,12 +126,15 @@ pub fn History.new(tallies: [Tally]) -> History {
     black_halves: tally.black_halves,
   })
 
+  history.assessed_points = assessments.map(it => history.point_of(it.name, it.day))
+  history.assessments = assessments
   history
 }
 
-fn points_of(tallies: [Tally]) -> List<(Str, time.Date)> {
+fn points_of(tallies: [Tally], assessments: [Assessed]) -> List<(Str, time.Date)> {
   claim result.strictly_sorted((a, b) => a < b)
-  claim every (name, day) in result { has_played(tallies, name, day) }
+  claim every (name, day) in result { has_day(tallies, assessments, name, day) }
+  claim every it in assessments { result.has((it.name, it.day)) }
   claim every tally in tallies {
     result.has((tally.fixture.black, tally.fixture.day))
       and result.has((tally.fixture.white, tally.fixture.day))
@@ -126,6 +145,8 @@ fn points_of(tallies: [Tally]) -> List<(Str, time.Date)> {
     points.push((tally.fixture.black, tally.fixture.day))
     points.push((tally.fixture.white, tally.fixture.day))
   }
+
+  for it in assessments { points.push((it.name, it.day)) }
 
   points.sort()
   points.dedup()
@@ -190,17 +211,17 @@ fn History.student_at(self, point: Size) -> u32 {
 // Returns a label for each student, which is shared by those who can be compared.
 pub fn History.group_labels(self) -> List<Size> {
   claim result.size == @students.size
-  claim every played: List<Game> {
-    if @has_games(played) { @is_grouped_by(result, played) }
+  claim every evidence: Evidence {
+    if @has_evidence(evidence) { @is_grouped_by(result, evidence.games) }
   }
 
   links = @pairings.map(it => Link { black: @student_at(it.black), white: @student_at(it.white) })
   labels = groups.label(@students.size, links)
   spec names = @students.map(student => student.name)
-  prove every played: List<Game> {
-    if @has_games(played) { @is_grouped_by(labels, played) }
+  prove every evidence: Evidence {
+    if @has_evidence(evidence) { @is_grouped_by(labels, evidence.games) }
   } by {
-    groups.labels_follow_names(labels, links, names, played)
+    groups.labels_follow_names(labels, links, names, evidence.games)
   }
 
   labels

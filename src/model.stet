@@ -1,22 +1,28 @@
 // The model, which is Rémi Coulom's Whole-History Rating with head starts and a normal prior.
 //
-// A *strength* is a rating on the scale of log-odds, where a new student is expected at 0. The
-// *slope* is the gradient of the log of the posterior probability, which is 0 at the best fit.
+// A *strength* is a rating on the scale of log-odds, where a student who hasn't been assessed is
+// expected to start at 0. The *slope* is the gradient of the log of the posterior probability,
+// which is 0 at the best fit.
 import time
 import ./handicap
 import ./history { History }
+import ./ranks
 import ./springs { Springs }
 
-// These are in rating points, on Elo's scale. The last two are standard deviations.
+// These are in rating points, on Elo's scale. The last three are standard deviations.
 pub const rating_per_strength = 400.0 / F64(10).ln()
+pub const newcomer_rating = 1500.0
 const newcomer_spread = 500.0  // This is what keeps an unbeaten student's rating finite.
 const drift_per_day = 15.0     // Over n days, it's √n times this.
+const assessment_spread = 100.0
 
 data Contest { black: Size, white: Size, head_start: F64, games: F64, black_wins: F64 }
 
 pub type Model {
   pub readonly point_count: Size,
-  pub readonly prior: Springs,  // what's believed before any game is seen
+  pub readonly prior: Springs,  // what's believed before any game is seen, assessments included
+  // An assessment's spring holds its point toward a rank, and so pulls it from 0.
+  pulls: List<F64>,
   contests: List<Contest>,
 }
 
@@ -31,8 +37,17 @@ pub fn Model.new(history: History) -> Model {
 
   point_count = history.days.size
   var holds = List.filled(point_count, 0.0), ties = List.filled(point_count, 0.0)
+  var pulls = List.filled(point_count, 0.0)
+  for at, point in history.assessed_points {
+    strength =
+      (F64(ranks.worth(history.assessments[at].rank)) - newcomer_rating) / rating_per_strength
+    holds[point] += stiffness(assessment_spread)
+    pulls[point] += stiffness(assessment_spread) * strength
+  }
+
   for student in history.students {
-    holds[student.first] = stiffness(newcomer_spread)
+    is_assessed = holds[student.first..student.end].any(hold => hold > 0.0)
+    if not is_assessed { holds[student.first] = stiffness(newcomer_spread) }
     for point in student.first..student.end - 1 {
       days = time.days_between(history.days[point], history.days[point + 1])
       ties[point] = stiffness(drift_per_day) / F64(days)
@@ -47,7 +62,7 @@ pub fn Model.new(history: History) -> Model {
     black_wins: F64(pairing.black_halves) / 2.0,
   })
 
-  Model { point_count, prior: Springs(holds, ties), contests }
+  Model { point_count, prior: Springs(holds, ties), pulls, contests }
 }
 
 fn stiffness(spread: F64) -> F64 { (rating_per_strength / spread).powi(2) }
@@ -60,7 +75,9 @@ fn Contest.black_chance(self, strengths: [F64]) -> F64 {
 }
 
 pub fn Model.slope(self, strengths: [F64]) -> List<F64> {
-  var slope = @prior.forces(strengths).map(force => -force)
+  var slope = @prior.forces(strengths)
+  for point, edit force in slope { force = @pulls[point] - force }
+
   for contest in @contests {
     surprise = contest.black_wins - contest.games * contest.black_chance(strengths)
     slope[contest.black] += surprise

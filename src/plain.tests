@@ -1,12 +1,13 @@
 // A slow, plain fit for the tests to compare with. It's written from README.md, works in rating
 // points on a full matrix, and calls none of the server's code.
 import time
+import ./assessments { Assessed }
 import ./games { Game }
 
 pub data Rated { name: Text, day: time.Date, rating: F64, uncertainty: F64 }
 
 // Returns a row for each student and day, in that order.
-pub fn fit(played: [Game]) -> List<Rated> {
+pub fn fit(played: [Game], assessments: [Assessed] = []) -> List<Rated> {
   var rows = List<Rated>()
   for game in played {
     for name in [game.black, game.white] {
@@ -14,9 +15,13 @@ pub fn fit(played: [Game]) -> List<Rated> {
     }
   }
 
+  for it in assessments {
+    rows.push_unique(Rated { name: it.name, day: it.day, rating: 1500.0, uncertainty: 0.0 })
+  }
+
   rows.sort_by(row => (row.name[..], row.day))
   loop {
-    system = system_for(played, rows)
+    system = system_for(played, assessments, rows)
     step = solve(system.matrix, system.slope)
     longest = step.map(it => it.abs()).max() else 0.0
     if longest < 1e-5 { return with_uncertainties(rows, system.matrix) }
@@ -36,16 +41,22 @@ fn System.add(edit self, i: Int, j: Int, push: F64, weight: F64) {
   @matrix[j][i] -= weight
 }
 
-fn system_for(played: [Game], rows: [Rated]) -> System {
+fn system_for(played: [Game], assessments: [Assessed], rows: [Rated]) -> System {
   zeros = List.filled(rows.size, 0.0)
   var system = System { slope: zeros, matrix: List.filled(rows.size, zeros) }
   for i, row in rows {
     if i > 0 and rows[i - 1].name == row.name {
       variance = 15.0 * 15.0 * F64(row.day.day_number() - rows[i - 1].day.day_number())
       system.add(i, i - 1, (rows[i - 1].rating - row.rating) / variance, 1.0 / variance)
-    } else {
+    } else if not assessments.any(it => it.name == row.name) {
       system.slope[i] += (1500.0 - row.rating) / (500.0 * 500.0)
       system.matrix[i][i] += 1.0 / (500.0 * 500.0)
+    }
+
+    for it in assessments {
+      if it.name != row.name or it.day != row.day { continue }
+      system.slope[i] += (2100.0 + 100.0 * F64(it.rank) - row.rating) / (100.0 * 100.0)
+      system.matrix[i][i] += 1.0 / (100.0 * 100.0)
     }
   }
 

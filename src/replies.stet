@@ -2,6 +2,7 @@
 // begins with OK.
 import ./board { Published }
 import ./chains { are_joined }
+import ./evidence { Evidence }
 import ./fits { Fit, Point, Student }
 import ./fitting { Progress }
 import ./games { Game, EntryId, Name }
@@ -25,10 +26,10 @@ pub fn suggestion(published: Published, first: Name, second: Name) -> Text {
     == (published.fit.find(first) is not none and published.fit.find(second) is not none)
 
   // **The reply is `incomparable` exactly when no chain of games joins the two.**
-  claim every played: List<Game> {
-    if succeeds and published.fit.is_of(played) {
+  claim every evidence: Evidence {
+    if succeeds and published.fit.is_of(evidence) {
       (result == "OK fit={published.revision} incomparable\n")
-        == not are_joined(played, first, second)
+        == not are_joined(evidence.games, first, second)
     }
   }
 

@@ -1,10 +1,11 @@
+import ./assessments { Assessed }
 import ./history { History }
-import ./samples { win, Sketch }
+import ./samples { assessed, win, Opinion, Sketch }
 import ./tallies { Fixture, Tally }
 
 // Returns each point's rating, where a newcomer's is 0.
-fn solve(all: [Tally]) -> List<F64> {
-  model = Model(History(all))
+fn solve(all: [Tally], assessments: [Assessed] = []) -> List<F64> {
+  model = Model(History(all, assessments))
   var estimate = start(model)
   while not estimate.is_settled() {
     percent = estimate.percent_done()
@@ -58,13 +59,36 @@ test "games that are two thousand years apart settle" {
   expect ratings[0] > ratings[2] and ratings[1] < ratings[3]
 }
 
-test "any games settle, however often each was repeated" (sketches: List<Sketch>, seed: u8) {
-  var all = tallies.tally(samples.games_of(sketches))
+test "a million assessments on one day each count" {
+  ratings = solve(
+    [],
+    List.filled(750_000, assessed(0, "ann", "30k"))
+      + List.filled(250_000, assessed(0, "ann", "9d")),
+  )
+  expect (1500.0 + ratings[0] - 50.0).abs() < 0.01
+}
+
+test "games settle when they flatly contradict the assessments" {
+  (count, day) = (each(1, 250_000), each(0, -737_000))
+  assessments =
+    List.filled(count, assessed(0, "ann", "30k")) + List.filled(count, assessed(0, "bo", "9d"))
+  ratings = solve([series("ann", "bo", 500_000, 500_000, head_start: -287, day: day)], assessments)
+  expect ratings[0] > -2400.0
+}
+
+test "any games and assessments settle, however often each game was repeated" (
+  sketches: List<Sketch>,
+  opinions: List<Opinion>,
+  seed: u8,
+) {
+  evidence =
+    samples.evidence_of(sketches, opinions[..each(0, min(2, opinions.size), opinions.size)])
+  var all = tallies.tally(evidence.games)
   for i, edit tally in all {
     repeats = 10.pow((i + seed) % 6)
     tally.games *= repeats
     tally.black_halves *= repeats
   }
 
-  _ = solve(all)
+  _ = solve(all, evidence.assessments)
 }

@@ -1,6 +1,7 @@
 // The stored games, and the rules that every change to them has to follow.
 import server/saved_state
 import server/store
+import ./evidence { Evidence }
 import ./games { Game, EntryId }
 import ./rejection { Rejection }
 
@@ -208,9 +209,9 @@ pub spec fn State.ids_at(self, revision: Revision, left_out: EntryId?) -> List<E
     .filter(id => @counted(id, revision) is not none and left_out != id)
 }
 
-pub fn State.games_at(self, revision: Revision, left_out: EntryId? = none) -> List<Game> {
+pub fn State.evidence_at(self, revision: Revision, left_out: EntryId? = none) -> Evidence {
   // **A fit is given each game that counts, once,** and no other.
-  claim result.map(game => some(game))
+  claim result.games.map(game => some(game))
     == @ids_at(revision, left_out).map(id => @counted(id, revision))
 
   var found = List<Game>()
@@ -240,7 +241,7 @@ pub fn State.games_at(self, revision: Revision, left_out: EntryId? = none) -> Li
 
   proof same_members_sorted(done, @ids_at(revision, left_out), (a, b) => a < b)
 
-  found
+  Evidence { games: found }
 }
 
 // **Only the games that count matter.** So `other` may have had its games in another order, or have
@@ -257,7 +258,7 @@ pub proof fn same_games_are_read(
       == if left_out == id { none } else { state.counted(id, revision) }
   }
 
-  claim state.games_at(revision, left_out) == other.games_at(other_revision)
+  claim state.evidence_at(revision, left_out) == other.evidence_at(other_revision)
 
   same_members_sorted(
     state.ids_at(revision, left_out),

@@ -12,9 +12,9 @@ test "each revision keeps the games that it had" {
   var state = with_two_games()
   expect state.record("z", win(5, "ann", "bo")) == :duplicate
   expect state.revision == 2
-  expect state.games_at(0).is_empty()
-  expect state.games_at(1) == [win(5, "ann", "bo")]
-  expect state.games_at(2) == [win(0, "bo", "cy"), win(5, "ann", "bo")]
+  expect state.evidence_at(0).games.is_empty()
+  expect state.evidence_at(1).games == [win(5, "ann", "bo")]
+  expect state.evidence_at(2).games == [win(0, "bo", "cy"), win(5, "ann", "bo")]
 }
 
 fn is_allowed(make_edit: fn(edit State) fails Rejection) -> Bool {
@@ -69,8 +69,8 @@ test "a voided game counts in the revisions before it was voided, and can't come
   state.void("a")
   expect state.record("a", win(0, "bo", "cy")) fails :voided
   expect state.revision == 3
-  expect state.games_at(2).size == 2
-  expect state.games_at(3) == [win(5, "ann", "bo")]
+  expect state.evidence_at(2).games.size == 2
+  expect state.evidence_at(3).games == [win(5, "ann", "bo")]
 
   expect is_allowed(it => it.void("a"))
   expect not is_allowed(it => {

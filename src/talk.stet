@@ -174,7 +174,7 @@ fn rank_without(edit connection: listener.Connection, id: EntryId) {
     named == id
       and (last Board.latest returned latest and identical(shown, latest))
       and any saved_state.Database<State>.state(_) returned saved {
-        fitting.is_fit_of(other, saved.games_at(shown.revision, left_out: id))
+        fitting.is_fit_of(other, saved.evidence_at(shown.revision, left_out: id))
       }
   }
 
