@@ -3,6 +3,12 @@ import time
 import ./games { EntryId, Name }
 import ./ranks { Rank }
 
-// An assessment in a fit. These sort by student, then by date and then by id.
+pub data Assessment { day: time.Date, name: Name, rank: Rank }
+
+// An assessment in a fit, with its id. These sort by student, then by date and then by id.
 pub data Assessed { name: Name, day: time.Date, id: EntryId, rank: Rank }
 pub Assessed is Ordered
+
+pub fn Assessment.with_id(self, id: EntryId) -> Assessed {
+  Assessed { name: @name, day: @day, id, rank: @rank }
+}

@@ -1,7 +1,25 @@
 // What the ratings are worked out from.
 import time
-import ./assessments { Assessed }
+import ./assessments { Assessed, Assessment }
 import ./games { Game }
+
+// What a teacher enters under one id.
+pub type Submission = game(Game) | assessment(Assessment)
+
+pub fn Submission.day(self) -> time.Date {
+  match self {
+    :game(game) => game.day
+    :assessment(assessment) => assessment.day
+  }
+}
+
+// The academy has no records from before this, so an earlier date is a slip.
+const first_day = time.Date { year: 1950, month: 1, day: 1 }
+
+pub fn Submission.is_too_early(self) -> Bool { @day() < first_day }
+
+// A day begins in the earliest time zone 14 hours before it does in UTC.
+pub fn Submission.is_in_future(self, now: Moment) -> Bool { @day().start_of_day() > now + 14h }
 
 // All that one fit is given.
 pub data Evidence { games: List<Game> = [], assessments: List<Assessed> = [] }

@@ -7,8 +7,8 @@ import ./board { Board, Published, Report }
 import ./fitting
 import ./state { database, Revision, State }
 
-// Makes the last published fit again, at startup. Only its revision was saved, since the same games
-// always give the same fit. Returns none if it's canceled.
+// Makes the last published fit again, at startup. Only its revision was saved, since the same
+// evidence always gives the same fit. Returns none if it's canceled.
 pub fn restore() -> Published? {
   claim if result is some(published) {
     is_fit_of_all(published) and any saved_state.Database<State>.state(_) returned saved {
@@ -20,7 +20,7 @@ pub fn restore() -> Published? {
   Published { revision, fit: try fitting.run_saved(revision, left_out: none, _ => {}) }
 }
 
-// Whether the fit was made of the revision that it names, with no game left out.
+// Whether the fit was made of the revision that it names, with nothing left out.
 spec fn is_fit_of_all(published: Published) -> Bool {
   any saved_state.Database<State>.state(_) returned saved {
     fitting.is_fit_of(published.fit, saved.evidence_at(published.revision))

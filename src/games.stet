@@ -16,14 +16,6 @@ pub type Winner = black | white | draw
 pub data Game { day: time.Date, black: Name, white: Name, handicap: Handicap, winner: Winner }
   where black != white
 
-// The academy has no records from before this, so an earlier date is a slip.
-const first_day = time.Date { year: 1950, month: 1, day: 1 }
-
-pub fn Game.is_too_early(self) -> Bool { @day < first_day }
-
-// A day begins in the earliest time zone 14 hours before it does in UTC.
-pub fn Game.is_in_future(self, now: Moment) -> Bool { @day.start_of_day() > now + 14h }
-
 pub spec fn Game.was_played_by(self, name: Str, day: time.Date) -> Bool {
   @day == day and (@black == name or @white == name)
 }

@@ -385,6 +385,74 @@ test "voiding a disputed game gives the ranking that was shown without it" {
   })
 }
 
+// ## Assessments
+
+const ann_is_5k = "ASSESS a1 2026-03-01 ann 5k"
+
+test "an assessment is entered as a game is, and shares the games' ids" {
+  with_server(() => {
+    expect send("a", ann_is_5k) == "OK recorded"
+    expect ask("a", ann_is_5k) == "OK duplicate"
+    expect ask("a", "ASSESS a1 2026-03-01 ann 4k") == "ERR conflict"
+    expect ask("a", "GAME a1 2026-03-01 ann bo 0 6.5 black") == "ERR conflict"
+    expect ask("a", "CURVE ann") == "ERR unrated"
+    expect ask("a", "WITHOUT a1") == "ERR not_in_fit"
+    expect last_line(ask("a", "FIT")) == "OK fit=1 games=0 students=1 assessments=1"
+
+    expect ask("a", ann_beats_bo) == "OK recorded"
+    expect ask("a", "ASSESS g1 2020-03-01 ann 5k") == "ERR conflict"
+    expect ask("a", "VOID a1") == "OK voided"
+    expect ask("a", ann_is_5k) == "ERR voided"
+    expect ask("a", "ASSESS a1 1026-03-01 ann 5k") == "ERR conflict"
+    expect last_line(ask("a", "FIT")) == "OK fit=3 games=1 students=2"
+  })
+}
+
+test "a refused assessment leaves its id free, and the connection open" {
+  with_server(() => {
+    sign_in("a")
+    for rank in ["31k", "0k", "10d", "05k", "5K", "1p", "5"] {
+      expect ask("a", "ASSESS a2 2026-04-01 cy {rank}") == "ERR bad_rank"
+    }
+
+    expect ask("a", "ASSESS a2 2026-04-01 cy") == "ERR bad_arguments"
+    expect ask("a", "ASSESS a2 1949-12-31 cy 20k") == "ERR early_date"
+    expect ask("a", "ASSESS a2 2999-04-01 cy 20k") == "ERR future_date"
+    expect ask("student", "ASSESS a2 2026-04-01 cy 20k") == "ERR teachers_only"
+    expect not write_bytes("student", "", 1s).is_closed()
+
+    expect ask("a", "FIT") == "OK fit=0 games=0 students=0"
+    expect ask("a", "ASSESS a2 1950-01-01 cy 20k") == "OK recorded"
+  })
+}
+
+test "when teachers give one id to a game and an assessment at once, only one counts" {
+  lines: List<Text> = [ann_is_5k, "GAME a1 2026-03-01 ann bo 0 6.5 black", ann_is_5k]
+  with_server(() => {
+    replies = simulate(only: [], () => tasks.map_index(3, i => send("teacher-{i}", lines[i])))
+    fit = last_line(send("a", "FIT"))
+    if replies[1] == "OK recorded" {
+      expect replies == ["ERR conflict", "OK recorded", "ERR conflict"]
+      expect fit == "OK fit=1 games=1 students=2"
+    } else {
+      expect replies[1] == "ERR conflict"
+      expect replies.sorted() == ["ERR conflict", "OK duplicate", "OK recorded"]
+      expect fit == "OK fit=1 games=0 students=1 assessments=1"
+    }
+  })
+}
+
+test "whatever fails, a confirmed assessment is kept, and one that's sent again counts once" {
+  with_server(() => {
+    reply = simulate(() => send("first", ann_is_5k))
+    power_loss()
+    start([])
+    retry = send("second", ann_is_5k)
+    expect retry == "OK duplicate" or (retry == "OK recorded" and reply != "OK recorded")
+    expect last_line(send("second", "FIT")) == "OK fit=1 games=0 students=1 assessments=1"
+  })
+}
+
 // ## Turns for disputes
 
 // Sends bytes, and returns what has arrived by the first pause.

@@ -12,7 +12,7 @@ import ./springs { Springs }
 // These are in rating points, on Elo's scale. The last three are standard deviations.
 pub const rating_per_strength = 400.0 / F64(10).ln()
 pub const newcomer_rating = 1500.0
-const newcomer_spread = 500.0  // This is what keeps an unbeaten student's rating finite.
+const newcomer_spread = 500.0  // This, or an assessment, keeps an unbeaten rating finite.
 const drift_per_day = 15.0     // Over n days, it's √n times this.
 const assessment_spread = 100.0
 

@@ -1,12 +1,15 @@
 // Parses a line into a request. README.md lists the commands.
 import time
+import ./assessments { Assessment }
+import ./evidence { Submission }
 import ./games { Game, EntryId, Name, Winner }
 import ./handicap { Handicap, Stones }
+import ./ranks
 import ./rejection { Rejection }
 
 pub type Request =
   | auth(token: Text)
-  | game(id: EntryId, game: Game)
+  | enter(id: EntryId, submission: Submission)
   | void(EntryId)
   | fit
   | suggest(Name, Name)
@@ -14,10 +17,11 @@ pub type Request =
   | ranking
   | without(EntryId)
 
-// Anyone may read a finished fit. Changing the games, or starting a calculation, takes a teacher.
+// Anyone may read a finished fit. Changing what's saved, or starting a calculation, takes a
+// teacher.
 pub fn Request.needs_teacher(self) -> Bool {
   match self {
-    :game(_, _) | :void(_) | :fit | :without(_) => true
+    :enter(_, _) | :void(_) | :fit | :without(_) => true
     :auth(_) | :suggest(_, _) | :curve(_) | :ranking => false
   }
 }
@@ -27,8 +31,12 @@ pub fn parse(line: [u8]) -> Request {
   match text.words().list()[..] {
     // A token may have spaces in it, so it's the whole rest of the line.
     ["AUTH", _, ..] => :auth(text.trim().trim_prefix("AUTH").trim())
-    ["GAME", id, day, black, white, stones, komi, winner] =>
-      :game(parse_id(id), parse_game(day, black, white, parse_handicap(stones, komi), winner))
+    ["GAME", id, day, black, white, stones, komi, winner] => :enter(
+      parse_id(id),
+      :game(parse_game(day, black, white, parse_handicap(stones, komi), winner)),
+    )
+    ["ASSESS", id, day, name, rank] =>
+      :enter(parse_id(id), :assessment(parse_assessment(day, name, rank)))
     ["VOID", id] => :void(parse_id(id))
     ["FIT"] => :fit
     ["SUGGEST", first, second] => {
@@ -38,8 +46,10 @@ pub fn parse(line: [u8]) -> Request {
     ["CURVE", name] => :curve(parse_name(name))
     ["RANKING"] => :ranking
     ["WITHOUT", id] => :without(parse_id(id))
-    ["AUTH" | "GAME" | "VOID" | "FIT" | "SUGGEST" | "CURVE" | "RANKING" | "WITHOUT", ..] =>
-      fail Rejection.bad_arguments
+    [
+      "AUTH" | "GAME" | "ASSESS" | "VOID" | "FIT" | "SUGGEST" | "CURVE" | "RANKING" | "WITHOUT",
+      ..,
+    ] => fail Rejection.bad_arguments
     else => fail Rejection.unknown_command
   }
 }
@@ -47,7 +57,7 @@ pub fn parse(line: [u8]) -> Request {
 fn parse_game(day: Str, black: Str, white: Str, handicap: Handicap, winner: Str) -> Game {
   if black == white { fail Rejection.same_student }
   Game {
-    day: time.Date.parse(day) else fail Rejection.bad_date,
+    day: parse_day(day),
     black: parse_name(black),
     white: parse_name(white),
     handicap,
@@ -62,6 +72,16 @@ fn parse_handicap(stones: Str, komi: Str) -> Handicap {
     komi: handicap.parse_komi(komi) else fail Rejection.bad_komi,
   }
 }
+
+fn parse_assessment(day: Str, name: Str, rank: Str) -> Assessment {
+  Assessment {
+    day: parse_day(day),
+    name: parse_name(name),
+    rank: ranks.parse(rank) else fail Rejection.bad_rank,
+  }
+}
+
+fn parse_day(word: Str) -> time.Date { time.Date.parse(word) else fail Rejection.bad_date }
 
 fn parse_id(word: Str) -> EntryId { EntryId.of(word) else fail Rejection.bad_id }
 

@@ -1,11 +1,25 @@
 test "a game is read from its words" {
-  expect parse("GAME g1 2026-03-01 bo ann 3 0.5 white") == :game("g1", Game {
+  expect parse("GAME g1 2026-03-01 bo ann 3 0.5 white") == :enter("g1", :game(Game {
     day: time.Date { year: 2026, month: 3, day: 1 },
     black: "bo",
     white: "ann",
     handicap: Handicap { stones: 3, komi: 1 },
     winner: :white,
-  })
+  }))
+}
+
+test "an assessment is read from its words" {
+  day = time.Date { year: 2026, month: 3, day: 1 }
+  expect parse("ASSESS a1 2026-03-01 ann 5k")
+    == :enter("a1", :assessment(Assessment { day, name: "ann", rank: -5 }))
+}
+
+test "an assessment is refused for its first bad word" {
+  expect parse("ASSESS a/1 2026-02-30 Ann 5K 5k") fails :bad_arguments
+  expect parse("ASSESS a/1 2026-02-30 Ann 5K") fails :bad_id
+  expect parse("ASSESS a1 2026-02-30 Ann 5K") fails :bad_date
+  expect parse("ASSESS a1 2026-03-01 Ann 5K") fails :bad_name
+  expect parse("ASSESS a1 2026-03-01 ann 5K") fails :bad_rank
 }
 
 test "a token is the rest of the line, with the spaces inside it" {
@@ -30,5 +44,11 @@ test "a rejection names the word that's wrong" {
 test "no word in a game can crash the parser" (word: Text) {
   var words: List<Text> = ["GAME", "g1", "2026-03-01", "bo", "ann", "3", "0.5", "white"]
   words[each(0..8)] = word
+  _ = parse(words.join(" ")) catch _ { return }
+}
+
+test "no word in an assessment can crash the parser" (word: Text) {
+  var words: List<Text> = ["ASSESS", "a1", "2026-03-01", "ann", "5k"]
+  words[each(0..5)] = word
   _ = parse(words.join(" ")) catch _ { return }
 }

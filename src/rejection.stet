@@ -8,16 +8,17 @@ pub type Rejection =
   | bad_stones
   | bad_komi
   | bad_winner
+  | bad_rank
   | same_student  // Both names are the same.
   | future_date  // That day hasn't begun anywhere.
-  | early_date  // A new game is dated before 1950.
-  | conflict  // A different game already has that id.
-  | voided  // That game was voided, so it needs a new id to count.
-  | full  // There's no room for another game.
-  | unrated  // The fit has no game of that student's.
+  | early_date  // A new game or assessment is dated before 1950.
+  | conflict  // A different game or assessment already has that id.
+  | voided  // It was voided, so it needs a new id to count.
+  | full  // There's no room for another game or assessment.
+  | unrated  // The fit has no game or assessment of that student's.
   | fit_failed  // The fit was given up, and the log says why. Answers still come from the last one.
-  | unknown_game
-  | not_in_fit  // The fit doesn't count that game.
-  | busy        // There are too many long calls, or wrong tokens, so try later.
+  | unknown_game  // No game or assessment has that id.
+  | not_in_fit  // The fit doesn't count that game or assessment.
+  | busy  // There are too many long calls, or wrong tokens, so try later.
   | bad_token
   | teachers_only

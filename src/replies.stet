@@ -18,7 +18,12 @@ pub fn progress(revision: Revision, done: Progress) -> Text {
 
 pub fn summary(published: Published) -> Text {
   Published { revision, fit } = published
-  "OK fit={revision} games={fit.game_count} students={fit.students.size}\n"
+  "OK fit={revision} {count_fields(fit)}\n"
+}
+
+fn count_fields(fit: Fit) -> Text {
+  fields = "games={fit.game_count} students={fit.students.size}"
+  if fit.assessments.is_empty() { fields } else { "{fields} assessments={fit.assessments.size}" }
 }
 
 pub fn suggestion(published: Published, first: Name, second: Name) -> Text {
@@ -58,12 +63,12 @@ pub fn ranking<E>(published: Published, emit: fn(Str) fails E) fails E {
   emit(summary(published))
 }
 
-// `other` is the published fit, made again without one game.
+// `other` is the published fit, made again without one game or assessment.
 pub fn ranking_without<E>(published: Published, id: EntryId, other: Fit, emit: fn(Str) fails E)
     fails E {
   Published { revision, fit } = published
   emit_groups(other, name => {
-    at = fit.find(name) else panic("leaving out a game added a student")
+    at = fit.find(name) else panic("leaving out an entry added a student")
     " was_place={fit.ranking.places[at]} was_rating={fit.students[at].latest().rating}"
   }, emit)
 
@@ -71,7 +76,7 @@ pub fn ranking_without<E>(published: Published, id: EntryId, other: Fit, emit: f
     if other.find(student.name) is none { emit("UNRATED name={student.name}\n") }
   }
 
-  emit("OK fit={revision} without={id} games={other.game_count} students={other.students.size}\n")
+  emit("OK fit={revision} without={id} {count_fields(other)}\n")
 }
 
 fn emit_groups<E>(fit: Fit, more_fields: fn(Str) -> Text, emit: fn(Str) fails E) fails E {

@@ -1,18 +1,30 @@
-// The stored games, and the rules that every change to them has to follow.
+// The stored games and assessments, and the rules that every change to them has to follow.
 import server/saved_state
 import server/store
-import ./evidence { Evidence }
+import ./assessments { Assessed }
+import ./evidence { Evidence, Submission }
 import ./games { Game, EntryId }
 import ./rejection { Rejection }
 
 const max_entries = 1_000_000
 
-// Counts the changes to the games. The games of any past revision can be listed again, so a
-// revision also names the fit that's made from them.
+// Counts the changes to the entries. The evidence of any past revision can be listed again, so a
+// revision also names the fit that's made from it.
 pub type Revision = Size
 
-// A voided game keeps its row, so that a late retry of its GAME can't bring it back.
-data Entry { game: Game, recorded_at: Revision, voided_at: Revision? = none }
+// A voided entry keeps its row, so that a late retry can't bring it back.
+data Entry { submission: Submission, recorded_at: Revision, voided_at: Revision? = none }
+
+Entry is store.Row {
+  version = 2
+  fn upgrade(take old: EntryV1) -> Entry {
+    Entry { submission: :game(old.game), recorded_at: old.recorded_at, voided_at: old.voided_at }
+  }
+}
+
+// A row from before there were assessments.
+data EntryV1 { game: Game, recorded_at: Revision, voided_at: Revision? = none }
+EntryV1 is store.Row
 
 fn Entry.counts_at(self, revision: Revision) -> Bool {
   @recorded_at <= revision and not (@voided_at is some(voided) and voided <= revision)
@@ -30,12 +42,12 @@ pub const database = saved_state.Database<State>.new()
 
 pub State is saved_state.Stored {
   fn rules(before: State, after: State, edit tx: saved_state.Tx) {
-    games_are_fixed = after.entries.all_changes(before.entries, (_, was, now) => {
-      was is none or was?.game == now?.game
+    entries_are_fixed = after.entries.all_changes(before.entries, (_, was, now) => {
+      was is none or was?.submission == now?.submission
     })
 
-    kept_games = tx.keeps_rule("a game is never changed or removed", games_are_fixed)
-    proved require kept_games
+    kept_entries = tx.keeps_rule("an entry is never changed or removed", entries_are_fixed)
+    proved require kept_entries
 
     past_is_fixed = after.revision >= before.revision
       and after.entries.all_changes(
@@ -43,15 +55,15 @@ pub State is saved_state.Stored {
         (_, was, now) => is_stamped(was?.recorded_at, now?.recorded_at, before, after)
           and is_stamped(was?.voided_at, now?.voided_at, before, after),
       )
-    kept_past = tx.keeps_rule("a past revision's games never change", past_is_fixed)
+    kept_past = tx.keeps_rule("a past revision's entries never change", past_is_fixed)
     proved require kept_past
 
     // Some games were saved before there was a first day, so this isn't a rule of Game's.
     dates_are_possible = after.entries.all_changes(before.entries, (_, was, now) => {
-      if was is none and now is some(added) { added.game.day.year >= 1950 } else { true }
+      if was is none and now is some(added) { added.submission.day().year >= 1950 } else { true }
     })
 
-    kept_dates = tx.keeps_rule("no game from before 1950 is added", dates_are_possible)
+    kept_dates = tx.keeps_rule("no entry from before 1950 is added", dates_are_possible)
     proved require kept_dates
 
     if not tx.skips_proof {
@@ -66,7 +78,7 @@ pub State is saved_state.Stored {
     }
 
     fit_moves_on = before.fitted <= after.fitted <= after.revision
-    tx.guard_rule("the fit is never older than the last, or ahead of the games", fit_moves_on)
+    tx.guard_rule("the fit is never older than the last, or ahead of the entries", fit_moves_on)
   }
 }
 
@@ -75,7 +87,7 @@ fn is_stamped(was: Revision?, now: Revision?, before: State, after: State) -> Bo
   was == now or (was is none and now is some(stamp) and before.revision < stamp <= after.revision)
 }
 
-// No game was recorded or voided at a revision that's still to come.
+// Nothing was recorded or voided at a revision that's still to come.
 spec fn State.is_valid(self) -> Bool {
   every id: EntryId {
     if @entries.row(id) is some(entry) {
@@ -86,13 +98,13 @@ spec fn State.is_valid(self) -> Bool {
 
 pub proof fn new_state_is_valid() { claim State {}.is_valid() }
 
-// The game that counts under this id at that revision. This shares nothing with the code, and the
+// What counts under this id at that revision. This shares nothing with the code, and the
 // claims on `record` and `void` say what it is.
-pub spec fn State.counted(self, id: EntryId, revision: Revision) -> Game? {
+pub spec fn State.counted(self, id: EntryId, revision: Revision) -> Submission? {
   entry = @entries.row(id) else return none
   if revision < entry.recorded_at { return none }
   if entry.voided_at is some(voided) and revision >= voided { return none }
-  entry.game
+  entry.submission
 }
 
 spec fn State.counts_others_as(self, before: State, id: EntryId) -> Bool {
@@ -105,19 +117,19 @@ spec fn State.counts_others_as(self, before: State, id: EntryId) -> Bool {
 
 pub type Receipt = recorded | duplicate
 
-pub fn State.record(edit self, id: EntryId, game: Game) -> Receipt fails Rejection {
-  // **A receipt means that this very game is saved, and counts from now on.**
+pub fn State.record(edit self, id: EntryId, submission: Submission) -> Receipt fails Rejection {
+  // **A receipt means that this very game or assessment is saved, and counts from now on.**
   claim if succeeds and (old self).is_valid() {
-    every revision: Revision { revision < @revision or @counted(id, revision) == game }
+    every revision: Revision { revision < @revision or @counted(id, revision) == submission }
   }
 
-  // **A game that's refused changes nothing.**
+  // **One that's refused changes nothing.**
   claim if fails { identical(self, old self) }
 
-  // **Sending a game again adds nothing.**
+  // **Sending it again adds nothing.**
   claim if (old @entries).get(id) is some(known) {
     identical(self, old self)
-      and if known.game != game {
+      and if known.submission != submission {
         fails :conflict
       } else if known.voided_at is not none {
         fails :voided
@@ -126,23 +138,23 @@ pub fn State.record(edit self, id: EntryId, game: Game) -> Receipt fails Rejecti
       }
   }
 
-  // A new game from before 1950 is refused as that, even if there's no room.
-  claim if not (old @entries).has(id) and game.day.year < 1950 { fails :early_date }
+  // A new one from before 1950 is refused as that, even if there's no room.
+  claim if not (old @entries).has(id) and submission.day().year < 1950 { fails :early_date }
 
   // Any other is always taken if there's room, and counts from the next revision.
   claim if not (old @entries).has(id)
-      and game.day.year >= 1950
+      and submission.day().year >= 1950
       and (old @entries).size() < 1_000_000 {
     succeeds
       and result is :recorded
       and @revision == old @revision + 1
       and every revision: Revision {
-        @counted(id, revision) == if revision >= @revision { some(game) } else { none }
+        @counted(id, revision) == if revision >= @revision { some(submission) } else { none }
       }
   }
 
   claim if not (old @entries).has(id)
-      and game.day.year >= 1950
+      and submission.day().year >= 1950
       and (old @entries).size() >= 1_000_000 {
     fails :full and identical(self, old self)
   }
@@ -150,26 +162,26 @@ pub fn State.record(edit self, id: EntryId, game: Game) -> Receipt fails Rejecti
   claim @counts_others_as(old self, id)
 
   if @entries.get(id) is some(known) {
-    if known.game != game { fail Rejection.conflict }
+    if known.submission != submission { fail Rejection.conflict }
     if known.voided_at is not none { fail Rejection.voided }
     return :duplicate
   }
 
-  if game.is_too_early() { fail Rejection.early_date }
+  if submission.is_too_early() { fail Rejection.early_date }
   if @entries.size() >= max_entries { fail Rejection.full }
   @revision += 1
-  @entries.insert(id, Entry { game, recorded_at: @revision })
+  @entries.insert(id, Entry { submission, recorded_at: @revision })
   :recorded
 }
 
-// Stops a game from counting. Doing that again changes nothing.
+// Stops a game or an assessment from counting. Doing that again changes nothing.
 pub fn State.void(edit self, id: EntryId) {
   claim succeeds == (old @entries).has(id)
   claim if succeeds {
     @entries.get(id) is some(entry) and entry.voided_at is not none
   }
 
-  // **A voided game stops counting from the next revision,** and every other counts as before.
+  // **A voided entry stops counting from the next revision,** and every other counts as before.
   claim if succeeds and (old self).is_valid() {
     every revision: Revision {
       @counted(id, revision)
@@ -209,15 +221,29 @@ pub spec fn State.ids_at(self, revision: Revision, left_out: EntryId?) -> List<E
     .filter(id => @counted(id, revision) is not none and left_out != id)
 }
 
-pub fn State.evidence_at(self, revision: Revision, left_out: EntryId? = none) -> Evidence {
-  // **A fit is given each game that counts, once,** and no other.
-  claim result.games.map(game => some(game))
-    == @ids_at(revision, left_out).map(id => @counted(id, revision))
+spec fn State.game_under(self, id: EntryId, revision: Revision) -> Game? {
+  if @counted(id, revision) is some(:game(game)) { game } else { none }
+}
 
-  var found = List<Game>()
+spec fn State.assessment_under(self, id: EntryId, revision: Revision) -> Assessed? {
+  if @counted(id, revision) is some(:assessment(it)) {
+    Assessed { name: it.name, day: it.day, id, rank: it.rank }
+  } else {
+    none
+  }
+}
+
+pub fn State.evidence_at(self, revision: Revision, left_out: EntryId? = none) -> Evidence {
+  // **A fit is given each game and assessment that counts, once,** and no other.
+  spec ids = @ids_at(revision, left_out)
+  claim result.games == ids.filter_map(id => @game_under(id, revision))
+  claim result.assessments == ids.filter_map(id => @assessment_under(id, revision))
+
+  var found = Evidence {}
   spec var done = List<EntryId>()
   for row in @entries.all() {
-    invariant found.map(game => some(game)) == done.map(id => @counted(id, revision))
+    invariant found.games == done.filter_map(id => @game_under(id, revision))
+    invariant found.assessments == done.filter_map(id => @assessment_under(id, revision))
     invariant done.strictly_sorted((a, b) => a < b)
     invariant every id in done {
       every later, _ in _rest.rows_left() { id < later }
@@ -234,19 +260,23 @@ pub fn State.evidence_at(self, revision: Revision, left_out: EntryId? = none) ->
 
     entry = row.value()
     if entry.counts_at(revision) and left_out != row.key() {
-      found.push(entry.game)
+      match entry.submission {
+        :game(game) => found.games.push(game)
+        :assessment(assessment) => found.assessments.push(assessment.with_id(row.key()))
+      }
+
       spec done = done + [row.key()]
     }
   }
 
   proof same_members_sorted(done, @ids_at(revision, left_out), (a, b) => a < b)
 
-  Evidence { games: found }
+  found
 }
 
-// **Only the games that count matter.** So `other` may have had its games in another order, or have
-// moved on since that revision. It may have voided the game that's left out, or never had it.
-pub proof fn same_games_are_read(
+// **Only the entries that count matter.** So `other` may have had them in another order, or have
+// moved on since that revision. It may have voided the one that's left out, or never had it.
+pub proof fn same_evidence_is_read(
   state: State,
   revision: Revision,
   left_out: EntryId?,

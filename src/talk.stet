@@ -9,8 +9,9 @@ import server/rules
 import server/saved_state
 import server/slots
 import ./board { Board }
+import ./evidence { Submission }
 import ./fitting
-import ./games { Game, EntryId }
+import ./games { EntryId }
 import ./protocol
 import ./rejection { Rejection }
 import ./replies
@@ -111,7 +112,7 @@ fn respond(
       session.is_teacher = true
       connection.send("OK teacher={teacher}\n")
     }
-    :game(id, game) => connection.send("OK {record(id, game).name}\n")
+    :enter(id, submission) => connection.send("OK {record(id, submission).name}\n")
     :void(id) => {
       database.change(rules.no_caller(), (state, _) => state.void(id))
       connection.send("OK voided\n")
@@ -124,19 +125,19 @@ fn respond(
   }
 }
 
-// Returns once the game is on disk.
-fn record(id: EntryId, game: Game) -> state.Receipt {
+// Returns once it's on disk.
+fn record(id: EntryId, submission: Submission) -> state.Receipt {
   claim if succeeds {
     any saved_state.Database<State>.change<state.Receipt>(_, _, _) returned receipt {
       receipt == result
     }
   }
 
-  if game.is_in_future(Clock.now()) { fail Rejection.future_date }
-  database.change(rules.no_caller(), (state, _) => state.record(id, game))
+  if submission.is_in_future(Clock.now()) { fail Rejection.future_date }
+  database.change(rules.no_caller(), (state, _) => state.record(id, submission))
 }
 
-// Asks for a fit that has every game confirmed so far, and sends its progress until it's published.
+// Asks for a fit that has everything confirmed so far, and sends its progress until it's published.
 fn follow_fit(edit connection: listener.Connection) {
   target = database.state().revision
   Board.want(target)
@@ -158,7 +159,7 @@ fn follow_fit(edit connection: listener.Connection) {
   }
 }
 
-// Fits the published fit's games again, but for one.
+// Fits the published fit's evidence again, but for one game or assessment.
 fn rank_without(edit connection: listener.Connection, id: EntryId) {
   // **A dispute changes nothing.**
   claim saved_state.Database.change never called
@@ -169,7 +170,7 @@ fn rank_without(edit connection: listener.Connection, id: EntryId) {
     listener.Connection.send never failed and listener.Connection.flush never failed
   }
 
-  // What it shows is a fit of the published revision's games, without that one.
+  // What it shows is a fit of the published revision's evidence, without that one.
   claim before replies.ranking_without(shown, named, other, _) {
     named == id
       and (last Board.latest returned latest and identical(shown, latest))

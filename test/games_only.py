@@ -33,6 +33,19 @@ def run(servers):
     ]
     check_games(client)
 
+    assert client.call("ASSESS g3 2026-04-01 bo 15k") == ["ERR conflict"]
+    assert client.call("ASSESS a1 2026-04-01 bo 15k") == ["OK recorded"]
+    assert client.call("FIT")[-1] == "OK fit=5 games=2 students=2 assessments=1"
+    ranking = client.call("RANKING")
+
+    # The folder now has rows from both programs.
+    servers[-1].kill()
+    servers[-1].wait()
+    servers.append(start_server())
+    client = Client()
+    assert client.call("RANKING") == ranking
+    check_games(client)
+
 
 subprocess.run(["tar", "-xzf", pathlib.Path(__file__).with_name("games-only.tar.gz")], check=True)
 started = []
