@@ -1,7 +1,8 @@
 // What the ratings are worked out from.
 import time
 import ./assessments { Assessed, Assessment }
-import ./games { Game }
+import ./chains { are_joined }
+import ./games { Game, Name }
 
 // What a teacher enters under one id.
 pub type Submission = game(Game) | assessment(Assessment)
@@ -28,6 +29,11 @@ pub data Evidence { games: List<Game> = [], assessments: List<Assessed> = [] }
 pub spec fn Evidence.has_day(self, name: Str, day: time.Date) -> Bool {
   (any game in @games { game.was_played_by(name, day) })
     or any it in @assessments { it.name == name and it.day == day }
+}
+
+// Whether it has an assessment of the student, or of someone whom a chain of games joins to them.
+pub spec fn Evidence.anchors(self, name: Name) -> Bool {
+  any it in @assessments { are_joined(@games, name, it.name) }
 }
 
 pub spec fn Evidence.is_reordering_of(self, other: Evidence) -> Bool {

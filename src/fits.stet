@@ -13,8 +13,10 @@ import ./solver { Estimate }
 // The uncertainty is one standard deviation, taking the opponents' ratings as they were fitted.
 pub data Point { day: time.Date, rating: i32, uncertainty: i32 }
 
-// Students can be compared if they have the same `group`.
-pub data Student { name: Name, group: Size, curve: List<Point> } where curve.size > 0
+// Students can be compared if they have the same `group`. It's anchored if any of them was
+// assessed.
+pub data Student { name: Name, group: Size, is_anchored: Bool, curve: List<Point> }
+  where curve.size > 0
 
 pub fn Student.latest(self) -> Point { @curve[@curve.size - 1] }
 
@@ -27,6 +29,7 @@ pub type Fit {
   // No student is there twice, and a curve goes by date, so its last point is the latest.
   claim @students.strictly_sorted((a, b) => a.name < b.name)
   claim every student in @students { student.curve.strictly_sorted((a, b) => a.day < b.day) }
+  claim @assessments.sorted((a, b) => a < b)
   claim @ranking.is_of(@students)
 
 // All that's proved of a fit of this evidence. It says nothing about the ratings.
@@ -34,7 +37,6 @@ pub spec fn Fit.is_of(self, evidence: Evidence) -> Bool {
   played = evidence.games
   @game_count == played.size
     and is_permutation(@assessments, evidence.assessments)
-    and @assessments.sorted((a, b) => a < b)
     and (every it in evidence.assessments { @has_point(it.name, it.day) })
     and (every game in played {
       @has_point(game.black, game.day) and @has_point(game.white, game.day)
@@ -42,6 +44,7 @@ pub spec fn Fit.is_of(self, evidence: Evidence) -> Bool {
     and (every student in @students {
       every point in student.curve { evidence.has_day(student.name, point.day) }
     })
+    and (every student in @students { student.is_anchored == evidence.anchors(student.name) })
     and every a in @students {
       every b in @students { (a.group == b.group) == are_joined(played, a.name, b.name) }
     }
@@ -58,7 +61,7 @@ pub fn Fit.new(history: History, model: Model, estimate: Estimate) -> Fit {
   proved require estimate.is_settled()
 
   // **It rates just those who played or were assessed, on just those days, and groups them by
-  // chains of games.**
+  // chains of games. A student is anchored exactly when such a chain leads to an assessment.**
   claim every evidence: Evidence {
     if history.has_evidence(evidence) { result.is_of(evidence) }
   }
@@ -71,17 +74,24 @@ pub fn Fit.new(history: History, model: Model, estimate: Estimate) -> Fit {
   })
 
   labels = history.group_labels()
+  anchored = history.anchored_labels(labels)
   var students = List<Student>()
   for i, student in history.students {
     invariant students.size == i
     invariant every at in 0..i {
       students[at].name == history.students[at].name
         and students[at].group == labels[at]
+        and students[at].is_anchored == anchored.has(labels[at])
         and students[at].curve == points[history.students[at].first..history.students[at].end]
     }
 
     curve = copy points[student.first..student.end]
-    students.push(Student { name: student.name, group: labels[i], curve })
+    students.push(Student {
+      name: student.name,
+      group: labels[i],
+      is_anchored: anchored.has(labels[i]),
+      curve,
+    })
   }
 
   Fit {
@@ -111,4 +121,13 @@ pub fn Fit.find(self, name: Str) -> Size? {
 pub fn Fit.student(self, name: Str) -> read Student fails Rejection {
   at = @find(name) else fail Rejection.unrated
   @students[at]
+}
+
+// They go by date, and then by id.
+pub fn Fit.assessments_of(self, name: Str) -> [Assessed] {
+  claim result == @assessments.filter(it => it.name == name)
+
+  first = @assessments.partition_point(it => it.name < name)
+  end = @assessments.partition_point(it => it.name <= name)
+  @assessments[first..end]
 }

@@ -18,9 +18,11 @@ pub type History {
   pub readonly students: List<Student> = [],  // in order of name
   pub readonly days: List<time.Date> = [],    // one for each point
   pub readonly pairings: List<Pairing> = [],
-  pub readonly assessments: List<Assessed> = [],
+  pub readonly assessments: List<Assessed> = [],  // in order
   pub readonly assessed_points: List<Size> = [],  // one for each assessment
 }
+  claim @assessments.sorted((a, b) => a < b)
+
   // No student is numbered twice, and nor is any day of theirs.
   claim are_in_order(@students, @days.size)
   claim every student in @students {
@@ -48,7 +50,7 @@ pub spec fn History.is_point(self, point: Int, name: Str, day: time.Date) -> Boo
 
 // Whether these are the tallies and the assessments, with a point for each name and day.
 pub spec fn History.is_of(self, tallies: [Tally], assessments: [Assessed]) -> Bool {
-  identical(@assessments, assessments)
+  is_permutation(@assessments, assessments)
     and @has_assessed_points()
     and @pairings.size == tallies.size
     and (every at, pairing in @pairings {
@@ -80,7 +82,6 @@ pub spec fn has_day(tallies: [Tally], assessments: [Assessed], name: Str, day: t
 pub spec fn History.has_evidence(self, evidence: Evidence) -> Bool {
   played = evidence.games
   is_permutation(@assessments, evidence.assessments)
-    and @assessments.sorted((a, b) => a < b)
     and @has_assessed_points()
     and @pairings.sum(pairing => pairing.games) == played.size
     and (every game in played {
@@ -102,12 +103,12 @@ pub fn History.of_evidence(evidence: Evidence) -> History {
   claim result.has_evidence(evidence)
 
   all = tallies.tally(evidence.games)
-  history = History(all, evidence.assessments.sorted())
+  history = History(all, evidence.assessments)
   prove history.pairings.map(pairing => pairing.games) == all.map(tally => tally.games)
   history
 }
 
-pub fn History.new(tallies: [Tally], take assessments: List<Assessed> = []) -> History {
+pub fn History.new(tallies: [Tally], assessments: [Assessed] = []) -> History {
   // **Numbering loses no game or assessment, adds none, and gives none to the wrong student or
   // day.**
   claim result.is_of(tallies, assessments)
@@ -126,8 +127,8 @@ pub fn History.new(tallies: [Tally], take assessments: List<Assessed> = []) -> H
     black_halves: tally.black_halves,
   })
 
-  history.assessed_points = assessments.map(it => history.point_of(it.name, it.day))
-  history.assessments = assessments
+  history.assessments = assessments.sorted()
+  history.assessed_points = history.assessments.map(it => history.point_of(it.name, it.day))
   history
 }
 
@@ -225,6 +226,19 @@ pub fn History.group_labels(self) -> List<Size> {
   }
 
   labels
+}
+
+// Returns the labels of the groups in which someone was assessed.
+pub fn History.anchored_labels(self, labels: [Size]) -> Set<Size> {
+  claim every evidence: Evidence {
+    if @has_evidence(evidence) and @is_grouped_by(labels, evidence.games) {
+      every at, student in @students {
+        (labels.get(at) is some(label) and result.has(label)) == evidence.anchors(student.name)
+      }
+    }
+  }
+
+  Set.of(@assessed_points.map(point => labels[@student_at(point)]))
 }
 
 pub spec fn History.is_grouped_by(self, labels: [Size], played: [Game]) -> Bool {

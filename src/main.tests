@@ -453,6 +453,150 @@ test "whatever fails, a confirmed assessment is kept, and one that's sent again 
   })
 }
 
+fn record_all(lines: [Text]) {
+  for line in lines { expect send("a", line) == "OK recorded" }
+}
+
+fn without_progress(reply: Str) -> Text {
+  reply.lines().filter(it => not it.starts_with("PROGRESS ")).join("\n")
+}
+
+test "a student who has only been assessed is rated, in a group of one" {
+  with_server(() => {
+    record_all([ann_is_5k])
+    _ = ask("a", "FIT")
+    expect ask("a", "RANKING") == """
+      GROUP number=1 students=1 incomparable=0
+      RANK place=1 name=ann rating=1600 uncertainty=100 date=2026-03-01 rank=5k
+      OK fit=1 games=0 students=1 assessments=1
+      """
+  })
+}
+
+// Ann and Cy are assessed, Bo has played Ann, and Di and Eve have only played each other.
+fn fit_assessed_academy() {
+  record_all([
+    ann_is_5k,
+    "GAME g1 2026-03-01 ann bo 0 6.5 black",
+    "GAME g2 2026-04-01 bo ann 0 6.5 white",
+    "GAME g3 2026-03-01 di eve 0 7 draw",
+    "ASSESS a2 2026-04-01 cy 20k",
+  ])
+  _ = ask("a", "FIT")
+}
+
+const ann_in_autumn: List<Text> = ["ASSESS a4 2026-09-01 ann 1k", "ASSESS a3 2026-09-01 ann 2k"]
+
+test "ranks are shown just in the groups that have an assessment" {
+  with_server(() => {
+    fit_assessed_academy()
+    expect ask("a", "RANKING") == """
+      GROUP number=1 students=2 incomparable=3
+      RANK place=1 name=ann rating=1615 uncertainty=126 date=2026-04-01 rank=5k
+      RANK place=2 name=bo rating=1221 uncertainty=326 date=2026-04-01 rank=9k
+      GROUP number=2 students=2 incomparable=3
+      RANK place=1 name=di rating=1502 uncertainty=285 date=2026-03-01
+      RANK place=2 name=eve rating=1498 uncertainty=285 date=2026-03-01
+      GROUP number=3 students=1 incomparable=4
+      RANK place=1 name=cy rating=100 uncertainty=100 date=2026-04-01 rank=20k
+      OK fit=5 games=3 students=5 assessments=2
+      """
+  })
+}
+
+test "a curve lists the fit's assessments, and has a point for each assessed day" {
+  does_restart = each(false, true)
+  with_server(() => {
+    fit_assessed_academy()
+    record_all(ann_in_autumn)
+    before = ask("a", "CURVE ann")
+    expect before.starts_with("ASSESSED id=a1 date=2026-03-01 rank=5k\nPOINT ")
+    expect last_line(before) == "OK fit=5 points=2"
+    expect last_line(ask("a", "FIT")) == "OK fit=7 games=3 students=5 assessments=4"
+
+    if does_restart {
+      send_sigterm()
+      start([])
+    }
+
+    expect ask("b", "CURVE ann") == """
+      ASSESSED id=a1 date=2026-03-01 rank=5k
+      ASSESSED id=a3 date=2026-09-01 rank=2k
+      ASSESSED id=a4 date=2026-09-01 rank=1k
+      POINT rating=1669 uncertainty=89 date=2026-03-01 rank=4k
+      POINT rating=1714 uncertainty=107 date=2026-04-01 rank=4k
+      POINT rating=1920 uncertainty=67 date=2026-09-01 rank=2k
+      OK fit=7 points=3
+      """
+    expect ask("b", "CURVE bo") == """
+      POINT rating=1268 uncertainty=336 date=2026-03-01 rank=8k
+      POINT rating=1266 uncertainty=341 date=2026-04-01 rank=8k
+      OK fit=7 points=2
+      """
+  })
+}
+
+test "leaving out an assessment can leave a student unrated, or a group without ranks" {
+  with_server(() => {
+    fit_assessed_academy()
+    record_all(ann_in_autumn)
+    _ = ask("a", "FIT")
+    expect without_progress(ask("a", "WITHOUT a2")) == """
+      GROUP number=1 students=2 incomparable=2
+      RANK place=1 name=ann rating=1920 uncertainty=67 date=2026-09-01 rank=2k was_place=1 was_rating=1920
+      RANK place=2 name=bo rating=1266 uncertainty=341 date=2026-04-01 rank=8k was_place=2 was_rating=1266
+      GROUP number=2 students=2 incomparable=2
+      RANK place=1 name=di rating=1502 uncertainty=285 date=2026-03-01 was_place=1 was_rating=1502
+      RANK place=2 name=eve rating=1498 uncertainty=285 date=2026-03-01 was_place=2 was_rating=1498
+      UNRATED name=cy
+      OK fit=7 without=a2 games=3 students=4 assessments=3
+      """
+
+    for id in ["a1", "a3"] { expect ask("a", "VOID {id}") == "OK voided" }
+
+    expect last_line(ask("a", "FIT")) == "OK fit=9 games=3 students=5 assessments=2"
+    expect ask("a", ann_is_5k) == "ERR voided"
+    expect ask("a", "WITHOUT a1") == "ERR not_in_fit"
+    expect without_progress(ask("a", "WITHOUT a4")) == """
+      GROUP number=1 students=2 incomparable=3
+      RANK place=1 name=ann rating=1719 uncertainty=346 date=2026-04-01 was_place=1 was_rating=2003
+      RANK place=2 name=bo rating=1281 uncertainty=346 date=2026-04-01 was_place=2 was_rating=1412
+      GROUP number=2 students=2 incomparable=3
+      RANK place=1 name=di rating=1502 uncertainty=285 date=2026-03-01 was_place=1 was_rating=1502
+      RANK place=2 name=eve rating=1498 uncertainty=285 date=2026-03-01 was_place=2 was_rating=1498
+      GROUP number=3 students=1 incomparable=4
+      RANK place=1 name=cy rating=100 uncertainty=100 date=2026-04-01 rank=20k was_place=1 was_rating=100
+      OK fit=9 without=a4 games=3 students=5 assessments=1
+      """
+  })
+}
+
+fn fit_extremes() {
+  ranks = ["ann 1k", "ann 1d", "bo 30k", "bo 29k", "cy 9d", "di 9d", "eve 30k", "fay 30k"]
+  record_all(List.filled_by(ranks.size, i => "ASSESS a{i} 2026-03-01 {ranks[i]}"))
+  enter(["g1 2026-03-01 di cy 9 0.5 white", "g2 2026-03-01 fay eve 9 0.5 white"])
+  _ = ask("a", "FIT")
+}
+
+test "a rank that's shown stops at 30k and 9d, and is the stronger on a tie" {
+  with_server(() => {
+    fit_extremes()
+    expect ask("a", "RANKING") == """
+      GROUP number=1 students=2 incomparable=4
+      RANK place=1 name=cy rating=2957 uncertainty=100 date=2026-03-01 rank=9d
+      RANK place=2 name=di rating=2843 uncertainty=100 date=2026-03-01 rank=8d
+      GROUP number=2 students=2 incomparable=4
+      RANK place=1 name=eve rating=-843 uncertainty=100 date=2026-03-01 rank=29k
+      RANK place=2 name=fay rating=-957 uncertainty=100 date=2026-03-01 rank=30k
+      GROUP number=3 students=1 incomparable=5
+      RANK place=1 name=ann rating=2050 uncertainty=71 date=2026-03-01 rank=1d
+      GROUP number=4 students=1 incomparable=5
+      RANK place=1 name=bo rating=-850 uncertainty=71 date=2026-03-01 rank=29k
+      OK fit=10 games=2 students=6 assessments=8
+      """
+  })
+}
+
 // ## Turns for disputes
 
 // Sends bytes, and returns what has arrived by the first pause.
@@ -915,7 +1059,7 @@ fn Academy.check_without(self, id: Id) {
   }
 
   lines.push("OK fit={@fit} without=g{id} games={rest.size} students={shown.size}")
-  expect reply.lines().filter(it => not it.starts_with("PROGRESS ")).join("\n") == lines.join("\n")
+  expect without_progress(reply) == lines.join("\n")
 }
 
 fn Academy.check_curves(self) {

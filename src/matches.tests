@@ -7,7 +7,7 @@ fn student(name: Name, ratings: [i32], group: Size = 0) -> Student {
     curve.push(Point { day: samples.day(i), rating, uncertainty: 50 })
   }
 
-  Student { name, group, curve }
+  Student { name, group, is_anchored: false, curve }
 }
 
 test "a student who has overtaken another now gives the stones" {

@@ -8,6 +8,7 @@ fn students_of(entrants: [(Few, Few)]) -> List<Student> {
   entrants.map(((group, rating)) => Student {
     name: "s",
     group,
+    is_anchored: false,
     curve: [Point { day: samples.day(0), rating: i32(rating), uncertainty: 50 }],
   })
 }

@@ -9,6 +9,7 @@ import ./games { Game, EntryId, Name }
 import ./handicap
 import ./matches
 import ./ranking { place_of }
+import ./ranks
 import ./rejection { Rejection }
 import ./state { Revision }
 
@@ -49,13 +50,18 @@ pub fn suggestion(published: Published, first: Name, second: Name) -> Text {
 
 pub fn curve<E>(published: Published, name: Name, emit: fn(Str) fails E) fails E | Rejection {
   student = published.fit.student(name)
-  for point in student.curve { emit("POINT {point_fields(point)}\n") }
+  for it in published.fit.assessments_of(name) {
+    emit("ASSESSED id={it.id} date={it.day} rank={ranks.text(it.rank)}\n")
+  }
+
+  for point in student.curve { emit("POINT {point_fields(student, point)}\n") }
 
   emit("OK fit={published.revision} points={student.curve.size}\n")
 }
 
-fn point_fields(point: Point) -> Text {
-  "rating={point.rating} uncertainty={point.uncertainty} date={point.day}"
+fn point_fields(student: Student, point: Point) -> Text {
+  rank = if student.is_anchored { " rank={ranks.text(ranks.nearest(point.rating))}" } else { "" }
+  "rating={point.rating} uncertainty={point.uncertainty} date={point.day}{rank}"
 }
 
 pub fn ranking<E>(published: Published, emit: fn(Str) fails E) fails E {
@@ -133,5 +139,5 @@ fn group_line(number: Int, size: Int, others: Int) -> Text {
 }
 
 fn rank_line(place: Int, student: Student, more_fields: Str) -> Text {
-  "RANK place={place} name={student.name} {point_fields(student.latest())}{more_fields}\n"
+  "RANK place={place} name={student.name} {point_fields(student, student.latest())}{more_fields}\n"
 }

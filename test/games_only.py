@@ -37,6 +37,12 @@ def run(servers):
     assert client.call("ASSESS a1 2026-04-01 bo 15k") == ["OK recorded"]
     assert client.call("FIT")[-1] == "OK fit=5 games=2 students=2 assessments=1"
     ranking = client.call("RANKING")
+    assert ranking == [
+        "GROUP number=1 students=2 incomparable=0",
+        "RANK place=1 name=ann rating=1515 uncertainty=487 date=2026-04-01 rank=6k",
+        "RANK place=2 name=bo rating=599 uncertainty=100 date=2026-04-01 rank=15k",
+        "OK fit=5 games=2 students=2 assessments=1",
+    ], ranking
 
     # The folder now has rows from both programs.
     servers[-1].kill()
