@@ -597,6 +597,27 @@ test "a rank that's shown stops at 30k and 9d, and is the stronger on a tie" {
   })
 }
 
+test "a first game gets a provisional handicap, if both students' groups are anchored" {
+  with_server(() => {
+    fit_assessed_academy()
+    expect ask("a", "SUGGEST ann bo")
+      == "OK fit=5 black=bo white=ann stones=4 komi=-5.5 gap=394 black_wins=0.50"
+    expect ask("a", "SUGGEST bo cy")
+      == "OK fit=5 incomparable provisional black=cy white=bo stones=9 komi=-35.5 gap=1121"
+        + " black_wins=0.50"
+    expect ask("a", "SUGGEST ann di") == "OK fit=5 incomparable"
+  })
+}
+
+test "a provisional gap that's too wide gets the largest handicap" {
+  with_server(() => {
+    fit_extremes()
+    expect ask("a", "SUGGEST ann bo")
+      == "OK fit=10 incomparable provisional black=bo white=ann stones=9 komi=-149.5 gap=2900"
+        + " black_wins=0.01"
+  })
+}
+
 // ## Turns for disputes
 
 // Sends bytes, and returns what has arrived by the first pause.

@@ -4,12 +4,15 @@ import ./games { Name }
 import ./handicap { Handicap }
 import ./model { rating_per_strength }
 
-// `gap` is how many rating points White is ahead.
-pub data Match { black: Name, white: Name, gap: u32, handicap: Handicap }
+// `gap` is how many rating points White is ahead. A provisional match rests on assessments, since
+// no chain of games joins the two.
+pub data Match { black: Name, white: Name, gap: u32, handicap: Handicap, is_provisional: Bool }
 
-// Returns none if the students can't be compared.
+// Returns none if the students can't be compared, unless both are anchored.
 pub fn suggest(first: Student, second: Student) -> Match? {
-  claim (result is none) == (first.group != second.group)
+  claim (result is not none)
+    == (first.group == second.group or (first.is_anchored and second.is_anchored))
+  claim if result is some(it) { it.is_provisional == (first.group != second.group) }
 
   // The weaker student takes Black, and gets the fairest handicap for the gap.
   spec lead = Int(first.latest().rating) - Int(second.latest().rating)
@@ -29,7 +32,8 @@ pub fn suggest(first: Student, second: Student) -> Match? {
     }
   }
 
-  if first.group != second.group { return none }
+  is_provisional = first.group != second.group
+  if is_provisional and not (first.is_anchored and second.is_anchored) { return none }
 
   // Names break a tie, so that it doesn't matter which student is named first.
   is_first_weaker =
@@ -37,7 +41,13 @@ pub fn suggest(first: Student, second: Student) -> Match? {
   black = if is_first_weaker { first } else { second }
   white = if is_first_weaker { second } else { first }
   gap = u32(Int(white.latest().rating) - Int(black.latest().rating))
-  Match { black: black.name, white: white.name, gap, handicap: handicap.fairest(gap) }
+  Match {
+    black: black.name,
+    white: white.name,
+    gap,
+    handicap: handicap.fairest(gap),
+    is_provisional,
+  }
 }
 
 // This is close to a half, unless the gap is too wide for any handicap.

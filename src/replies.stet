@@ -31,11 +31,17 @@ pub fn suggestion(published: Published, first: Name, second: Name) -> Text {
   claim succeeds
     == (published.fit.find(first) is not none and published.fit.find(second) is not none)
 
-  // **The reply is `incomparable` exactly when no chain of games joins the two.**
+  // **The reply says `incomparable` exactly when no chain of games joins the two.** It then goes on
+  // to a provisional handicap if both are anchored, and otherwise ends there.
   claim every evidence: Evidence {
     if succeeds and published.fit.is_of(evidence) {
-      (result == "OK fit={published.revision} incomparable\n")
-        == not are_joined(evidence.games, first, second)
+      if are_joined(evidence.games, first, second) {
+        result.starts_with("OK fit={published.revision} black=")
+      } else if evidence.anchors(first) and evidence.anchors(second) {
+        result.starts_with("OK fit={published.revision} incomparable provisional black=")
+      } else {
+        result == "OK fit={published.revision} incomparable\n"
+      }
     }
   }
 
@@ -43,7 +49,8 @@ pub fn suggestion(published: Published, first: Name, second: Name) -> Text {
   it = matches.suggest(fit.student(first), fit.student(second))
     else return "OK fit={revision} incomparable\n"
 
-  "OK fit={revision} black={it.black} white={it.white} stones={it.handicap.stones}"
+  mark = if it.is_provisional { " incomparable provisional" } else { "" }
+  "OK fit={revision}{mark} black={it.black} white={it.white} stones={it.handicap.stones}"
     + " komi={handicap.komi_text(it.handicap.komi)} gap={it.gap}"
     + " black_wins={it.black_chance().to_fixed(2)}\n"
 }
