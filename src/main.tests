@@ -6,9 +6,12 @@ import server/scenarios {
   DiskFault, checkpoint, close, count_writes_containing, kill, move_clock, wait, power_loss,
   send_sigterm, set_disk_fault, start, write_bytes, write_bytes_until,
 }
+import ./assessments { Assessed, Assessment }
+import ./evidence { Evidence, Submission }
 import ./games { Game, Winner }
 import ./handicap { Handicap }
 import ./plain { Standing }
+import ./ranks { Rank }
 
 with scenarios
 
@@ -618,6 +621,30 @@ test "a provisional gap that's too wide gets the largest handicap" {
   })
 }
 
+test "the ranking without an assessment is that of a server that never had it, in any order" {
+  lines = small_academy.map(it => "GAME {it}")
+    + [ann_is_5k, "ASSESS a2 2020-03-01 di 20k"]
+    + ann_in_autumn
+  disputed = each("a1", "a2", "a3")
+  with_server(() => {
+    record_all(lines)
+    _ = ask("a", "FIT")
+    before = ask("a", "RANKING")
+    without = ask("a", "WITHOUT {disputed}")
+    expect standings(without) != standings(before)
+    expect ask("a", "FIT") == last_line(before) and ask("a", "RANKING") == before
+
+    send_sigterm()
+    start(["--listen", "127.0.0.1:8090", "--data", "other"])
+    for line in reverse lines {
+      if not line.contains(" {disputed} ") { expect send("b", line) == "OK recorded" }
+      _ = send("b", "FIT")
+    }
+
+    expect standings(send("b", "RANKING")) == standings(without)
+  })
+}
+
 // ## Turns for disputes
 
 // Sends bytes, and returns what has arrived by the first pause.
@@ -968,7 +995,7 @@ test "a shutdown doesn't wait for an idle client" {
   })
 }
 
-// ## The whole server, against a plain list of games
+// ## The whole server, against a plain list of games and assessments
 
 // There are few ids and students, so that ids are sent again, and groups join and split.
 type Id = Int where 0 <= it < 10
@@ -977,7 +1004,9 @@ type Few = Int where 0 <= it < 3
 type DayIndex = Int where 0 <= it < 6
 data Result { id: Id, day: DayIndex, black: Pupil, white: Pupil, stones: Few, winner: Winner }
 type Results = List<Result> where it.size <= 5
-type Action = enter(Results) | enter_again | void(Id) | fit | without(Id) | crash
+data Opinion { id: Id, day: DayIndex, pupil: Pupil, rank: Rank }
+type Opinions = List<Opinion> where it.size <= 3
+type Action = enter(Results) | assess(Opinions) | enter_again | void(Id) | fit | without(Id) | crash
 type Actions = List<Action> where it.size <= 12
 
 // The last two are too early.
@@ -986,15 +1015,18 @@ const days: List<Text> = [
 ]
 
 data Academy {
-  games: Map<Id, Game> = Map(),
+  entries: Map<Id, Submission> = Map(),
   voided: Set<Id> = Set(),
   fit: Int = 0,
-  fitted: List<(Id, Game)> = [],
+  fitted: List<(Id, Submission)> = [],
+}
+
+fn date_of(index: DayIndex) -> time.Date {
+  time.Date.parse(days[index]) else panic("there's no such day")
 }
 
 fn Academy.enter(edit self, result: Result) {
-  day = time.Date.parse(days[result.day]) else panic("there's no such day")
-  (black, white) = ("s{result.black}", "s{result.white}")
+  (day, black, white) = (date_of(result.day), "s{result.black}", "s{result.white}")
   reply =
     send("a", "GAME g{result.id} {day} {black} {white} {result.stones} 6.5 {result.winner.name}")
 
@@ -1004,27 +1036,61 @@ fn Academy.enter(edit self, result: Result) {
   }
 
   handicap = Handicap { stones: result.stones, komi: 13 }
-  game = Game { day, black, white, handicap, winner: result.winner }
-  if @games.get(result.id) is some(known) {
-    again = if @voided.has(result.id) { "ERR voided" } else { "OK duplicate" }
-    expect reply == if known == game { again } else { "ERR conflict" }
+  @check_receipt(reply, result.id, day, :game(Game {
+    day,
+    black,
+    white,
+    handicap,
+    winner: result.winner,
+  }))
+}
+
+fn Academy.assess(edit self, opinion: Opinion) {
+  (day, name) = (date_of(opinion.day), "s{opinion.pupil}")
+  reply = send("a", "ASSESS g{opinion.id} {day} {name} {rank_word(opinion.rank)}")
+  @check_receipt(reply, opinion.id, day, :assessment(Assessment { day, name, rank: opinion.rank }))
+}
+
+fn rank_word(rank: Rank) -> Text { plain.rank_text(2100 + 100 * rank) }
+
+fn Academy.check_receipt(edit self, reply: Str, id: Id, day: time.Date, submission: Submission) {
+  if @entries.get(id) is some(known) {
+    again = if @voided.has(id) { "ERR voided" } else { "OK duplicate" }
+    expect reply == if known == submission { again } else { "ERR conflict" }
   } else if day.year < 1950 {
     expect reply == "ERR early_date"
   } else {
     expect reply == "OK recorded"
-    @games[result.id] = game
+    @entries[id] = submission
   }
 }
 
+fn Academy.evidence(self, left_out: Id? = none) -> Evidence {
+  var evidence = Evidence {}
+  for (id, submission) in @fitted.filter(it => it.0 != left_out) {
+    match submission {
+      :game(game) => evidence.games.push(game)
+      :assessment(it) => evidence.assessments.push(Assessed {
+        name: it.name,
+        day: it.day,
+        id: "g{id}",
+        rank: it.rank,
+      })
+    }
+  }
+
+  evidence
+}
+
 fn Academy.void(edit self, id: Id) {
-  expect send("a", "VOID g{id}") == if @games.has(id) { "OK voided" } else { "ERR unknown_game" }
-  if @games.has(id) { _ = @voided.add(id) }
+  expect send("a", "VOID g{id}") == if @entries.has(id) { "OK voided" } else { "ERR unknown_game" }
+  if @entries.has(id) { _ = @voided.add(id) }
 }
 
 fn Academy.refit(edit self) {
-  @fit = @games.size + @voided.size
-  @fitted = @games.map((id, game) => (id, game)).filter(it => not @voided.has(it.0))
-  expect last_line(send("a", "FIT")).starts_with("OK fit={@fit} games={@fitted.size} ")
+  @fit = @entries.size + @voided.size
+  @fitted = @entries.map((id, entry) => (id, entry)).filter(it => not @voided.has(it.0))
+  expect last_line(send("a", "FIT")) == "OK fit={@fit} {plain.counts(@evidence())}"
 }
 
 fn field(line: Str, name: Str) -> Text {
@@ -1045,18 +1111,18 @@ fn checked_standing(line: Str, rated: plain.Rated) -> Standing {
 }
 
 // Each student's numbers in a ranking, once they've been checked against a plain fit.
-fn checked_standings(reply: Str, played: [Game]) -> List<Standing> {
-  plain.fit(played).chunks_by(it => it.name[..]).map(curve => {
+fn checked_standings(reply: Str, evidence: Evidence) -> List<Standing> {
+  plain.fit(evidence.games, evidence.assessments).chunks_by(it => it.name[..]).map(curve => {
     line = reply.lines().first_where(it => it.contains(" name={curve[0].name} ")) else ""
     checked_standing(line, curve[curve.size - 1])
   })
 }
 
 fn Academy.check_ranking(self) -> List<Standing> {
-  (reply, played) = (ask("a", "RANKING"), @fitted.map(it => it.1))
-  shown = checked_standings(reply, played)
-  var lines = plain.ranking(played, shown, _ => "")
-  lines.push("OK fit={@fit} games={played.size} students={shown.size}")
+  (reply, evidence) = (ask("a", "RANKING"), @evidence())
+  shown = checked_standings(reply, evidence)
+  var lines = plain.ranking(evidence, shown, _ => "")
+  lines.push("OK fit={@fit} {plain.counts(evidence)}")
   expect reply == lines.join("\n")
   shown
 }
@@ -1064,11 +1130,11 @@ fn Academy.check_ranking(self) -> List<Standing> {
 fn Academy.check_without(self, id: Id) {
   reply = send("a", "WITHOUT g{id}")
   if not @fitted.any(it => it.0 == id) {
-    expect reply == if @games.has(id) { "ERR not_in_fit" } else { "ERR unknown_game" }
+    expect reply == if @entries.has(id) { "ERR not_in_fit" } else { "ERR unknown_game" }
     return
   }
 
-  (played, rest) = (@fitted.map(it => it.1), @fitted.filter(it => it.0 != id).map(it => it.1))
+  (played, rest) = (@evidence().games, @evidence(left_out: id))
   (before, shown) = (@check_ranking(), checked_standings(reply, rest))
   var lines = plain.ranking(rest, shown, name => {
     was = before.first_where(it => it.name == name) else panic("{name} is new")
@@ -1079,39 +1145,54 @@ fn Academy.check_without(self, id: Id) {
     if not shown.any(it => it.name == was.name) { lines.push("UNRATED name={was.name}") }
   }
 
-  lines.push("OK fit={@fit} without=g{id} games={rest.size} students={shown.size}")
+  lines.push("OK fit={@fit} without=g{id} {plain.counts(rest)}")
   expect without_progress(reply) == lines.join("\n")
 }
 
 fn Academy.check_curves(self) {
-  for curve in plain.fit(@fitted.map(it => it.1)).chunks_by(it => it.name[..]) {
+  evidence = @evidence()
+  for curve in plain.fit(evidence.games, evidence.assessments).chunks_by(it => it.name[..]) {
     reply = ask("a", "CURVE {curve[0].name}")
-    lines = reply.lines()
+    own = evidence.assessments
+      .filter(it => it.name == curve[0].name)
+      .sorted_by(it => (it.day, it.id[..]))
+    listed = own.map(it => "ASSESSED id={it.id} date={it.day} rank={rank_word(it.rank)}\n")
+    points = reply.strip_prefix(listed.join("")) else panic("{reply} doesn't list {listed}")
+    lines = points.lines()
     expect lines[curve.size..] == ["OK fit={@fit} points={curve.size}"]
     for i, rated in curve {
-      expect lines[i].ends_with(" date={checked_standing(lines[i], rated).day}")
+      shown = checked_standing(lines[i], rated)
+      expect lines[i].ends_with(" date={shown.day}{plain.rank_field(evidence, shown)}")
     }
   }
 }
 
 // Komi goes by whole points, so a handicap may be off by half of one, which is a 26th of a stone.
+// No handicap makes up for a gap over 2,000.
 fn check_is_even(reply: Str, gap: Int) {
   komi = field(reply, "komi").to_float() else panic("there's no komi in {reply}")
   stones = F64(max(number_in(reply, "stones"), 1) - 1) + (6.5 - komi) / 13.0
   lead = 100.0 * stones - F64(gap)
-  expect lead.abs() <= 100.0 / 26.0 + 1e-9
+  is_largest = reply.contains(" stones=9 komi=-149.5 ")
+  expect if gap > 2000 { is_largest } else { lead.abs() <= 100.0 / 26.0 + 1e-9 }
   chance = 1.0 / (1.0 + F64(10).pow(-lead / 400.0))
   expect reply.ends_with(" gap={gap} black_wins={chance.to_fixed(2)}")
 }
 
 fn Academy.check_suggestions(self) {
   shown = @check_ranking().sorted_by(it => (it.rating, it.name[..]))
+  evidence = @evidence()
   for i, white in shown {
-    names = plain.circle(@fitted.map(it => it.1), white.name)
+    names = plain.circle(evidence.games, white.name)
     for black in shown[..i] {
       reply = ask("a", "SUGGEST {white.name} {black.name}")
       if names.has(black.name) {
         expect reply.starts_with("OK fit={@fit} black={black.name} white={white.name} ")
+        check_is_even(reply, gap: white.rating - black.rating)
+      } else if [black, white].all(it => plain.is_anchored(evidence, it.name)) {
+        expect reply.starts_with(
+          "OK fit={@fit} incomparable provisional black={black.name} white={white.name} "
+        )
         check_is_even(reply, gap: white.rating - black.rating)
       } else {
         expect reply == "OK fit={@fit} incomparable"
@@ -1120,16 +1201,27 @@ fn Academy.check_suggestions(self) {
   }
 }
 
-test "every reply agrees with a plain list of games" (first: Results, actions: Actions) {
+test "every reply agrees with a plain list of games and assessments" (
+  first: Results,
+  opinions: Opinions,
+  actions: Actions,
+) {
   with_server(() => {
-    var academy = Academy {}, sent = List<Result>()
-    for action in [Action.enter(first), :fit] + actions + [:enter_again, :fit] {
+    var academy = Academy {}, sent = List<Result>(), given = List<Opinion>()
+    for action in [Action.enter(first), :fit, :assess(opinions)] + actions + [:enter_again, :fit] {
       match action {
         :enter(results) => {
           for result in results { academy.enter(result) }
           sent.extend(results)
         }
-        :enter_again => for result in sent { academy.enter(result) }
+        :assess(more) => {
+          for opinion in more { academy.assess(opinion) }
+          given.extend(more)
+        }
+        :enter_again => {
+          for result in sent { academy.enter(result) }
+          for opinion in given { academy.assess(opinion) }
+        }
         :void(id) => academy.void(id)
         :fit => academy.refit()
         :without(id) => academy.check_without(id)

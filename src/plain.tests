@@ -2,6 +2,7 @@
 // points on a full matrix, and calls none of the server's code.
 import time
 import ./assessments { Assessed }
+import ./evidence { Evidence }
 import ./games { Game }
 
 pub data Rated { name: Text, day: time.Date, rating: F64, uncertainty: F64 }
@@ -115,6 +116,34 @@ pub fn circle(played: [Game], name: Str) -> List<Text> {
   names.sorted()
 }
 
+// The 39 ranks, from the strongest, and what each is worth.
+fn all_ranks() -> List<(Text, Int)> {
+  List.filled_by(9, i => ("{9 - i}d", 2900 - 100 * i))
+    + List.filled_by(30, i => ("{i + 1}k", 2000 - 100 * i))
+}
+
+pub fn rank_text(rating: Int) -> Text { all_ranks().sorted_by(it => (it.1 - rating).abs())[0].0 }
+
+pub fn is_anchored(evidence: Evidence, name: Str) -> Bool {
+  names = circle(evidence.games, name)
+  evidence.assessments.any(it => names.has(it.name))
+}
+
+pub fn rank_field(evidence: Evidence, student: Standing) -> Text {
+  if is_anchored(evidence, student.name) { " rank={rank_text(student.rating)}" } else { "" }
+}
+
+pub fn counts(evidence: Evidence) -> Text {
+  names = Set.of(
+    evidence.games.map(it => it.black)
+      + evidence.games.map(it => it.white)
+      + evidence.assessments.map(it => it.name)
+  )
+  fields = "games={evidence.games.size} students={names.size}"
+  if evidence.assessments.is_empty() { return fields }
+  "{fields} assessments={evidence.assessments.size}"
+}
+
 pub data Standing { name: Text, rating: Int, uncertainty: Int, day: time.Date }
 
 pub fn place(played: [Game], standings: [Standing], student: Standing) -> Int {
@@ -123,7 +152,8 @@ pub fn place(played: [Game], standings: [Standing], student: Standing) -> Int {
 }
 
 // The GROUP and RANK lines for these students.
-pub fn ranking(played: [Game], standings: [Standing], more: fn(Str) -> Text) -> List<Text> {
+pub fn ranking(evidence: Evidence, standings: [Standing], more: fn(Str) -> Text) -> List<Text> {
+  played = evidence.games
   var circles = List<List<Text>>(), lines = List<Text>()
   for student in standings { circles.push_unique(circle(played, student.name)) }
 
@@ -135,7 +165,7 @@ pub fn ranking(played: [Game], standings: [Standing], more: fn(Str) -> Text) -> 
     for it in members.sorted_by(it => (-it.rating, it.name[..])) {
       lines.push(
         "RANK place={place(played, standings, it)} name={it.name} rating={it.rating}"
-          + " uncertainty={it.uncertainty} date={it.day}{more(it.name)}"
+          + " uncertainty={it.uncertainty} date={it.day}{rank_field(evidence, it)}{more(it.name)}"
       )
     }
   }
