@@ -1,14 +1,17 @@
 #!/bin/sh
-# Runs a million games, which is the limit, through the built server, in a few shapes. It takes
-# several minutes. PROGRAM has to be the server's full path, and PORT a free port.
+# Runs a million games and assessments, which is the limit, through the built server, in a few
+# shapes. It takes several minutes. PROGRAM has to be the server's full path, and PORT a free port.
 set -e
 script="$(cd "$(dirname "$0")/.." && pwd)/test/academy.py"
 folder=$(mktemp -d)
 trap 'rm -rf "$folder"' EXIT
 cd "$folder"
 
-for students_and_days in "2000 3650" "1000000 365" "2 3650"; do
-  echo "students and days: $students_and_days"
-  "$script" 1000000 $students_and_days
+for sizes in \
+  "1000000 2000 3650 0" "1000000 1000000 365 0" "1000000 2 3650 0" \
+  "940000 2000 3650 60000" "2 1000000 365 999998" "2 2 3650 999998"
+do
+  echo "games, students, days and assessments: $sizes"
+  "$script" $sizes
   rm -r data
 done

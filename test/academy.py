@@ -1,5 +1,5 @@
 #!/usr/bin/env python3
-"""Runs the built server on a made-up academy: academy.py [GAMES [STUDENTS [DAYS]]].
+"""Runs the built server on a made-up academy: academy.py [GAMES [STUDENTS [DAYS [ASSESSMENTS]]]].
 
 It enters the games from many connections, asks for suggestions while fits run, checks the ratings
 against the strengths that the games were drawn from, and kills and restarts the server.
@@ -15,7 +15,10 @@ from concurrent.futures import ThreadPoolExecutor
 sys.dont_write_bytecode = True
 from server import MAX_GAMES, Client, start_server
 
-GAMES, STUDENTS, DAYS = [int(n) for n in sys.argv[1:]] + [100_000, 200, 730][len(sys.argv) - 1:]
+SIZES = [int(n) for n in sys.argv[1:]] + [100_000, 200, 730, 0][len(sys.argv) - 1:]
+GAMES, STUDENTS, DAYS, ASSESSMENTS = SIZES
+ENTRIES = GAMES + ASSESSMENTS
+FIRST_DAY = datetime.date(2024, 1, 1) - datetime.timedelta(DAYS)
 CONNECTIONS = 200
 
 
@@ -31,7 +34,7 @@ def timed(label, work):
 
 
 rng = random.Random(1)
-first_strengths = [rng.gauss(0, 300) for _ in range(STUDENTS)]
+first_strengths = [rng.gauss(800, 300) for _ in range(STUDENTS)]
 gains = [rng.uniform(0, 400) for _ in range(STUDENTS)]
 
 
@@ -47,8 +50,15 @@ def draw_game(number):
     stones = min(9, max(1, round(gap / 100 + rng.gauss(0.5, 1))))
     lead = 100 * (stones - 1 + 6 / 13) - gap
     winner = "black" if rng.random() < 1 / (1 + 10 ** (-lead / 400)) else "white"
-    date = datetime.date(2024, 1, 1) - datetime.timedelta(DAYS - day)
+    date = FIRST_DAY + datetime.timedelta(day)
     return f"GAME g{number} {date} s{black} s{white} {stones} 0.5 {winner}"
+
+
+def draw_assessment(number):
+    student, day = number % STUDENTS, rng.randrange(DAYS)
+    kyu = round((2100 - rng.gauss(strength(student, day), 100)) / 100)
+    rank = f"{kyu}k" if kyu > 0 else f"{1 - kyu}d"
+    return f"ASSESS a{number} {FIRST_DAY + datetime.timedelta(day)} s{student} {rank}"
 
 
 def enter(games):
@@ -66,7 +76,7 @@ def with_suggestions_beside(request, pool):
     client, waits = Client(), []
     while not long_call.done():
         began = time.monotonic()
-        assert client.call("SUGGEST s0 s1")[0].startswith(("OK fit=1 ", f"OK fit={GAMES} "))
+        assert client.call("SUGGEST s0 s1")[0].startswith(("OK fit=1 ", f"OK fit={ENTRIES} "))
         waits.append(time.monotonic() - began)
         time.sleep(0.002)
 
@@ -78,10 +88,17 @@ def with_suggestions_beside(request, pool):
     return reply
 
 
+def true_strength(row):
+    day = (datetime.date.fromisoformat(row["date"]) - FIRST_DAY).days
+    return strength(int(row["name"][1:]), day)
+
+
 def check_against_truth(ranking):
     rows = [fields(line) for line in ranking if line.startswith("RANK")]
-    misses = [int(row["rating"]) - strength(int(row["name"][1:]), DAYS) for row in rows]
-    miss = statistics.pstdev(misses)
+    misses = [int(row["rating"]) - true_strength(row) for row in rows]
+
+    # Games alone give only the gaps between students. Assessments give their level too.
+    miss = statistics.pstdev(misses, mu=0 if ASSESSMENTS else None)
     claimed = statistics.mean(int(row["uncertainty"]) for row in rows)
     print(f"ratings miss by {miss:.0f}, and their uncertainty is {claimed:.0f}")
     assert miss < 1.5 * claimed
@@ -89,23 +106,31 @@ def check_against_truth(ranking):
 
 def run(pool, servers):
     games = [draw_game(number) for number in range(GAMES)]
+    assessments = [draw_assessment(number) for number in range(ASSESSMENTS)]
+    entries = games + assessments
     servers.append(start_server())
     enter(games[:1])
     assert Client().call("FIT")[-1] == "OK fit=1 games=1 students=2"
-    shares = [games[1 + i::CONNECTIONS] for i in range(CONNECTIONS)]
-    timed("GAME", lambda: list(pool.map(enter, shares)))
-    assert Client().call(games[-1]) == ["OK duplicate"]
-    if GAMES == MAX_GAMES:
+    shares = [entries[1 + i::CONNECTIONS] for i in range(CONNECTIONS)]
+    timed("GAME and ASSESS", lambda: list(pool.map(enter, shares)))
+    assert Client().call(entries[-1]) == ["OK duplicate"]
+    if ENTRIES == MAX_GAMES:
         assert Client().call(draw_game(GAMES)) == ["ERR full"]
+        assert Client().call(draw_assessment(ASSESSMENTS)) == ["ERR full"]
 
     fit = timed("FIT", lambda: with_suggestions_beside("FIT", pool))
-    assert fit[-1].startswith(f"OK fit={GAMES} games={GAMES} ")
+    assert fit[-1].startswith(f"OK fit={ENTRIES} games={GAMES} ")
+    assert int(fields(fit[-1]).get("assessments", 0)) == ASSESSMENTS
     ranking = timed("RANKING", lambda: Client().call("RANKING"))
     check_against_truth(ranking)
     curve = timed("CURVE", lambda: Client().call("CURVE s0"))
-    assert len(curve) - 1 == len({game.split()[2] for game in games if " s0 " in game})
+    days = {entry.split()[2] for entry in entries if " s0 " in entry}
+    assert len(curve) - 1 == len(days) + sum(" s0 " in entry for entry in assessments)
     without = timed("WITHOUT", lambda: with_suggestions_beside("WITHOUT g0", pool))
-    assert without[-1].startswith(f"OK fit={GAMES} without=g0 games={GAMES - 1} ")
+    assert without[-1].startswith(f"OK fit={ENTRIES} without=g0 games={GAMES - 1} ")
+    if ASSESSMENTS:
+        without = timed("WITHOUT", lambda: with_suggestions_beside("WITHOUT a0", pool))
+        assert without[-1].endswith(f" assessments={ASSESSMENTS - 1}")
 
     servers[-1].kill()
     servers[-1].wait()

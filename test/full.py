@@ -46,6 +46,8 @@ def run(servers):
     assert client.call("VOID g0") == ["OK voided"]
     assert client.call(game(0)) == ["ERR voided"]
     assert client.call(game(refused[0])) == ["ERR full"]
+    assert client.call("ASSESS a1 2020-03-01 ann 5k") == ["ERR full"]
+    assert client.call("ASSESS a1 1020-03-01 ann 5k") == ["ERR early_date"]
     assert client.call(game(refused[0]).replace(" 2020-", " 1020-")) == ["ERR early_date"]
     fit = f"OK fit={MAX_GAMES + 1} games={MAX_GAMES - 1} students=2"
     assert client.call("FIT")[-1] == fit
