@@ -12,3 +12,14 @@ pub Assessed is Ordered
 pub fn Assessment.with_id(self, id: EntryId) -> Assessed {
   Assessed { name: @name, day: @day, id, rank: @rank }
 }
+
+// The order of entry leaves no trace once they're sorted.
+pub proof fn order_is_ignored(a: [Assessed], b: [Assessed]) {
+  require is_permutation(a, b), a.size <= 1 << 48
+
+  claim identical(a.sorted(), b.sorted())
+
+  prove is_permutation(a.sorted(), b.sorted())
+
+  permutation_sorted(a.sorted(), b.sorted(), (x, y) => x < y)
+}

@@ -1,6 +1,7 @@
 // Runs a whole fit on a helper thread, so that the server goes on answering meanwhile.
 import cores
 import server/saved_state
+import ./assessments
 import ./evidence { Evidence }
 import ./fits { Fit }
 import ./games { EntryId }
@@ -116,4 +117,5 @@ pub proof fn order_is_ignored(evidence: Evidence, fit: Fit, shuffled: Evidence, 
   claim identical(fit, other)
 
   tallies.order_is_ignored(evidence.games, shuffled.games)
+  assessments.order_is_ignored(evidence.assessments, shuffled.assessments)
 }

@@ -50,7 +50,7 @@ pub spec fn History.is_point(self, point: Int, name: Str, day: time.Date) -> Boo
 
 // Whether these are the tallies and the assessments, with a point for each name and day.
 pub spec fn History.is_of(self, tallies: [Tally], assessments: [Assessed]) -> Bool {
-  is_permutation(@assessments, assessments)
+  identical(@assessments, assessments)
     and @has_assessed_points()
     and @pairings.size == tallies.size
     and (every at, pairing in @pairings {
@@ -103,12 +103,14 @@ pub fn History.of_evidence(evidence: Evidence) -> History {
   claim result.has_evidence(evidence)
 
   all = tallies.tally(evidence.games)
-  history = History(all, evidence.assessments)
+  history = History(all, evidence.assessments.sorted())
   prove history.pairings.map(pairing => pairing.games) == all.map(tally => tally.games)
   history
 }
 
-pub fn History.new(tallies: [Tally], assessments: [Assessed] = []) -> History {
+pub fn History.new(tallies: [Tally], take assessments: List<Assessed> = []) -> History {
+  proved require assessments.sorted((a, b) => a < b)
+
   // **Numbering loses no game or assessment, adds none, and gives none to the wrong student or
   // day.**
   claim result.is_of(tallies, assessments)
@@ -127,8 +129,8 @@ pub fn History.new(tallies: [Tally], assessments: [Assessed] = []) -> History {
     black_halves: tally.black_halves,
   })
 
-  history.assessments = assessments.sorted()
-  history.assessed_points = history.assessments.map(it => history.point_of(it.name, it.day))
+  history.assessed_points = assessments.map(it => history.point_of(it.name, it.day))
+  history.assessments = assessments
   history
 }
 

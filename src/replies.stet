@@ -67,6 +67,13 @@ pub fn curve<E>(published: Published, name: Name, emit: fn(Str) fails E) fails E
 }
 
 fn point_fields(student: Student, point: Point) -> Text {
+  // **Only an anchored student is shown a rank,** and it's the nearest to the rating that's shown.
+  claim if student.is_anchored {
+    result.ends_with(" date={point.day} rank={ranks.text(ranks.nearest(point.rating))}")
+  } else {
+    result.ends_with(" date={point.day}")
+  }
+
   rank = if student.is_anchored { " rank={ranks.text(ranks.nearest(point.rating))}" } else { "" }
   "rating={point.rating} uncertainty={point.uncertainty} date={point.day}{rank}"
 }

@@ -5,7 +5,7 @@ import ./tallies { Fixture, Tally }
 
 // Returns each point's rating, where a newcomer's is 0.
 fn solve(all: [Tally], assessments: [Assessed] = []) -> List<F64> {
-  model = Model(History(all, assessments))
+  model = Model(History(all, assessments.sorted()))
   var estimate = start(model)
   while not estimate.is_settled() {
     percent = estimate.percent_done()
