@@ -18,8 +18,4 @@ pub proof fn order_is_ignored(a: [Assessed], b: [Assessed]) {
   require is_permutation(a, b), a.size <= 1 << 48
 
   claim identical(a.sorted(), b.sorted())
-
-  prove is_permutation(a.sorted(), b.sorted())
-
-  permutation_sorted(a.sorted(), b.sorted(), (x, y) => x < y)
 }
