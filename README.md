@@ -1,6 +1,6 @@
 # Academy ratings over time
 
-A TCP server that rates a go academy's students from their handicap games. Teachers enter dated results, and a fit works out every student's strength on every day that they played. While it runs, the server goes on suggesting even matches and streaming curves and rankings from the last finished fit.
+A TCP server that rates a go academy's students from their handicap games. Teachers enter dated results and assess students' ranks, and a fit works out every student's strength on every day that they played or were assessed. While it runs, the server goes on suggesting even matches and streaming curves and rankings from the last finished fit.
 
     stet build
     TEACHERS=sato:change-me-to-a-random-token tmp/main --listen 127.0.0.1:7000 --data data
@@ -42,6 +42,30 @@ Connect with any line-based client, and type the lines that are marked `>`.
     RANK place=2 name=eve rating=1498 uncertainty=285 date=2026-03-01
     OK fit=3 games=3 students=4
 
+## Assessing students
+Games only say how far apart students are, so when a whole class improves, their games hide it. Assessments tie the ratings to kyu and dan. **Assess each student when they join, and again each term.**
+
+Here the session goes on. Bo is assessed, and Cy joins at about 20 kyu, and gets a handicap for a first game. The `PROGRESS` lines are left out.
+
+    > ASSESS a1 2026-04-01 bo 15k
+    OK recorded
+    > ASSESS a2 2026-04-08 cy 20k
+    OK recorded
+    > FIT
+    OK fit=5 games=3 students=5 assessments=2
+    > CURVE cy
+    ASSESSED id=a2 date=2026-04-08 rank=20k
+    POINT rating=100 uncertainty=100 date=2026-04-08 rank=20k
+    OK fit=5 points=1
+    > SUGGEST cy bo
+    OK fit=5 incomparable provisional black=cy white=bo stones=6 komi=6.5 gap=499 black_wins=0.50
+
+A group is *anchored* if the fit has an assessment of any of its students. Its `RANK` and `POINT` lines then have `rank=`, which is the rank nearest to the rating shown, from 30k to 9d, and the stronger on a tie. Only games make chains, so assessments never join groups.
+
+Ranks have two limits:
+- **They lag when assessments stop.** Whatever the whole class has gained since its last assessments doesn't show.
+- **A student who hasn't been assessed is still pulled toward 1500,** which is 6k, even in an anchored group. Above, Ann has only beaten a 15k twice, and is shown as 6k.
+
 ## The protocol
 A request is one line of at most 256 bytes, except that `AUTH` has room for a token of 16,384. Its reply is any number of lines of data, and then one that begins with `OK` or `ERR`. A connection makes one call at a time, so open more for calls that should run side by side.
 
@@ -49,32 +73,36 @@ A request is one line of at most 256 bytes, except that `AUTH` has room for a to
 |-|-|-|
 | `AUTH token` | anyone | Signs this connection in as a teacher. The token is the rest of the line, so it may have spaces in it. |
 | `GAME id date black white stones komi winner` | teachers | Saves a result, and replies `OK recorded` once it's on disk. The same game again gets `OK duplicate`, or `ERR voided` if it has been voided. A different one with that id gets `ERR conflict`. |
-| `VOID id` | teachers | Stops a game from counting, from the next fit on. That's final, so if you voided it by mistake or want to correct it, enter the game under a new id. |
-| `FIT` | teachers | Fits all the games confirmed so far, with a `PROGRESS` line for each round. Callers share a fit, and it goes on if they leave. |
-| `WITHOUT id` | teachers | Fits the current fit's games again but for that one, and shows that ranking with each student's `was_place` and `was_rating`. A student who had no other game gets an `UNRATED` line. It changes nothing. |
-| `SUGGEST name name` | anyone | Gives colors, stones and komi for an even game, or `incomparable`. |
-| `CURVE name` | anyone | Streams a `POINT` for each day that the student played. |
+| `ASSESS id date name rank` | teachers | Saves a student's rank on that day, with the same replies as `GAME`. A rank is `30k` to `1k` or `1d` to `9d`, written just so, and anything else gets `ERR bad_rank`. |
+| `VOID id` | teachers | Stops a game or an assessment from counting, from the next fit on. That's final, so if you voided it by mistake or want to correct it, enter it under a new id. |
+| `FIT` | teachers | Fits all the games and assessments confirmed so far, with a `PROGRESS` line for each round. Callers share a fit, and it goes on if they leave. |
+| `WITHOUT id` | teachers | Fits the current fit's games and assessments again but for that one, and shows that ranking with each student's `was_place` and `was_rating`. A student who had nothing else gets an `UNRATED` line. It changes nothing. |
+| `SUGGEST name name` | anyone | Gives colors, stones and komi for an even game, or `incomparable`. If the two are incomparable but both their groups are anchored, it says `incomparable provisional`, and gives a handicap to start from. |
+| `CURVE name` | anyone | Streams an `ASSESSED` line for each of the student's assessments in the fit, by date and then id, and then a `POINT` for each day that they played or were assessed. |
 | `RANKING` | anyone | Lists each `GROUP` of comparable students, by their latest ratings. `incomparable` counts the students outside it. |
 
 - An id or a name is 1 to 32 of `a-z`, `0-9`, `-`, `_` and `.`. Stones go from 0 to 9, and komi from -150 to 150 in halves. The winner is `black`, `white` or `draw`.
-- A game is its id, such as its score sheet's number. One that's entered under two ids counts twice.
-- The first day for a game is 1950-01-01. A new one that's dated earlier gets `ERR early_date`, and its id stays free. A wrong year after that can't be told from a true one, so it's taken.
-- `fit=N` names the fit that an answer came from. N is its *revision*, which is how many games had been recorded or voided when it began. New games change no answer until the next `FIT`.
+- A game is its id, such as its score sheet's number. One that's entered under two ids counts twice. The same goes for an assessment, and the two share one set of ids.
+- The first day for a game or an assessment is 1950-01-01. A new one that's dated earlier gets `ERR early_date`, and its id stays free. A wrong year after that can't be told from a true one, so it's taken.
+- `fit=N` names the fit that an answer came from. N is its *revision*, which is how many games and assessments had been recorded or voided when it began. New ones change no answer until the next `FIT`.
+- In the last line of `FIT`, `RANKING` and `WITHOUT`, `games` counts games alone and `students` everyone rated. It ends with `assessments=N` if that fit has any.
 - src/rejection.stet lists the words that follow `ERR`. After `unknown_command`, `bad_token`, `too_long`, `stopping` or `down`, the server closes the connection. `down` means that a write may not have been saved. It's always safe to send a request again.
 
 ## The model
 This is Whole-History Rating, on Elo's scale, where a lead of 400 points gives odds of ten to one. Its numbers are fixed. They come from go's customs, and weren't fitted to the academy's games.
 - Black's head start is `max(stones, 1) - 1 + (6.5 - komi) / 13` stones, and a stone is worth 100 points. A draw is half a win.
-- A student starts at 1500, with a standard deviation of 500, which is what keeps an unbeaten student's rating finite. Over n days their strength drifts with a standard deviation of 15√n.
+- 1d is worth 2100 and ranks are 100 apart, so 1k is 2000 and 30k is -900. An assessment is evidence of the rating on its day, centered on the rank's worth, with a standard deviation of 100. Several on one day each count.
+- A student with no assessment in the fit starts at 1500, with a standard deviation of 500. One who has any has no such pull. Either keeps an unbeaten student's rating finite.
+- Over n days a student's strength drifts with a standard deviation of 15√n.
 - A fit finds the likeliest ratings for all students and days together, to within 0.01, and shows them as whole numbers.
 - `uncertainty` is one standard deviation on that date, taking the opponents' ratings as they were fitted. So it leaves out doubt about the level of a whole circle of students who seldom play anyone else. **A suggestion between two circles that few games join can be stones out, however small their uncertainties are.**
 
-The server holds a million games. With that many, from 2,000 students over ten years, a fit took 12 s on a four-core machine, and no suggestion waited over 20 ms beside it. It took 19 s when students only played those nearest in strength, and over a minute when 3,000 of those games also had the wrong century, as games in an older data folder can. A fit of a million needs about 0.5 GB of memory, or 1.5 GB with two `WITHOUT` calls beside it. Startup makes the last fit again before it listens, so it refuses connections for about as long as that fit took.
+The server holds a million games and assessments in all. With a million games, from 2,000 students over ten years, a fit took 12 s on a four-core machine, and no suggestion waited over 20 ms beside it. It took 19 s when students only played those nearest in strength, and over a minute when 3,000 of those games also had the wrong century, as games in an older data folder can. With 60,000 assessments among the million it took 6 s. A fit of a million needs about 0.5 GB of memory, or 1.5 GB with two `WITHOUT` calls beside it. Startup makes the last fit again before it listens, so it refuses connections for about as long as that fit took.
 
 ## Copying the data
 Copy the data folder only while the server is stopped, since a running one can change its files partway through the copy.
 1. Stop the server with Ctrl-C or SIGTERM, and wait for it to exit.
-2. Copy the whole folder, as in `tar -czf copy.tar.gz data && sync`. Give each copy a new name, and keep it on another machine. It has the students' names and games, but no tokens.
+2. Copy the whole folder, as in `tar -czf copy.tar.gz data && sync`. Give each copy a new name, and keep it on another machine. It has the students' names, games and assessments, but no tokens.
 3. Start the server again.
 
 To start from a copy:
@@ -82,30 +110,33 @@ To start from a copy:
 2. Run `tar -xzf copy.tar.gz`, and keep the archive.
 3. Start the server as usual, with `DATA_THERE=1` beside `TEACHERS`. It then refuses to start if the folder is missing, where it would otherwise begin with no games.
 
-The server has the games, voids and fit that it had when the copy was taken. Send any later `GAME` and `VOID` lines again, which is safe even for those that it has, and then `FIT`. The fit numbers since the copy are used again, and may name different games.
+The server has the games, assessments, voids and fit that it had when the copy was taken. Send any later `GAME`, `ASSESS` and `VOID` lines again, which is safe even for those that it has, and then `FIT`. The fit numbers since the copy are used again, and may name different games.
+
+A data folder from before there were assessments opens as it is. But once this server has saved a game, an assessment or a void in it, the older server refuses it, so take a copy first if you may want to go back.
 
 ## How sure is it?
-The proofs take the store and Stet's other libraries at their word, and assume that only this server has written the data folder. They're about calls that finish, so that a fit does finish is only tested. So is the step from a request's line to these rules: that `GAME`, `VOID` or `SUGGEST` acts on the very game or students that it names, and replies with what came of it.
+The proofs take the store and Stet's other libraries at their word, and assume that only this server has written the data folder. They're about calls that finish, so that a fit does finish is only tested. So is the step from a request's line to these rules: that `GAME`, `ASSESS`, `VOID` or `SUGGEST` acts on the very game, assessment or students that it names, and replies with what came of it.
 
 **Proved**
-- **Entering games.** A game is only accepted, as new or as a duplicate, if that very game is then saved and not voided. One that's refused changes nothing. Sending a game again adds nothing, and a saved game is never changed or removed. No game from before 1950 is ever added, and one that's already saved is treated like any other when it's sent again, voided or given to a fit. A valid new one has room exactly when there are fewer than a million, though saving it can still fail. It counts from the next revision, and a voided one stops counting from the next. Neither changes which other games count, and nothing changes the games of a past revision.
-- **Each game counts once.** A fit is given each game that counts at its revision, once, and no other. Adding them up and numbering them loses none, adds none, and gives none to the wrong student or day. The fit has a point for just those students and days that have a game. The arithmetic that turns those totals into ratings is only tested, including that it uses them all, and what a head start or a result is worth.
-- **The order of entry changes nothing.** The same games in any order give the same fit, down to every rating and place.
-- **Chains.** Two students are in one group exactly when a chain of the fit's games joins their names. `SUGGEST` answers for any two students of the fit, and says `incomparable` exactly when there's no such chain.
+- **Entering games and assessments.** All of this holds for assessments too, which share the games' ids and room. A game is only accepted, as new or as a duplicate, if that very game is then saved and not voided. One that's refused changes nothing. Sending a game again adds nothing, and a saved game is never changed or removed. No game from before 1950 is ever added, and one that's already saved is treated like any other when it's sent again, voided or given to a fit. A valid new one has room exactly when there are fewer than a million, though saving it can still fail. It counts from the next revision, and a voided one stops counting from the next. Neither changes which other games count, and nothing changes the games of a past revision.
+- **Each game and assessment counts once.** A fit is given each one that counts at its revision, once, and no other. Adding them up and numbering them loses none, adds none, and gives none to the wrong student or day. The fit has a point for just those students and days that have a game or an assessment. The arithmetic that turns those into ratings is only tested, including that it uses them all, what a head start, a result or an assessment is worth, and who is pulled toward 1500.
+- **The order of entry changes nothing.** The same games and assessments in any order give the same fit, down to every rating and place.
+- **Chains.** Two students are in one group exactly when a chain of the fit's games joins their names. `SUGGEST` answers for any two students of the fit, and says `incomparable` exactly when there's no such chain. It then adds a provisional handicap exactly when both are anchored.
+- **Ranks.** A student is anchored exactly when the fit has an assessment of them, or of someone whom a chain of games joins to them. The fields of their point then end with the nearest rank, the stronger on a tie, and otherwise with the date. That every `RANK` and `POINT` line is made from those fields, how a rank is spelled, and the `ASSESSED` lines are only tested.
 - **Rankings.** Each student gets one `RANK` line, under their own group's heading. The heading counts that group, and all other students as incomparable. A place is one more than the number of students in the group who have a higher latest rating. The proof stops at the values that these lines are made from, so their wording and sending, the order of groups and of the lines in one, and the `was_` fields are only tested.
 - **Suggestions.** The weaker student takes Black, or between equals the first by name, and no other handicap that rules out a draw is fairer for the gap in their ratings. The wording of the reply is only tested.
 - **One finished fit.** A request fetches the published fit at most once, and `SUGGEST`, `CURVE` and `RANKING` start no fit and don't follow one. A fit is only made from an estimate that has passed the solver's test for being finished, but that this means within 0.01 is only tested. A fit that's published was made from the revision that it names, and never replaces a newer one.
-- **Disputes.** `WITHOUT` saves and publishes nothing. It ranks the very fit that a server would make if it had never had that game, or had voided it. It starts no further round once a write to its caller has failed.
+- **Disputes.** `WITHOUT` saves and publishes nothing. It ranks the very fit that a server would make if it had never had that game or assessment, or had voided it. It starts no further round once a write to its caller has failed.
 - **Teachers.** A connection that isn't marked as a teacher's saves nothing and starts no calculation, and a request only marks it if the library's token check passes. That a new connection is unmarked is only tested.
 
 **Checked as the server runs, and not proved**
 - On every fit: that it settled within 500 rounds, and that every rating is finite. Otherwise the caller gets no result, and answers go on coming from the last fit.
-- On every save: that the saved fit is never older than the last one, or ahead of the games. A change that broke this would be refused.
+- On every save: that the saved fit is never older than the last one, or ahead of what's been entered. A change that broke this would be refused.
 
 **Only tested**
 - The ratings and uncertainties, against a slow, plain fit, and against made-up students whose true strengths are known. That includes a million straight wins.
-- Parsing requests and wording replies. Random runs of commands and power failures are compared with a plain list of games.
-- That confirmed games, voids and fits survive crashes, power failures and a bad disk, and that `FIT` has every game that was confirmed before it.
+- Parsing requests and wording replies. Random runs of commands and power failures are compared with a plain list of games and assessments.
+- That confirmed games, assessments, voids and fits survive crashes, power failures and a bad disk, and that `FIT` has everything that was confirmed before it.
 - That a copy of the data folder has all that was confirmed before it was taken.
 - That calls beside a fit are answered promptly, and that teachers who act at once get consistent answers.
 - The limits on `WITHOUT`: two at a time, `ERR busy` after a minute, and a turn coming free when its caller leaves or stops reading. Also the five idle minutes, and `ERR busy` when there are too many connections.
@@ -113,4 +144,4 @@ The proofs take the store and Stet's other libraries at their word, and assume t
 
 **Not tested:** the `ERR busy` for too many wrong tokens. Wrong tokens are only limited from a public address, so make tokens long and random.
 
-test/academy.py runs the built server on 100,000 games, test/full.py fills it with games, and test/crowd.py with connections. test/old_data.py starts it on a data folder from before there was a first day, and test/copy_data.py on a copy that's taken as above. slow/largest.sh fits a million games in a few shapes.
+test/academy.py runs the built server on 100,000 games, and test/assessed.sh with assessments too. test/full.py fills it with games, and test/crowd.py with connections. test/old_data.py starts it on a data folder from before there was a first day, test/games_only.py on one from before assessments, and test/copy_data.py on a copy that's taken as above. slow/largest.sh fits a million games and assessments in a few shapes.
