@@ -8,6 +8,10 @@ import ./games { Game, Name }
 pub type Submission = game(Game) | assessment(Assessment)
 
 pub fn Submission.day(self) -> time.Date {
+  // The store's rule on dates reads this too, so it wouldn't notice a slip here.
+  claim if self is :game(game) { result == game.day }
+  claim if self is :assessment(assessment) { result == assessment.day }
+
   match self {
     :game(game) => game.day
     :assessment(assessment) => assessment.day
