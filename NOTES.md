@@ -1,7 +1,7 @@
 # Notes
 
 ## Open questions
-There are none.
+- **How should PAIR treat students whom no chain of games joins?** Its ticket lines everyone up by rating and gives each pair an even game, but rule 3 says that such a pair is marked as incomparable, and gets a handicap only if both groups are anchored. For now PAIR keeps the ticket's line-up, and such a pair gets what SUGGEST would say: `MATCH incomparable provisional` and the usual fields, or else `MATCH incomparable first=ann second=di` with no handicap. Both count in `matches`. So ratings from different groups still decide who meets whom and who gets the bye, and two students can be left with no handicap though each has a comparable classmate. Pairing within each group first would avoid that, but would give other pairs than the ticket's.
 
 ## Rules that must always hold
 1. Each game and each assessment counts exactly once. Sending it again adds nothing, and one that was confirmed is never lost, whatever its date.
@@ -15,6 +15,8 @@ There are none.
 9. `OK` in reply to a GAME or an ASSESS means that this very game or assessment is saved and hasn't been voided.
 10. A refused GAME or ASSESS changes nothing. `ERR down` isn't a refusal, since it may have been saved.
 11. A student is shown a rank exactly when that fit has an assessment of them, or of someone whom a chain of games joins to them.
+12. Each student who's named in a PAIR is in exactly one line of its reply, and nobody else is in any.
+13. The order of the names in a PAIR never changes its reply.
 
 ## Other rules
 - A student exists from their first game or assessment. There's no enrollment, so a mistyped name is a new student until that is voided.
@@ -28,6 +30,8 @@ There are none.
 - Students with the same whole rating share a place, and are listed by name. In a match between them, the first by name takes Black.
 - Groups are listed from the largest, and then by their first name. Their numbers can change from one fit to the next.
 - A suggestion never allows a draw. It uses komi for gaps between stones and beyond the ninth. A gap over 2,000 gets the largest handicap, and `black_wins` then shows that the game isn't even.
+- A MATCH with no handicap gives its two students in order of name, which says nothing about who is stronger.
+- A PAIR line is any whose first word is `PAIR`, however it's spaced. Bytes in it that aren't UTF-8 are a malformed name, where in any other request they get `ERR unknown_command`.
 - A FIT that arrives during an older fit shows that one's progress first, and then its own.
 - Two WITHOUT calls run at a time. Others wait up to a minute, and then get `ERR busy`. One ends if its caller leaves, or reads nothing for a minute. A shutdown gives those who wait `ERR stopping`.
 - A connection that's idle for five minutes is closed, and so is one that takes over 30 seconds to finish a line. A line that's cut off isn't run.
