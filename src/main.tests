@@ -645,6 +645,131 @@ test "the ranking without an assessment is that of a server that never had it, i
   })
 }
 
+// ## Pairing a class
+
+// This rates Cy 1986, Ann 1611, Di and Eve 1260, and Bo 1217.
+fn fit_class() {
+  record_all([
+    ann_is_5k,
+    "GAME g1 2026-03-01 bo ann 2 0.5 white",
+    "GAME g2 2026-03-01 cy bo 3 0.5 black",
+    "GAME g3 2026-03-08 di cy 5 0.5 white",
+    "GAME g4 2026-03-08 eve cy 5 0.5 white",
+  ])
+  _ = ask("a", "FIT")
+}
+
+test "a class is paired from the strongest, in whatever order it's named" {
+  with_server(() => {
+    fit_class()
+    for request in ["PAIR di cy bo ann", "PAIR ann bo cy di"] {
+      expect ask("student", request) == """
+        MATCH black=ann white=cy stones=4 komi=-3.5 gap=375 black_wins=0.50
+        MATCH black=bo white=di stones=0 komi=0.5 gap=43 black_wins=0.50
+        OK fit=5 matches=2
+        """
+    }
+  })
+}
+
+test "the weakest of an odd number gets a bye, and equals line up by name" {
+  with_server(() => {
+    fit_class()
+    expect ask("student", "PAIR eve di cy bo ann") == """
+      MATCH black=ann white=cy stones=4 komi=-3.5 gap=375 black_wins=0.50
+      MATCH black=di white=eve stones=0 komi=6.5 gap=0 black_wins=0.50
+      BYE name=bo
+      OK fit=5 matches=2
+      """
+    expect ask("student", "PAIR eve di cy") == """
+      MATCH black=di white=cy stones=8 komi=3.5 gap=726 black_wins=0.50
+      BYE name=eve
+      OK fit=5 matches=1
+      """
+  })
+}
+
+test "names that the fit doesn't have are left out of the line-up" {
+  with_server(() => {
+    expect ask("student", "PAIR bo ann") == "UNRATED name=ann\nUNRATED name=bo\nOK fit=0 matches=0"
+
+    fit_class()
+    expect ask("student", "PAIR zed bo fay di") == """
+      MATCH black=bo white=di stones=0 komi=0.5 gap=43 black_wins=0.50
+      UNRATED name=fay
+      UNRATED name=zed
+      OK fit=5 matches=1
+      """
+    expect ask("student", "PAIR zed ann") == "BYE name=ann\nUNRATED name=zed\nOK fit=5 matches=0"
+  })
+}
+
+test "a refusal is a PAIR's whole reply, and leaves the connection open" {
+  with_server(() => {
+    fit_class()
+    for request in ["PAIR", "PAIR ann", "PAIR Ann"] {
+      expect ask("student", request) == "ERR bad_arguments"
+      expect is_open_and_quiet("student")
+    }
+
+    for request in ["PAIR ann bo ann", "PAIR zed zed", "PAIR Cy ann ann"] {
+      expect ask("student", request) == "ERR same_student"
+      expect is_open_and_quiet("student")
+    }
+
+    expect ask("student", "PAIR ann bo Cy") == "ERR bad_name"
+    expect is_open_and_quiet("student")
+  })
+}
+
+fn is_open_and_quiet(connection: Str) -> Bool {
+  more = write_bytes(connection, "", 1s)
+  more.bytes().is_empty() and not more.is_closed()
+}
+
+const fay_beats_ann = "GAME g5 2026-03-15 fay ann 0 6.5 black"
+
+test "a newcomer is paired from the next fit on, and after a restart" {
+  with_server(() => {
+    fit_class()
+    record_all([fay_beats_ann])
+    expect ask("student", "PAIR ann bo fay") == """
+      MATCH black=bo white=ann stones=4 komi=-5.5 gap=394 black_wins=0.50
+      UNRATED name=fay
+      OK fit=5 matches=1
+      """
+
+    fitted = """
+      MATCH black=ann white=fay stones=3 komi=3.5 gap=220 black_wins=0.50
+      BYE name=bo
+      OK fit=6 matches=1
+      """
+    _ = ask("a", "FIT")
+    expect ask("student", "PAIR ann bo fay") == fitted
+    send_sigterm()
+    start([])
+    expect ask("other", "PAIR ann bo fay") == fitted
+  })
+}
+
+test "a pair that no chain joins is marked, and gets a handicap only if both are anchored" {
+  with_server(() => {
+    fit_assessed_academy()
+    expect ask("student", "PAIR ann bo cy di") == """
+      MATCH incomparable first=ann second=di
+      MATCH incomparable provisional black=cy white=bo stones=9 komi=-35.5 gap=1121 black_wins=0.50
+      OK fit=5 matches=2
+      """
+
+    // Eve has the higher rating, but the line doesn't show that.
+    expect ask("student", "PAIR eve cy bo") == """
+      MATCH incomparable first=bo second=eve
+      BYE name=cy
+      OK fit=5 matches=1
+      """
+  })
+}
+
 // ## Turns for disputes
 
 // Sends bytes, and returns what has arrived by the first pause.
@@ -855,7 +980,7 @@ test "a shutdown tells a caller who is waiting for a fit" {
 test "anyone may read a fit, but the rest takes a teacher's token" {
   with_server(() => {
     fit_small_academy()
-    for request in ["RANKING", "CURVE ann", "SUGGEST ann bo"] {
+    for request in ["RANKING", "CURVE ann", "SUGGEST ann bo", "PAIR ann bo"] {
       expect last_line(ask("student", request)).starts_with("OK fit=5 ")
     }
 

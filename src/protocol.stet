@@ -13,6 +13,7 @@ pub type Request =
   | void(EntryId)
   | fit
   | suggest(Name, Name)
+  | pair(List<Name>)
   | curve(Name)
   | ranking
   | without(EntryId)
@@ -22,11 +23,13 @@ pub type Request =
 pub fn Request.needs_teacher(self) -> Bool {
   match self {
     :enter(_, _) | :void(_) | :fit | :without(_) => true
-    :auth(_) | :suggest(_, _) | :curve(_) | :ranking => false
+    :auth(_) | :suggest(_, _) | :pair(_) | :curve(_) | :ranking => false
   }
 }
 
 pub fn parse(line: [u8]) -> Request {
+  if is_pair_line(line) { return :pair(parse_class(line.words().list()[1..])) }
+
   text = line.utf8() else fail Rejection.unknown_command
   match text.words().list()[..] {
     // A token may have spaces in it, so it's the whole rest of the line.
@@ -52,6 +55,15 @@ pub fn parse(line: [u8]) -> Request {
     ] => fail Rejection.bad_arguments
     else => fail Rejection.unknown_command
   }
+}
+
+fn is_pair_line(line: [u8]) -> Bool { line.words().first() is some(word) and word == "PAIR" }
+
+// It takes bytes, so that a name that isn't UTF-8 is refused like any other malformed one.
+fn parse_class(words: [[u8]]) -> List<Name> {
+  if words.size < 2 { fail Rejection.bad_arguments }
+  if words.sorted().chunks_by(word => word).size < words.size { fail Rejection.same_student }
+  words.map(word => parse_name(word.utf8() else fail Rejection.bad_name))
 }
 
 fn parse_game(day: Str, black: Str, white: Str, handicap: Handicap, winner: Str) -> Game {

@@ -22,6 +22,27 @@ test "an assessment is refused for its first bad word" {
   expect parse("ASSESS a1 2026-03-01 ann 5K") fails :bad_rank
 }
 
+test "a class is refused for its size, then for a repeated name, and then for a malformed one" {
+  expect parse(" PAIR\tbo  ann ") == :pair(["bo", "ann"])
+  expect parse("PAIR Ann") fails :bad_arguments
+  expect parse("PAIR Cy ann bo ann") fails :same_student
+  expect parse("PAIR Cy ann Cy") fails :same_student
+  expect parse("PAIR ann Ann") fails :bad_name
+  expect parse("PAIR ann {"a".repeat(33)}") fails :bad_name
+  expect parse(concat(["PAIR ann jos", [0xe9]])) fails :bad_name
+  expect parse(concat(["PAIR ann ann jos", [0xe9]])) fails :same_student
+  expect parse("PAIRS ann bo") fails :unknown_command
+}
+
+test "the order of a class's words never changes why it's refused" (words: List<List<u8>>) {
+  expect refusal_of(words) == refusal_of(words.reversed())
+}
+
+fn refusal_of(words: [List<u8>]) -> Rejection? {
+  _ = parse(concat(["PAIR ", words.join(" ")])) catch reason { return reason }
+  none
+}
+
 test "a token is the rest of the line, with the spaces inside it" {
   expect parse(" AUTH  AUTH two  words ") == :auth("AUTH two  words")
   expect parse("AUTH ") fails :bad_arguments

@@ -9,7 +9,7 @@ pub type Rejection =
   | bad_komi
   | bad_winner
   | bad_rank
-  | same_student  // Both names are the same.
+  | same_student  // A name is given twice.
   | future_date  // That day hasn't begun anywhere.
   | early_date  // A new game or assessment is dated before 1950.
   | conflict  // A different game or assessment already has that id.

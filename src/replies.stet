@@ -7,7 +7,8 @@ import ./fits { Fit, Point, Student }
 import ./fitting { Progress }
 import ./games { Game, EntryId, Name }
 import ./handicap
-import ./matches
+import ./matches { Match }
+import ./pairs { Pair, Round }
 import ./ranking { place_of }
 import ./ranks
 import ./rejection { Rejection }
@@ -49,10 +50,32 @@ pub fn suggestion(published: Published, first: Name, second: Name) -> Text {
   it = matches.suggest(fit.student(first), fit.student(second))
     else return "OK fit={revision} incomparable\n"
 
+  "OK fit={revision}{match_fields(it)}\n"
+}
+
+// Each field has a space before it.
+fn match_fields(it: Match) -> Text {
   mark = if it.is_provisional { " incomparable provisional" } else { "" }
-  "OK fit={revision}{mark} black={it.black} white={it.white} stones={it.handicap.stones}"
+  "{mark} black={it.black} white={it.white} stones={it.handicap.stones}"
     + " komi={handicap.komi_text(it.handicap.komi)} gap={it.gap}"
-    + " black_wins={it.black_chance().to_fixed(2)}\n"
+    + " black_wins={it.black_chance().to_fixed(2)}"
+}
+
+pub fn pairing(published: Published, names: [Name]) -> Text {
+  round = pairs.pair_class(published.fit, names)
+  var reply = ""
+  for pair in round.pairs { reply.add(match_line(pair)) }
+  if round.bye is some(name) { reply.add("BYE name={name}\n") }
+  for name in round.unrated { reply.add("UNRATED name={name}\n") }
+
+  reply + "OK fit={published.revision} matches={round.pairs.size}\n"
+}
+
+fn match_line(pair: Pair) -> Text {
+  match pair {
+    :even(it) => "MATCH{match_fields(it)}\n"
+    :incomparable(first, second) => "MATCH incomparable first={first} second={second}\n"
+  }
 }
 
 pub fn curve<E>(published: Published, name: Name, emit: fn(Str) fails E) fails E | Rejection {

@@ -91,8 +91,8 @@ fn respond(
   // **An answer comes from one fit.**
   claim Board.latest.calls.size <= 1
 
-  // **A suggestion, a curve or a ranking neither starts a fit nor waits for one.**
-  claim if request is :suggest(_, _) | :curve(_) | :ranking {
+  // **A suggestion, a pairing, a curve or a ranking neither starts a fit nor waits for one.**
+  claim if request is :suggest(_, _) | :pair(_) | :curve(_) | :ranking {
     Board.news never called
       and Board.want never called
       and fitting.run_saved never called
@@ -119,6 +119,7 @@ fn respond(
     }
     :fit => follow_fit(edit connection)
     :suggest(first, second) => connection.send(replies.suggestion(Board.latest(), first, second))
+    :pair(names) => connection.send(replies.pairing(Board.latest(), names))
     :curve(name) => stream(edit connection, emit => replies.curve(Board.latest(), name, emit))
     :ranking => stream(edit connection, emit => replies.ranking(Board.latest(), emit))
     :without(id) => rank_without(edit connection, id)
