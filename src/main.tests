@@ -1051,12 +1051,50 @@ test "a teacher can sign in with a passphrase, or with a token that's longer tha
   })
 }
 
-test "only AUTH may be over 256 bytes, and no longer than the longest token needs" {
+test "a line may have 256 bytes, and an AUTH no more than the longest token needs" {
   with_server(() => {
     expect ask("a", "RANKING".pad_end(256)) == "OK fit=0 games=0 students=0"
     expect ask("a", "RANKING".pad_end(257)) == "ERR too_long"
     expect ask("b", "AUTH {"x".repeat(16_384)}") == "ERR bad_token"
     expect ask("c", "AUTH {"x".repeat(16_385)}") == "ERR too_long"
+  })
+}
+
+test "a PAIR line may have 4,096 bytes, and a SUGGEST still only 256" {
+  names = List.filled_by(124, i => "{Char(u8(97 + i / 26))}{Char(u8(97 + i % 26))}".repeat(16))
+  longest = "PAIR {names.join(" ")}"
+  expect longest.size == 4096
+  with_server(() => {
+    fit_class()
+    record_all([fay_beats_ann])
+    _ = ask("a", "FIT")
+    expect ask("student", longest)
+      == names.map(name => "UNRATED name={name}\n").join("") + "OK fit=6 matches=0"
+    expect_too_long("student", "PAIR {names[0]}  {names[1..].join(" ")}\n")
+    expect_too_long("other", "{"SUGGEST ann bo".pad_end(257)}\n")
+  })
+}
+
+fn expect_too_long(connection: Str, bytes: Str) {
+  reply = write_bytes(connection, bytes, 1s)
+  expect reply.bytes() == "ERR too_long\n" and reply.is_closed()
+}
+
+test "a long PAIR line is read however it's spaced, and wherever it's split" {
+  line = each("PAIR\tann bo".pad_end(4096), "PAIR ann bo".pad_start(300))
+  split = each(3, 257, 291, 293, 300)
+  with_server(() => {
+    expect peek("a", line[..split], 1s) == ""
+    expect ask("a", line[split..]) == "UNRATED name=ann\nUNRATED name=bo\nOK fit=0 matches=0"
+  })
+}
+
+test "no other line gets a PAIR's room" {
+  with_server(() => {
+    expect_too_long("a", "PAIRS ann bo".pad_end(300))  // It isn't waited for to its end.
+    expect_too_long("b", "{" ".repeat(257)}\nPAIR ann bo\n")
+    expect peek("c", "PAIR".pad_start(300), 1s) == ""
+    expect_too_long("c", "S ann bo\n")
   })
 }
 

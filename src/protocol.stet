@@ -57,7 +57,12 @@ pub fn parse(line: [u8]) -> Request {
   }
 }
 
-fn is_pair_line(line: [u8]) -> Bool { line.words().first() is some(word) and word == "PAIR" }
+pub fn is_pair_line(line: [u8]) -> Bool { line.words().first() is some(word) and word == "PAIR" }
+
+// After enough spaces, the first word may not all have arrived yet.
+pub fn may_begin_pair_line(start: [u8]) -> Bool {
+  is_pair_line(start) or "PAIR".bytes.starts_with(start.trim_start())
+}
 
 // It takes bytes, so that a name that isn't UTF-8 is refused like any other malformed one.
 fn parse_class(words: [[u8]]) -> List<Name> {

@@ -18,6 +18,7 @@ import ./replies
 import ./state { database, State }
 
 const max_line_size = 256
+const max_pair_line_size = 4096
 const max_token_size = 16_384  // the longest that `config.tokens_from_env` accepts
 const chunk_size = 16 << 10
 
@@ -54,11 +55,18 @@ pub fn handle_connection(edit connection: listener.Connection, teachers: config.
   }
 }
 
-// Only AUTH may go over the limit on a line, since it has to carry any token.
+// Only two requests may go over the limit on a line. AUTH has to carry any token, and PAIR a whole
+// class.
 fn read_request(edit connection: listener.Connection) -> List<u8> {
   connection.read_line(max_line_size) catch :too_long {
-    if not connection.buffered().starts_with("AUTH ") { fail listener.EndReason.too_long }
-    connection.read_line("AUTH ".size + max_token_size)
+    if connection.buffered().starts_with("AUTH ") {
+      return connection.read_line("AUTH ".size + max_token_size)
+    }
+
+    if not protocol.may_begin_pair_line(connection.buffered()) { fail listener.EndReason.too_long }
+    line = connection.read_line(max_pair_line_size)
+    if not protocol.is_pair_line(line) { fail listener.EndReason.too_long }
+    line
   }
 }
 
