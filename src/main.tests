@@ -356,7 +356,15 @@ test "calls that run beside a fit each answer wholly from the old one or the new
   with_server(() => {
     fit_small_academy()
     enter(["bridge 2020-05-01 di cy 0 6.5 black"])
-    requests = ["RANKING", "CURVE cy", "SUGGEST ann di", "WITHOUT g1", "WITHOUT g2", "WITHOUT g3"]
+    requests = [
+      "RANKING",
+      "CURVE cy",
+      "SUGGEST ann di",
+      "PAIR ann bo cy di eve",
+      "WITHOUT g1",
+      "WITHOUT g2",
+      "WITHOUT g3",
+    ]
     from_old = requests.map(request => send("a", request))
     (_, beside) = simulate(
       only: [],
@@ -955,10 +963,12 @@ fn begin_slow_fit(connection: Str) {
     .starts_with("PROGRESS")
 }
 
-test "a suggestion doesn't wait for a fit, and the fit goes on when its caller leaves" {
+test "a suggestion or a pairing doesn't wait for a fit, and the fit goes on when its caller leaves" {
   with_server(() => {
     begin_slow_fit("leaver")
     expect write_bytes("a", "SUGGEST ann di\n", 200ms).bytes() == "OK fit=5 incomparable\n"
+    expect write_bytes("a", "PAIR ann di\n", 200ms).bytes()
+      == "MATCH incomparable first=ann second=di\nOK fit=5 matches=1\n"
     close("leaver")
     wait(10s)
     expect send("a", "SUGGEST ann di").starts_with("OK fit=6 black=di ")
@@ -1364,6 +1374,37 @@ fn Academy.check_suggestions(self) {
   }
 }
 
+// A match has to say what SUGGEST does, which `check_suggestions` checks.
+fn Academy.check_pairing(self, shown: [Standing], names: [Text]) {
+  var waiting = shown.filter(it => names.has(it.name)).sorted_by(it => (-it.rating, it.name[..]))
+  var lines = List<Text>()
+  while waiting.size >= 2 {
+    two = [waiting.remove(0).name, waiting.remove(0).name].sorted()
+    fields = ask("a", "SUGGEST {two[0]} {two[1]}").trim_prefix("OK fit={@fit} ")
+    who = if fields == "incomparable" { " first={two[0]} second={two[1]}" } else { "" }
+    lines.push("MATCH {fields}{who}")
+  }
+
+  match_count = lines.size
+  for left in waiting { lines.push("BYE name={left.name}") }
+  for name in names.sorted() {
+    if not shown.any(it => it.name == name) { lines.push("UNRATED name={name}") }
+  }
+
+  lines.push("OK fit={@fit} matches={match_count}")
+  for order in [names.join(" "), names.reversed().join(" ")] {
+    expect ask("a", "PAIR {order}") == lines.join("\n")
+  }
+}
+
+// Everyone comes, and then each student in turn is away.
+fn Academy.check_pairings(self) {
+  shown = @check_ranking()
+  names: List<Text> = ["s3", "s0", "s5", "s1", "s4", "s2"]
+  @check_pairing(shown, names)
+  for away in shown { @check_pairing(shown, names.filter(it => it != away.name)) }
+}
+
 test "every reply agrees with a plain list of games and assessments" (
   first: Results,
   opinions: Opinions,
@@ -1402,5 +1443,6 @@ test "every reply agrees with a plain list of games and assessments" (
 
     academy.check_curves()
     academy.check_suggestions()
+    academy.check_pairings()
   })
 }

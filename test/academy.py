@@ -2,7 +2,8 @@
 """Runs the built server on a made-up academy: academy.py [GAMES [STUDENTS [DAYS [ASSESSMENTS]]]].
 
 It enters the games from many connections, asks for suggestions while fits run, checks the ratings
-against the strengths that the games were drawn from, and kills and restarts the server.
+against the strengths that the games were drawn from, pairs the largest class that fits in a line,
+and kills and restarts the server.
 PROGRAM and PORT have to be set, and the current folder has to be empty.
 """
 import datetime
@@ -104,6 +105,24 @@ def check_against_truth(ranking):
     assert miss < 1.5 * claimed
 
 
+def check_largest_class(ranking):
+    rows = [fields(line) for line in ranking if line.startswith("RANK")]
+    ratings = {row["name"]: int(row["rating"]) for row in rows}
+    request = " ".join(["PAIR"] + [f"s{student}" for student in range(1000)])
+    request = request[:4097].rsplit(" ", 1)[0].ljust(4096)
+    names = request.split()[1:]
+    line_up = sorted(ratings.keys() & names, key=lambda name: (-ratings[name], name))
+    expected = [sorted(line_up[at:at + 2]) for at in range(0, len(line_up), 2)]
+    expected += [[name] for name in sorted(names) if name not in ratings]
+
+    client = Client(is_teacher=False)
+    reply = timed("PAIR", lambda: client.call(request))
+    assert [sorted(set(fields(line).values()) & set(names)) for line in reply[:-1]] == expected
+    assert reply[-1] == f"OK fit={ENTRIES} matches={len(line_up) // 2}"
+    assert client.call(" ".join(["PAIR"] + names[::-1])) == reply
+    assert client.call(request + " ") == ["ERR too_long"]
+
+
 def run(pool, servers):
     games = [draw_game(number) for number in range(GAMES)]
     assessments = [draw_assessment(number) for number in range(ASSESSMENTS)]
@@ -123,6 +142,7 @@ def run(pool, servers):
     assert int(fields(fit[-1]).get("assessments", 0)) == ASSESSMENTS
     ranking = timed("RANKING", lambda: Client().call("RANKING"))
     check_against_truth(ranking)
+    check_largest_class(ranking)
     curve = timed("CURVE", lambda: Client().call("CURVE s0"))
     days = {entry.split()[2] for entry in entries if " s0 " in entry}
     assert len(curve) - 1 == len(days) + sum(" s0 " in entry for entry in assessments)
