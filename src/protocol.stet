@@ -66,8 +66,15 @@ pub fn may_begin_pair_line(start: [u8]) -> Bool {
 
 // It takes bytes, so that a name that isn't UTF-8 is refused like any other malformed one.
 fn parse_class(words: [[u8]]) -> List<Name> {
+  // A class is just the names that were given, and has none twice.
+  claim if succeeds {
+    result.size == words.size
+      and (every i, name in result { name.bytes == words[i] })
+      and result.all_distinct(name => name)
+  }
+
   if words.size < 2 { fail Rejection.bad_arguments }
-  if words.sorted().chunks_by(word => word).size < words.size { fail Rejection.same_student }
+  if Set.of(words.map(word => copy word)).size < words.size { fail Rejection.same_student }
   words.map(word => parse_name(word.utf8() else fail Rejection.bad_name))
 }
 

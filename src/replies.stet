@@ -71,6 +71,15 @@ pub fn pairing(published: Published, names: [Name]) -> Text {
   reply + "OK fit={published.revision} matches={round.pairs.size}\n"
 }
 
+// **The order of the names never changes the reply.**
+pub proof fn order_is_ignored(published: Published, names: [Name], shuffled: [Name]) {
+  require is_permutation(names, shuffled)
+
+  claim pairing(published, names) == pairing(published, shuffled)
+
+  pairs.order_is_ignored(published.fit, names, shuffled)
+}
+
 fn match_line(pair: Pair) -> Text {
   match pair {
     :even(it) => "MATCH{match_fields(it)}\n"
