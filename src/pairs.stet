@@ -79,8 +79,6 @@ pub proof fn order_is_ignored(fit: Fit, names: [Name], shuffled: [Name]) {
 
   claim identical(pair_class(fit, names), pair_class(fit, shuffled))
 
-  prove is_permutation(names.sorted(), shuffled.sorted())
-
   permutation_sorted(names.sorted(), shuffled.sorted(), (a, b) => a < b)
 }
 
