@@ -1,6 +1,6 @@
 # Academy ratings over time
 
-A TCP server that rates a go academy's students from their handicap games. Teachers enter dated results and assess students' ranks, and a fit works out every student's strength on every day that they played or were assessed. While it runs, the server goes on suggesting even matches and streaming curves and rankings from the last finished fit.
+A TCP server that rates a go academy's students from their handicap games. Teachers enter dated results and assess students' ranks, and a fit works out every student's strength on every day that they played or were assessed. While it runs, the server goes on suggesting even matches, pairing classes and streaming curves and rankings from the last finished fit.
 
     stet build
     TEACHERS=sato:change-me-to-a-random-token tmp/main --listen 127.0.0.1:7000 --data data
@@ -66,8 +66,30 @@ Ranks have two limits:
 - **They lag when assessments stop.** Whatever the whole class has gained since its last assessments doesn't show.
 - **A student who hasn't been assessed is still pulled toward 1500,** which is 6k, even in an anchored group. Above, Ann has only beaten a 15k twice, and is shown as 6k.
 
+## Pairing a class
+`PAIR` takes the students who are present, in any order, and lines them up by their latest whole ratings, strongest first and equals by name. The first plays the second, the third plays the fourth, and so on. Here the session goes on.
+
+    > PAIR fay eve di bo
+    MATCH black=eve white=di stones=0 komi=5.5 gap=4 black_wins=0.51
+    BYE name=bo
+    UNRATED name=fay
+    OK fit=5 matches=1
+
+If the weakest is left over, they get the `BYE`, and play the teacher. Names that the fit doesn't have are left out of the line-up, and listed in order as `UNRATED`.
+
+Two students whom no chain of games joins are marked as `SUGGEST` marks them. They get a provisional handicap if both their groups are anchored, and otherwise none, so the teacher has to choose one. `matches` counts these lines too.
+
+    > PAIR ann bo cy di
+    MATCH incomparable first=ann second=di
+    MATCH incomparable provisional black=cy white=bo stones=6 komi=6.5 gap=499 black_wins=0.50
+    OK fit=5 matches=2
+
+Pairing has two limits:
+- **It doesn't remember earlier rounds,** so it may give the same pairs again. `PAIR` saves nothing.
+- **The line-up takes no notice of groups,** though ratings from two groups say little about who is stronger unless both are anchored.
+
 ## The protocol
-A request is one line of at most 256 bytes, except that `AUTH` has room for a token of 16,384. Its reply is any number of lines of data, and then one that begins with `OK` or `ERR`. A connection makes one call at a time, so open more for calls that should run side by side.
+A request is one line of at most 256 bytes, except that a `PAIR` may have 4,096, and `AUTH` has room for a token of 16,384. Its reply is any number of lines of data, and then one that begins with `OK` or `ERR`. A connection makes one call at a time, so open more for calls that should run side by side.
 
 | Request | Who | What it does |
 |-|-|-|
@@ -78,6 +100,7 @@ A request is one line of at most 256 bytes, except that `AUTH` has room for a to
 | `FIT` | teachers | Fits all the games and assessments confirmed so far, with a `PROGRESS` line for each round. Callers share a fit, and it goes on if they leave. |
 | `WITHOUT id` | teachers | Fits the current fit's games and assessments again but for that one, and shows that ranking with each student's `was_place` and `was_rating`. A student who had nothing else gets an `UNRATED` line. It changes nothing. |
 | `SUGGEST name name` | anyone | Gives colors, stones and komi for an even game, or `incomparable`. If the two are incomparable but both their groups are anchored, it says `incomparable provisional`, and gives a handicap to start from. |
+| `PAIR name name ...` | anyone | Pairs a class, as above. Fewer than two names get `ERR bad_arguments`, a name that's given twice `ERR same_student`, and a malformed one `ERR bad_name`. The first of those that applies wins. |
 | `CURVE name` | anyone | Streams an `ASSESSED` line for each of the student's assessments in the fit, by date and then id, and then a `POINT` for each day that they played or were assessed. |
 | `RANKING` | anyone | Lists each `GROUP` of comparable students, by their latest ratings. `incomparable` counts the students outside it. |
 
@@ -115,7 +138,7 @@ The server has the games, assessments, voids and fit that it had when the copy w
 A data folder from before there were assessments opens as it is. But once this server has saved a game, an assessment or a void in it, the older server refuses it, so take a copy first if you may want to go back.
 
 ## How sure is it?
-The proofs take the store and Stet's other libraries at their word, and assume that only this server has written the data folder. They're about calls that finish, so that a fit does finish is only tested. So is the step from a request's line to these rules: that `GAME`, `ASSESS`, `VOID` or `SUGGEST` acts on the very game, assessment or students that it names, and replies with what came of it.
+The proofs take the store and Stet's other libraries at their word, and assume that only this server has written the data folder. They're about calls that finish, so that a fit does finish is only tested. So is the step from a request's line to these rules: that `GAME`, `ASSESS`, `VOID`, `SUGGEST` or `PAIR` acts on the very game, assessment or students that it names, and replies with what came of it.
 
 **Proved**
 - **Entering games and assessments.** All of this holds for assessments too, which share the games' ids and room. A game is only accepted, as new or as a duplicate, if that very game is then saved and not voided. One that's refused changes nothing. Sending a game again adds nothing, and a saved game is never changed or removed. No game from before 1950 is ever added, and one that's already saved is treated like any other when it's sent again, voided or given to a fit. A valid new one has room exactly when there are fewer than a million, though saving it can still fail. It counts from the next revision, and a voided one stops counting from the next. Neither changes which other games count, and nothing changes the games of a past revision.
@@ -125,7 +148,8 @@ The proofs take the store and Stet's other libraries at their word, and assume t
 - **Ranks.** A student is anchored exactly when the fit has an assessment of them, or of someone whom a chain of games joins to them. The fields of their point then end with the nearest rank, the stronger on a tie, and otherwise with the date. That every `RANK` and `POINT` line is made from those fields, how a rank is spelled, and the `ASSESSED` lines are only tested.
 - **Rankings.** Each student gets one `RANK` line, under their own group's heading. The heading counts that group, and all other students as incomparable. A place is one more than the number of students in the group who have a higher latest rating. The proof stops at the values that these lines are made from, so their wording and sending, the order of groups and of the lines in one, and the `was_` fields are only tested.
 - **Suggestions.** The weaker student takes Black, or between equals the first by name, and no other handicap that rules out a draw is fairer for the gap in their ratings. The wording of the reply is only tested.
-- **One finished fit.** A request fetches the published fit at most once, and `SUGGEST`, `CURVE` and `RANKING` start no fit and don't follow one. A fit is only made from an estimate that has passed the solver's test for being finished, but that this means within 0.01 is only tested. A fit that's published was made from the revision that it names, and never replaces a newer one.
+- **Pairing.** Each student who's named is placed once, in a match, as the bye or as unrated, and nobody else is. Just those whom the fit doesn't have are unrated. Nobody is placed above a student with a higher rating, or above an equal who comes first by name. A pair gets an unmarked handicap exactly when a chain of games joins them, and otherwise a provisional one exactly when both are anchored. It's the handicap that would be suggested for them. That proof stops at the values that the lines are made from, so their wording and sending, and the order of the `UNRATED` lines, are only tested. The order of the names changes nothing in the text of a pairing, but that it changes no refusal is only tested. `PAIR` saves nothing.
+- **One finished fit.** A request fetches the published fit at most once, and `SUGGEST`, `PAIR`, `CURVE` and `RANKING` start no fit and don't follow one. A fit is only made from an estimate that has passed the solver's test for being finished, but that this means within 0.01 is only tested. A fit that's published was made from the revision that it names, and never replaces a newer one.
 - **Disputes.** `WITHOUT` saves and publishes nothing. It ranks the very fit that a server would make if it had never had that game or assessment, or had voided it. It starts no further round once a write to its caller has failed.
 - **Teachers.** A connection that isn't marked as a teacher's saves nothing and starts no calculation, and a request only marks it if the library's token check passes. That a new connection is unmarked is only tested.
 
@@ -144,4 +168,4 @@ The proofs take the store and Stet's other libraries at their word, and assume t
 
 **Not tested:** the `ERR busy` for too many wrong tokens. Wrong tokens are only limited from a public address, so make tokens long and random.
 
-test/academy.py runs the built server on 100,000 games, and test/assessed.sh with assessments too. test/full.py fills it with games, and test/crowd.py with connections. test/old_data.py starts it on a data folder from before there was a first day, test/games_only.py on one from before assessments, and test/copy_data.py on a copy that's taken as above. slow/largest.sh fits a million games and assessments in a few shapes.
+test/academy.py runs the built server on 100,000 games, and test/assessed.sh with assessments too. Both send a `PAIR` of 4,096 bytes. test/full.py fills it with games, and test/crowd.py with connections. test/old_data.py starts it on a data folder from before there was a first day, test/games_only.py on one from before assessments, and test/copy_data.py on a copy that's taken as above. slow/largest.sh fits a million games and assessments in a few shapes.
