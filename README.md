@@ -138,20 +138,28 @@ The server has the games, assessments, voids and fit that it had when the copy w
 A data folder from before there were assessments opens as it is. But once this server has saved a game, an assessment or a void in it, the older server refuses it, so take a copy first if you may want to go back.
 
 ## How sure is it?
-The proofs take the store and Stet's other libraries at their word, and assume that only this server has written the data folder. They're about calls that finish, so that a fit does finish is only tested. So is the step from a request's line to these rules: that `GAME`, `ASSESS`, `VOID`, `SUGGEST` or `PAIR` acts on the very game, assessment or students that it names, and replies with what came of it.
+The proofs take the store and Stet's other libraries at their word, and assume that only this server has written the data folder. The rules below share three gaps, which are only tested:
+- **Reading a request:** that each line starts the right job, on the very game, assessment or students that it names.
+- **Writing a reply:** that the answer which was worked out is the one that's sent, with the right words and its lines in the right order.
+- **Finishing:** that a fit comes to an end. The proofs are about calls that do.
 
 **Proved**
-- **Entering games and assessments.** All of this holds for assessments too, which share the games' ids and room. A game is only accepted, as new or as a duplicate, if that very game is then saved and not voided. One that's refused changes nothing. Sending a game again adds nothing, and a saved game is never changed or removed. No game from before 1950 is ever added, and one that's already saved is treated like any other when it's sent again, voided or given to a fit. A valid new one has room exactly when there are fewer than a million, though saving it can still fail. It counts from the next revision, and a voided one stops counting from the next. Neither changes which other games count, and nothing changes the games of a past revision.
-- **Each game and assessment counts once.** A fit is given each one that counts at its revision, once, and no other. Adding them up and numbering them loses none, adds none, and gives none to the wrong student or day. The fit has a point for just those students and days that have a game or an assessment. The arithmetic that turns those into ratings is only tested, including that it uses them all, what a head start, a result or an assessment is worth, and who is pulled toward 1500.
+- **Entering games and assessments.** All of this holds for assessments too, which share the games' ids and room.
+  - A game is only accepted, as new or as a duplicate, if that very game is then saved and not voided. One that's refused changes nothing.
+  - Sending a game again adds nothing, and a saved game is never changed or removed.
+  - No game from before 1950 is ever added. One that's already saved is treated like any other when it's sent again, voided or given to a fit.
+  - There's room for a new game exactly when fewer than a million are saved, though saving it can still fail.
+  - A new game counts from the next revision, and a voided one stops counting from the next. Neither changes which other games count, and nothing changes the games of a past revision.
+- **Each game and assessment counts once.** A fit is given each one that counts at its revision, once, and no other. Adding them up and numbering them loses none, adds none, and gives none to the wrong student or day. The fit rates each student on just the days that they played or were assessed. The arithmetic that turns those into ratings is only tested, including that it uses them all, what a head start, a result or an assessment is worth, and who is pulled toward 1500.
 - **The order of entry changes nothing.** The same games and assessments in any order give the same fit, down to every rating and place.
-- **Chains.** Two students are in one group exactly when a chain of the fit's games joins their names. `SUGGEST` answers for any two students of the fit, and says `incomparable` exactly when there's no such chain. It then adds a provisional handicap exactly when both are anchored.
-- **Ranks.** A student is anchored exactly when the fit has an assessment of them, or of someone whom a chain of games joins to them. The fields of their point then end with the nearest rank, the stronger on a tie, and otherwise with the date. That every `RANK` and `POINT` line is made from those fields, how a rank is spelled, and the `ASSESSED` lines are only tested.
-- **Rankings.** Each student gets one `RANK` line, under their own group's heading. The heading counts that group, and all other students as incomparable. A place is one more than the number of students in the group who have a higher latest rating. The proof stops at the values that these lines are made from, so their wording and sending, the order of groups and of the lines in one, and the `was_` fields are only tested.
-- **Suggestions.** The weaker student takes Black, or between equals the first by name, and no other handicap that rules out a draw is fairer for the gap in their ratings. The wording of the reply is only tested.
-- **Pairing.** Each student who's named is placed once, in a match, as the bye or as unrated, and nobody else is. Just those whom the fit doesn't have are unrated. Nobody is placed above a student with a higher rating, or above an equal who comes first by name. A pair gets an unmarked handicap exactly when a chain of games joins them, and otherwise a provisional one exactly when both are anchored. It's the handicap that would be suggested for them. That proof stops at the values that the lines are made from, so their wording and sending, and the order of the `UNRATED` lines, are only tested. The order of the names changes nothing in the text of a pairing, but that it changes no refusal is only tested. `PAIR` saves nothing.
-- **One finished fit.** A request fetches the published fit at most once, and `SUGGEST`, `PAIR`, `CURVE` and `RANKING` start no fit and don't follow one. A fit is only made from an estimate that has passed the solver's test for being finished, but that this means within 0.01 is only tested. A fit that's published was made from the revision that it names, and never replaces a newer one.
-- **Disputes.** `WITHOUT` saves and publishes nothing. It ranks the very fit that a server would make if it had never had that game or assessment, or had voided it. It starts no further round once a write to its caller has failed.
-- **Teachers.** A connection that isn't marked as a teacher's saves nothing and starts no calculation, and a request only marks it if the library's token check passes. That a new connection is unmarked is only tested.
+- **Chains.** Two students are in one group exactly when a chain of the fit's games joins them. A student is anchored exactly when the fit has an assessment of someone in their group, who may be that student.
+- **Ranks.** Anchored students are given a rank, and no others are. It's the nearest to their rating, and the stronger on a tie. The `ASSESSED` lines are only tested.
+- **Rankings.** Each student is listed once, under their own group's heading. The heading counts that group, and all other students as incomparable. A place is one more than the number of students in the group who have a higher latest rating.
+- **Suggestions.** `SUGGEST` answers for any two students of the fit, and says `incomparable` exactly when they're in different groups. It then adds a provisional handicap exactly when both are anchored. The weaker student takes Black, or between equals the first by name. The handicap rules out a draw, and no other that does is fairer for the gap in their ratings. `black_wins` is only tested.
+- **Pairing.** Each student who's named is placed once, in a match, as the bye or as unrated, and nobody else is. Just those whom the fit doesn't have are unrated. The rest are paired off from the highest rating down, equals by name, and only the last can get the bye. Each pair gets the colors and handicap that `SUGGEST` would give, if any, and is marked as incomparable or provisional by the same rule. The order of the names changes nothing in a pairing, but that it changes no refusal is only tested. `PAIR` saves nothing.
+- **One finished fit.** A request picks up the current fit at most once, so a newer one can't get into its answer halfway. `SUGGEST`, `PAIR`, `CURVE` and `RANKING` start no fit and don't wait for one to end. A fit is only used once it has passed the solver's test for being finished, but that this means within 0.01 is only tested. It was made from the revision that it names, and never replaces a newer fit.
+- **Disputes.** `WITHOUT` saves nothing, and leaves the current fit as it is. It works out the very fit that a server would make if it had never had that game or assessment, or had voided it. That the ranking in its reply comes from that fit is only tested, and so are the `was_` fields and the `UNRATED` lines. Once a write to its caller has failed, it starts no further round of the fit.
+- **Teachers.** A connection that isn't signed in saves nothing and starts no calculation, and it's only signed in if the library's token check passes. That a new connection begins signed out is only tested.
 
 **Checked as the server runs, and not proved**
 - On every fit: that it settled within 500 rounds, and that every rating is finite. Otherwise the caller gets no result, and answers go on coming from the last fit.
