@@ -20,3 +20,26 @@ README.md or NOTES.md names each of these gaps, so none counts as a bug, but eac
 5. **A data file that's cut short after a crash loses confirmed games.** With 500 games, a kill, and `state.1` cut to half of what it held, the server starts with 245. Its log only says that 39 bytes of an unfinished line were removed.
 6. **Tokens can be guessed freely on the academy's network.** One client on the same machine tried 17,000 in a second, and nothing was logged.
 7. **A wrong year after 1950 is taken, and slows every later fit and startup.** About 3,000 among a million games took a fit from 15 s to 37 s.
+
+## 2027-01-09, at 0f7fdfa, where the review above didn't look
+**No bug found.**
+
+### What I tried, on the built server
+- Requests sent in one batch: with the sending side closed, with 20,000 queued behind a `FIT`, and with a long, blank or unknown line among them. Every reply before the bad line arrived, in order. The 30 seconds for a line and the five idle minutes, on the real clock.
+- 2,260 random fits of up to about 25,000 entries, with the largest handicaps, long runs of one result, dates across 77 years, and assessments of 30k and 9d. All settled within 28 rounds and 2 s, and no percentage went back.
+- A million games whose rounds take over 10 s, as `FIT` and as `WITHOUT`. On one core, with a `FIT` and three `WITHOUT` calls at once, no suggestion waited over 0.13 s, and the third `WITHOUT` got `ERR busy` after a minute. A shutdown during startup, and during a round.
+- Folders of 50 and 900,000 games that the server from before assessments wrote, moved to this one and back. The answers stayed the same, and the old server refused a folder only once this one had saved an entry or a void in it.
+- Three kills and a shutdown while the store was rewriting its log, each after about 450,000 confirmed voids. Writes that the system refused and then allowed again. Nothing that was confirmed was lost.
+- Each data file removed or emptied, an empty folder with `DATA_THERE=1`, a folder that holds other files, one store inside another, and two servers on one port. The server either had all its games or refused to start.
+- 5,000 teachers who each sent their own game, a neighbor's and a `FIT`, all at once. Each game was recorded once. With 1.3 million students, 300 strangers stalling a `RANKING`, and 100 asking for it over and over, held up a suggestion by 40 ms at most.
+
+### For the owner to decide
+The seven gaps above still stand, since no code has changed. README.md or NOTES.md names each of these too, so none counts as a bug. I reproduced each, with games of no stones and a komi of 6.5.
+
+8. **Classmates who haven't been assessed drag an assessed student's rank with them.** In a class of 24, each pair splits two games, and one student is assessed at 25k that same day. That student is shown as 17k with `uncertainty=54`, and the rest of the class at about 15k. `SUGGEST` has them give eight stones to a newcomer who is also assessed at 25k, as `incomparable provisional`. README.md only warns of the pull on the unassessed students' own ranks.
+9. **A second assessment on one day doesn't correct the first.** Ann is assessed at 5k and at 5d, as by a slip of one letter, and beats another 5k once. She's shown as 1d with `uncertainty=70`, and gives that 5k five stones, with no mark. Only her `CURVE` shows the two, and the wrong one has to be voided.
+10. **A class that improves together keeps its old ranks, and they look sure.** Six students are assessed at 20k, and then split their games monthly for 21 months. The one that I looked at ends at 20k with `uncertainty=79`, and takes nine stones from a newcomer who is assessed at 10k, whatever the class has gained.
+11. **A file of games with no newline at its end loses its last game, with no `ERR`.** Send `AUTH` and two `GAME` lines, the second without its newline, and close the sending side. The replies are `OK teacher=sato` and one `OK recorded`, and the connection closes normally. Only counting the replies shows it.
+12. **A game that's entered under two ids counts twice, with no warning.** One win sent as `g1` and again as `g01` takes a suggestion from four stones to five.
+13. **After a restart, nobody gets a handicap until the last fit has been made again.** With a million games among 500 students who play their nearest in strength, the server took 43 s to start listening, on one core.
+14. **After starting from a copy, one fit number can give two answers.** `fit=4` gave five stones before the copy was restored, and six after it and one new game. A client that keeps answers by `fit=` would show the old one.
