@@ -1,7 +1,7 @@
 # Notes
 
 ## Open questions
-- **How should PAIR treat students whom no chain of games joins?** Its ticket lines everyone up by rating and gives each pair an even game, but rule 3 says that such a pair is marked as incomparable, and gets a handicap only if both groups are anchored. For now PAIR keeps the ticket's line-up, and such a pair gets what SUGGEST would say: `MATCH incomparable provisional` and the usual fields, or else `MATCH incomparable first=ann second=di` with no handicap. Both count in `matches`. So ratings from different groups still decide who meets whom and who gets the bye, and two students can be left with no handicap though each has a comparable classmate. Pairing within each group first would avoid that, but would give other pairs than the ticket's.
+None.
 
 ## Rules that must always hold
 1. Each game and each assessment counts exactly once. Sending it again adds nothing, and one that was confirmed is never lost, whatever its date.
@@ -17,6 +17,7 @@
 11. A student is shown a rank exactly when that fit has an assessment of them, or of someone whom a chain of games joins to them.
 12. Each student who's named in a PAIR is in exactly one line of its reply, and nobody else is in any.
 13. The order of the names in a PAIR never changes its reply.
+14. PAIR lines students up by rating whatever their groups, since games across groups are how groups get joined. A pair that no chain of games joins gets what rule 3 gives it.
 
 ## Other rules
 - A student exists from their first game or assessment. There's no enrollment, so a mistyped name is a new student until that is voided.
