@@ -653,6 +653,106 @@ test "the ranking without an assessment is that of a server that never had it, i
   })
 }
 
+// ## Students who haven't been assessed
+
+// Sends them together, which is quicker for a long list.
+fn record_batch(lines: [Text]) {
+  sign_in("teacher")
+  all_recorded = "OK recorded\n".repeat(lines.size)
+  batch = lines.map(line => "{line}\n").join("")
+  reply = write_bytes_until("teacher", batch, 30s, it => it.bytes().size >= all_recorded.size)
+  expect reply.bytes() == all_recorded
+}
+
+test "one assessment sets the level of an evenly matched class" {
+  names = List.filled_by(24, i => "s{(i + 1).zero_pad(2)}")
+  games = names.flat_map(black => names.filter(it => it != black).map(white => {
+    "GAME {black}-{white} 2026-03-01 {black} {white} 0 6.5 black"
+  }))
+
+  with_server(() => {
+    record_batch(games + ["ASSESS a1 2026-03-01 s01 25k", "ASSESS a2 2026-03-01 zoe 25k"])
+    _ = send("a", "FIT")
+    expect ask("a", "CURVE s01") == """
+      ASSESSED id=a1 date=2026-03-01 rank=25k
+      POINT rating=-400 uncertainty=46 date=2026-03-01 rank=25k
+      OK fit=554 points=1
+      """
+    expect ask("a", "CURVE s02") == """
+      POINT rating=-400 uncertainty=51 date=2026-03-01 rank=25k
+      OK fit=554 points=1
+      """
+    expect ask("a", "SUGGEST s01 zoe")
+      == "OK fit=554 incomparable provisional black=s01 white=zoe stones=0 komi=6.5 gap=0"
+        + " black_wins=0.50"
+  })
+}
+
+test "a student who has beaten a beginner once is still a beginner" {
+  does_restart = each(false, true)
+  with_server(() => {
+    record_all([
+      "ASSESS a1 2026-03-01 ann 25k",
+      "ASSESS a2 2026-03-01 cy 10k",
+      "GAME g1 2026-03-01 bo ann 0 6.5 black",
+    ])
+    _ = ask("a", "FIT")
+    if does_restart {
+      send_sigterm()
+      start([])
+    }
+
+    expect ask("b", "RANKING") == """
+      GROUP number=1 students=2 incomparable=1
+      RANK place=1 name=bo rating=35 uncertainty=398 date=2026-03-01 rank=21k
+      RANK place=2 name=ann rating=-400 uncertainty=99 date=2026-03-01 rank=25k
+      GROUP number=2 students=1 incomparable=2
+      RANK place=1 name=cy rating=1100 uncertainty=100 date=2026-03-01 rank=10k
+      OK fit=3 games=1 students=3 assessments=2
+      """
+    expect ask("b", "PAIR ann bo cy") == """
+      MATCH incomparable provisional black=bo white=cy stones=9 komi=-27.5 gap=1065 black_wins=0.50
+      BYE name=ann
+      OK fit=3 matches=1
+      """
+    expect without_progress(send("b", "WITHOUT a1")) == """
+      GROUP number=1 students=2 incomparable=1
+      RANK place=1 name=bo rating=1673 uncertainty=365 date=2026-03-01 was_place=1 was_rating=35
+      RANK place=2 name=ann rating=1327 uncertainty=365 date=2026-03-01 was_place=2 was_rating=-400
+      GROUP number=2 students=1 incomparable=2
+      RANK place=1 name=cy rating=1100 uncertainty=100 date=2026-03-01 rank=10k was_place=1 was_rating=1100
+      OK fit=3 without=a1 games=1 students=3 assessments=1
+      """
+  })
+}
+
+test "assessments that are ten ranks higher raise their group by as much, and no other" {
+  up = each(0, 10)
+  with_server(() => {
+    record_all([
+      "ASSESS a1 2026-01-10 ann {20 - up}k",
+      "GAME g1 2026-01-10 bo ann 2 0.5 black",
+      "GAME g2 2026-02-07 bo cy 4 0.5 black",
+      "GAME g3 2026-03-07 di bo 3 0.5 white",
+      "GAME g4 2026-03-07 ann cy 3 0.5 white",
+      "ASSESS a2 2026-03-07 cy {15 - up}k",
+      "GAME g5 2026-03-07 eve fay 0 6.5 black",
+    ])
+    _ = ask("a", "FIT")
+    expect ask("a", "RANKING") == """
+      GROUP number=1 students=4 incomparable=2
+      RANK place=1 name=bo rating={788 + 100 * up} uncertainty=319 date=2026-03-07 rank={13 - up}k
+      RANK place=2 name=cy rating={608 + 100 * up} uncertainty=97 date=2026-03-07 rank={15 - up}k
+      RANK place=3 name=di rating={247 + 100 * up} uncertainty=346 date=2026-03-07 rank={19 - up}k
+      RANK place=4 name=ann rating={80 + 100 * up} uncertainty=143 date=2026-03-07 rank={20 - up}k
+      GROUP number=2 students=2 incomparable=4
+      RANK place=1 name=eve rating=1673 uncertainty=365 date=2026-03-07
+      RANK place=2 name=fay rating=1327 uncertainty=365 date=2026-03-07
+      OK fit=7 games=5 students=6 assessments=2
+      """
+  })
+}
+
 // ## Pairing a class
 
 // This rates Cy 1986, Ann 1611, Di and Eve 1260, and Bo 1217.
@@ -789,15 +889,9 @@ fn sign_in(connection: Str) { expect ask(connection, "AUTH {token}") == "OK teac
 
 // Their ranking is longer than the 64 KB that a connection holds unread.
 fn enter_large_academy() {
-  games = List.filled_by(300, i => {
-    "GAME g{i} 2020-03-01 b{i.zero_pad(31)} w{i.zero_pad(31)} 0 6.5 black\n"
-  })
-
-  sign_in("teacher")
-  all_recorded = "OK recorded\n".repeat(games.size)
-  reply =
-    write_bytes_until("teacher", games.join(""), 30s, it => it.bytes().size >= all_recorded.size)
-  expect reply.bytes() == all_recorded
+  record_batch(List.filled_by(300, i => {
+    "GAME g{i} 2020-03-01 b{i.zero_pad(31)} w{i.zero_pad(31)} 0 6.5 black"
+  }))
 }
 
 // Each of these callers takes a turn, and keeps it by not reading its ranking. A slow FIT goes
