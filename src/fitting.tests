@@ -1,5 +1,6 @@
 import random
 import ./assessments { Assessed }
+import ./fits { Point }
 import ./games { Game }
 import ./handicap { Handicap }
 import ./plain
@@ -41,6 +42,40 @@ test "shuffling the games and assessments changes nothing" (
   rng.shuffle(edit evidence.games)
   rng.shuffle(edit evidence.assessments)
   expect fit_of(evidence.games, evidence.assessments) == before
+}
+
+test "moving all of a group's assessments moves each of its ratings by just as much" (
+  sketches: List<Sketch>,
+  first: Opinion,
+  opinions: List<Opinion>,
+) {
+  Evidence { games, assessments } =
+    samples.evidence_of(sketches, [first] + opinions[..each(0, opinions.size)])
+  names = plain.circle(games, assessments[0].name)
+  own = assessments.filter(it => names.has(it.name)).map(it => Int(it.rank)).sorted()
+
+  // They go as far down as they can, and as far up.
+  up = each(-30 - own[0], 8 - own[own.size - 1])
+  moved = assessments.map(it => Assessed {
+    ..it,
+    rank: if names.has(it.name) { it.rank + up } else { it.rank },
+  })
+
+  after = fit_of(games, moved)
+  for student in fit_of(games, assessments).students {
+    rise = i32(if names.has(student.name) { 100 * up } else { 0 })
+    expect after.student(student.name).curve
+      == student.curve.map(point => Point { ..point, rating: point.rating + rise })
+  }
+}
+
+test "a rating that's halfway between two whole ones moves with its assessments too" {
+  ratings = List.filled_by(29, up => {
+    all = List.filled(7, assessed(0, "ann", "{30 - up}k")) + [assessed(0, "ann", "{29 - up}k")]
+    Int(fit_of([], all).student("ann").latest().rating) - 100 * up
+  })
+
+  expect ratings[0] is -888 | -887 and ratings.all(it => it == ratings[0])
 }
 
 test "an assessed student isn't pulled toward 1500, even on a day before the assessment" {

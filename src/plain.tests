@@ -22,10 +22,14 @@ pub fn fit(played: [Game], assessments: [Assessed] = []) -> List<Rated> {
 
   rows.sort_by(row => (row.name[..], row.day))
   loop {
-    system = system_for(played, assessments, rows)
+    system = system_for(played, assessments, rows, is_average_known: false)
     step = solve(system.matrix, system.slope)
     longest = step.map(it => it.abs()).max() else 0.0
-    if longest < 1e-5 { return with_uncertainties(rows, system.matrix) }
+    if longest < 1e-5 {
+      known = system_for(played, assessments, rows, is_average_known: true)
+      return with_uncertainties(rows, known.matrix)
+    }
+
     for i, edit row in rows { row.rating += step[i] * min(1.0, 80.0 / longest) }
   }
 }
@@ -42,7 +46,25 @@ fn System.add(edit self, i: Int, j: Int, push: F64, weight: F64) {
   @matrix[j][i] -= weight
 }
 
-fn system_for(played: [Game], assessments: [Assessed], rows: [Rated]) -> System {
+// Adds the pull on row i toward the average of those rows.
+fn System.pull(edit self, rows: [Rated], i: Int, firsts: [Int], is_average_known: Bool) {
+  lead = rows[i].rating - firsts.sum(k => rows[k].rating) / F64(firsts.size)
+
+  // How much the lead changes with each of those rows.
+  share = if is_average_known { 0.0 } else { 1.0 / F64(firsts.size) }
+  rates = firsts.map(k => (k, if k == i { 1.0 - share } else { -share }))
+  for (j, rate) in rates {
+    @slope[j] -= rate * lead / (500.0 * 500.0)
+    for (k, other) in rates { @matrix[j][k] += rate * other / (500.0 * 500.0) }
+  }
+}
+
+fn system_for(
+  played: [Game],
+  assessments: [Assessed],
+  rows: [Rated],
+  is_average_known: Bool,
+) -> System {
   zeros = List.filled(rows.size, 0.0)
   var system = System { slope: zeros, matrix: List.filled(rows.size, zeros) }
   for i, row in rows {
@@ -50,8 +72,14 @@ fn system_for(played: [Game], assessments: [Assessed], rows: [Rated]) -> System 
       variance = 15.0 * 15.0 * F64(row.day.day_number() - rows[i - 1].day.day_number())
       system.add(i, i - 1, (rows[i - 1].rating - row.rating) / variance, 1.0 / variance)
     } else if not assessments.any(it => it.name == row.name) {
-      system.slope[i] += (1500.0 - row.rating) / (500.0 * 500.0)
-      system.matrix[i][i] += 1.0 / (500.0 * 500.0)
+      names = circle(played, row.name)
+      if assessments.any(it => names.has(it.name)) {
+        firsts = names.map(name => Int(rows.find_where(it => it.name == name) else panic("no row")))
+        system.pull(rows, i, firsts, is_average_known)
+      } else {
+        system.slope[i] += (1500.0 - row.rating) / (500.0 * 500.0)
+        system.matrix[i][i] += 1.0 / (500.0 * 500.0)
+      }
     }
 
     for it in assessments {
