@@ -18,6 +18,7 @@ None.
 12. Each student who's named in a PAIR is in exactly one line of its reply, and nobody else is in any.
 13. The order of the names in a PAIR never changes its reply.
 14. PAIR lines students up by rating whatever their groups, since games across groups are how groups get joined. A pair that no chain of games joins gets what rule 3 gives it.
+15. Only assessments set an anchored group's level. Moving all of a group's assessments by some number of ranks moves each of its ratings by just as much.
 
 ## Other rules
 - A student exists from their first game or assessment. There's no enrollment, so a mistyped name is a new student until that is voided.
@@ -28,6 +29,7 @@ None.
 - A game from before 1950 that's already saved counts until it's voided, and sending it again gets the same reply as any other saved game.
 - A voided id stays taken, and a second VOID gets `OK voided`. Voided games and assessments still use up the room for a million.
 - A ranking and a suggestion use each student's rating on the last day that they played or were assessed, however long ago that was.
+- A rating within 0.01 of a half may be rounded either way, but the same way wherever its group's assessments are moved to.
 - Students with the same whole rating share a place, and are listed by name. In a match between them, the first by name takes Black.
 - Groups are listed from the largest, and then by their first name. Their numbers can change from one fit to the next.
 - A suggestion never allows a draw. It uses komi for gaps between stones and beyond the ninth. A gap over 2,000 gets the largest handicap, and `black_wins` then shows that the game isn't even.

@@ -58,13 +58,13 @@ Here the session goes on. Bo is assessed, and Cy joins at about 20 kyu, and gets
     POINT rating=100 uncertainty=100 date=2026-04-08 rank=20k
     OK fit=5 points=1
     > SUGGEST cy bo
-    OK fit=5 incomparable provisional black=cy white=bo stones=6 komi=6.5 gap=499 black_wins=0.50
+    OK fit=5 incomparable provisional black=cy white=bo stones=6 komi=6.5 gap=500 black_wins=0.50
 
 A group is *anchored* if the fit has an assessment of any of its students. Its `RANK` and `POINT` lines then have `rank=`, which is the rank nearest to the rating shown, from 30k to 9d, and the stronger on a tie. Only games make chains, so assessments never join groups.
 
 Ranks have two limits:
 - **They lag when assessments stop.** Whatever the whole class has gained since its last assessments doesn't show.
-- **A student who hasn't been assessed is still pulled toward 1500,** which is 6k, even in an anchored group. Above, Ann has only beaten a 15k twice, and is shown as 6k.
+- **A group's ranks are only as good as its assessments, and the games that lead to them.** Assessments alone set its level, and a student who hasn't been assessed is taken to start near the rest of the group. So **a student who's far from the rest of their group needs an assessment.** Above, Ann has only beaten a 15k twice, and is shown as 10k, however strong she is.
 
 ## Pairing a class
 `PAIR` takes the students who are present, in any order, and lines them up by their latest whole ratings, strongest first and equals by name. The first plays the second, the third plays the fourth, and so on. Here the session goes on.
@@ -81,7 +81,7 @@ Two students whom no chain of games joins are marked as `SUGGEST` marks them. Th
 
     > PAIR ann bo cy di
     MATCH incomparable first=ann second=di
-    MATCH incomparable provisional black=cy white=bo stones=6 komi=6.5 gap=499 black_wins=0.50
+    MATCH incomparable provisional black=cy white=bo stones=6 komi=6.5 gap=500 black_wins=0.50
     OK fit=5 matches=2
 
 Pairing has two limits:
@@ -115,10 +115,11 @@ A request is one line of at most 256 bytes, except that a `PAIR` may have 4,096,
 This is Whole-History Rating, on Elo's scale, where a lead of 400 points gives odds of ten to one. Its numbers are fixed. They come from go's customs, and weren't fitted to the academy's games.
 - Black's head start is `max(stones, 1) - 1 + (6.5 - komi) / 13` stones, and a stone is worth 100 points. A draw is half a win.
 - 1d is worth 2100 and ranks are 100 apart, so 1k is 2000 and 30k is -900. An assessment is evidence of the rating on its day, centered on the rank's worth, with a standard deviation of 100. Several on one day each count.
-- A student with no assessment in the fit starts at 1500, with a standard deviation of 500. One who has any has no such pull. Either keeps an unbeaten student's rating finite.
+- A student with no assessment in the fit is pulled, on their first day, toward their group's *starting level*, with a standard deviation of 500. One who has any has no such pull. Either keeps an unbeaten student's rating finite.
+- An anchored group's starting level is the plain average, over all its students, of each one's rating on their own first day. It moves with the ratings, and the fit allows for that. Any other group starts at 1500.
 - Over n days a student's strength drifts with a standard deviation of 15√n.
 - A fit finds the likeliest ratings for all students and days together, to within 0.01, and shows them as whole numbers.
-- `uncertainty` is one standard deviation on that date, taking the opponents' ratings as they were fitted. So it leaves out doubt about the level of a whole circle of students who seldom play anyone else. **A suggestion between two circles that few games join can be stones out, however small their uncertainties are.**
+- `uncertainty` is one standard deviation on that date, taking the opponents' ratings and the starting level as they were fitted. So it leaves out doubt about the level of a whole circle of students who seldom play anyone else. **A suggestion between two circles that few games join can be stones out, however small their uncertainties are.**
 
 The server holds a million games and assessments in all. With a million games, from 2,000 students over ten years, a fit took 12 s on a four-core machine, and no suggestion waited over 20 ms beside it. It took 19 s when students only played those nearest in strength, and over a minute when 3,000 of those games also had the wrong century, as games in an older data folder can. With 60,000 assessments among the million it took 6 s. A fit of a million needs about 0.5 GB of memory, or 1.5 GB with two `WITHOUT` calls beside it. Startup makes the last fit again before it listens, so it refuses connections for about as long as that fit took.
 
@@ -135,7 +136,7 @@ To start from a copy:
 
 The server has the games, assessments, voids and fit that it had when the copy was taken. Send any later `GAME`, `ASSESS` and `VOID` lines again, which is safe even for those that it has, and then `FIT`. The fit numbers since the copy are used again, and may name different games.
 
-A data folder from before there were assessments opens as it is. But once this server has saved a game, an assessment or a void in it, the older server refuses it, so take a copy first if you may want to go back.
+A data folder from before there were assessments opens as it is. But once this server has saved a game, an assessment or a void in it, the older server refuses it, so take a copy first if you may want to go back. A folder from before starting levels opens too, and its saved fit follows today's model from startup, under the same number.
 
 ## How sure is it?
 The proofs take the store and Stet's other libraries at their word, and assume that only this server has written the data folder. The rules below share three gaps, which are only tested:
@@ -150,7 +151,7 @@ The proofs take the store and Stet's other libraries at their word, and assume t
   - No game from before 1950 is ever added. One that's already saved is treated like any other when it's sent again, voided or given to a fit.
   - There's room for a new game exactly when fewer than a million are saved, though saving it can still fail.
   - A new game counts from the next revision, and a voided one stops counting from the next. Neither changes which other games count, and nothing changes the games of a past revision.
-- **Each game and assessment counts once.** A fit is given each one that counts at its revision, once, and no other. Adding them up and numbering them loses none, adds none, and gives none to the wrong student or day. The fit rates each student on just the days that they played or were assessed. The arithmetic that turns those into ratings is only tested, including that it uses them all, what a head start, a result or an assessment is worth, and who is pulled toward 1500.
+- **Each game and assessment counts once.** A fit is given each one that counts at its revision, once, and no other. Adding them up and numbering them loses none, adds none, and gives none to the wrong student or day. The fit rates each student on just the days that they played or were assessed. The arithmetic that turns those into ratings is only tested, including that it uses them all, what a head start, a result or an assessment is worth, and who is pulled toward what level.
 - **The order of entry changes nothing.** The same games and assessments in any order give the same fit, down to every rating and place.
 - **Chains.** Two students are in one group exactly when a chain of the fit's games joins them. A student is anchored exactly when the fit has an assessment of someone in their group, who may be that student.
 - **Ranks.** Anchored students are given a rank, and no others are. It's the nearest to their rating, and the stronger on a tie. The `ASSESSED` lines are only tested.
@@ -167,6 +168,7 @@ The proofs take the store and Stet's other libraries at their word, and assume t
 
 **Only tested**
 - The ratings and uncertainties, against a slow, plain fit, and against made-up students whose true strengths are known. That includes a million straight wins.
+- That moving all of a group's assessments moves each of its ratings by just as much, and no other group's.
 - Parsing requests and wording replies. Random runs of commands and power failures are compared with a plain list of games and assessments.
 - That confirmed games, assessments, voids and fits survive crashes, power failures and a bad disk, and that `FIT` has everything that was confirmed before it.
 - That a copy of the data folder has all that was confirmed before it was taken.
@@ -176,4 +178,4 @@ The proofs take the store and Stet's other libraries at their word, and assume t
 
 **Not tested:** the `ERR busy` for too many wrong tokens. Wrong tokens are only limited from a public address, so make tokens long and random.
 
-test/academy.py runs the built server on 100,000 games, and test/assessed.sh with assessments too. Both send a `PAIR` of 4,096 bytes. test/full.py fills it with games, and test/crowd.py with connections. test/old_data.py starts it on a data folder from before there was a first day, test/games_only.py on one from before assessments, and test/copy_data.py on a copy that's taken as above. slow/largest.sh fits a million games and assessments in a few shapes.
+test/academy.py runs the built server on 100,000 games, and test/assessed.sh with assessments too. Both send a `PAIR` of 4,096 bytes. test/full.py fills it with games, and test/crowd.py with connections. test/old_data.py starts it on a data folder from before there was a first day, test/games_only.py on one from before assessments, test/old_fit.py on one from before starting levels, and test/copy_data.py on a copy that's taken as above. slow/largest.sh fits a million games and assessments in a few shapes.

@@ -5,12 +5,13 @@ import ./chains { are_joined }
 import ./evidence { Evidence }
 import ./games { Name }
 import ./history { History }
-import ./model { newcomer_rating, rating_per_strength, Model }
+import ./model { rating_per_strength, whole, Model }
 import ./ranking { Ranking }
 import ./rejection { Rejection }
 import ./solver { Estimate }
 
-// The uncertainty is one standard deviation, taking the opponents' ratings as they were fitted.
+// The uncertainty is one standard deviation, taking the opponents' ratings and the group's starting
+// level as they were fitted.
 pub data Point { day: time.Date, rating: i32, uncertainty: i32 }
 
 // Students can be compared if they have the same `group`. It's anchored if any of them was
@@ -69,7 +70,7 @@ pub fn Fit.new(history: History, model: Model, estimate: Estimate) -> Fit {
   variances = model.curvature(estimate.strengths).alone.variances()
   points = List.filled_by(history.days.size, i => Point {
     day: history.days[i],
-    rating: whole(newcomer_rating + rating_per_strength * estimate.strengths[i]),
+    rating: model.rating(i, estimate.strengths[i]),
     uncertainty: whole(rating_per_strength * variances[i].sqrt()),
   })
 
@@ -100,10 +101,6 @@ pub fn Fit.new(history: History, model: Model, estimate: Estimate) -> Fit {
     ranking: ranking.rank(students),
     students,
   }
-}
-
-fn whole(rating: F64) -> i32 {
-  rating.round().to_int().map(number => i32(number)) else panic("a rating isn't finite")
 }
 
 // Returns the student's position in `students`.

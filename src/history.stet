@@ -203,7 +203,7 @@ fn History.point_of(self, name: Str, day: time.Date) -> Size {
 }
 
 // The number of the student that a point belongs to.
-fn History.student_at(self, point: Size) -> u32 {
+pub fn History.student_at(self, point: Size) -> u32 {
   claim every at, student in @students {
     if student.first <= point < student.end { result == at }
   }

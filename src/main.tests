@@ -503,8 +503,8 @@ test "ranks are shown just in the groups that have an assessment" {
     fit_assessed_academy()
     expect ask("a", "RANKING") == """
       GROUP number=1 students=2 incomparable=3
-      RANK place=1 name=ann rating=1615 uncertainty=126 date=2026-04-01 rank=5k
-      RANK place=2 name=bo rating=1221 uncertainty=326 date=2026-04-01 rank=9k
+      RANK place=1 name=ann rating=1602 uncertainty=128 date=2026-04-01 rank=5k
+      RANK place=2 name=bo rating=1072 uncertainty=387 date=2026-04-01 rank=10k
       GROUP number=2 students=2 incomparable=3
       RANK place=1 name=di rating=1502 uncertainty=285 date=2026-03-01
       RANK place=2 name=eve rating=1498 uncertainty=285 date=2026-03-01
@@ -534,14 +534,14 @@ test "a curve lists the fit's assessments, and has a point for each assessed day
       ASSESSED id=a1 date=2026-03-01 rank=5k
       ASSESSED id=a3 date=2026-09-01 rank=2k
       ASSESSED id=a4 date=2026-09-01 rank=1k
-      POINT rating=1669 uncertainty=89 date=2026-03-01 rank=4k
-      POINT rating=1714 uncertainty=107 date=2026-04-01 rank=4k
-      POINT rating=1920 uncertainty=67 date=2026-09-01 rank=2k
+      POINT rating=1662 uncertainty=90 date=2026-03-01 rank=4k
+      POINT rating=1706 uncertainty=108 date=2026-04-01 rank=4k
+      POINT rating=1919 uncertainty=67 date=2026-09-01 rank=2k
       OK fit=7 points=3
       """
     expect ask("b", "CURVE bo") == """
-      POINT rating=1268 uncertainty=336 date=2026-03-01 rank=8k
-      POINT rating=1266 uncertainty=341 date=2026-04-01 rank=8k
+      POINT rating=1150 uncertainty=383 date=2026-03-01 rank=9k
+      POINT rating=1149 uncertainty=389 date=2026-04-01 rank=10k
       OK fit=7 points=2
       """
   })
@@ -554,8 +554,8 @@ test "leaving out an assessment can leave a student unrated, or a group without 
     _ = ask("a", "FIT")
     expect without_progress(ask("a", "WITHOUT a2")) == """
       GROUP number=1 students=2 incomparable=2
-      RANK place=1 name=ann rating=1920 uncertainty=67 date=2026-09-01 rank=2k was_place=1 was_rating=1920
-      RANK place=2 name=bo rating=1266 uncertainty=341 date=2026-04-01 rank=8k was_place=2 was_rating=1266
+      RANK place=1 name=ann rating=1919 uncertainty=67 date=2026-09-01 rank=2k was_place=1 was_rating=1919
+      RANK place=2 name=bo rating=1149 uncertainty=389 date=2026-04-01 rank=10k was_place=2 was_rating=1149
       GROUP number=2 students=2 incomparable=2
       RANK place=1 name=di rating=1502 uncertainty=285 date=2026-03-01 was_place=1 was_rating=1502
       RANK place=2 name=eve rating=1498 uncertainty=285 date=2026-03-01 was_place=2 was_rating=1498
@@ -570,8 +570,8 @@ test "leaving out an assessment can leave a student unrated, or a group without 
     expect ask("a", "WITHOUT a1") == "ERR not_in_fit"
     expect without_progress(ask("a", "WITHOUT a4")) == """
       GROUP number=1 students=2 incomparable=3
-      RANK place=1 name=ann rating=1719 uncertainty=346 date=2026-04-01 was_place=1 was_rating=2003
-      RANK place=2 name=bo rating=1281 uncertainty=346 date=2026-04-01 was_place=2 was_rating=1412
+      RANK place=1 name=ann rating=1719 uncertainty=346 date=2026-04-01 was_place=1 was_rating=2000
+      RANK place=2 name=bo rating=1281 uncertainty=346 date=2026-04-01 was_place=2 was_rating=1470
       GROUP number=2 students=2 incomparable=3
       RANK place=1 name=di rating=1502 uncertainty=285 date=2026-03-01 was_place=1 was_rating=1502
       RANK place=2 name=eve rating=1498 uncertainty=285 date=2026-03-01 was_place=2 was_rating=1498
@@ -612,9 +612,9 @@ test "a first game gets a provisional handicap, if both students' groups are anc
   with_server(() => {
     fit_assessed_academy()
     expect ask("a", "SUGGEST ann bo")
-      == "OK fit=5 black=bo white=ann stones=4 komi=-5.5 gap=394 black_wins=0.50"
+      == "OK fit=5 black=bo white=ann stones=6 komi=2.5 gap=530 black_wins=0.50"
     expect ask("a", "SUGGEST bo cy")
-      == "OK fit=5 incomparable provisional black=cy white=bo stones=9 komi=-35.5 gap=1121"
+      == "OK fit=5 incomparable provisional black=cy white=bo stones=9 komi=-15.5 gap=972"
         + " black_wins=0.50"
     expect ask("a", "SUGGEST ann di") == "OK fit=5 incomparable"
   })
@@ -755,7 +755,7 @@ test "assessments that are ten ranks higher raise their group by as much, and no
 
 // ## Pairing a class
 
-// This rates Cy 1986, Ann 1611, Di and Eve 1260, and Bo 1217.
+// This rates Ann 1600, Cy 1567, Bo 978, and Di and Eve 839.
 fn fit_class() {
   record_all([
     ann_is_5k,
@@ -772,8 +772,8 @@ test "a class is paired from the strongest, in whatever order it's named" {
     fit_class()
     for request in ["PAIR di cy bo ann", "PAIR ann bo cy di"] {
       expect ask("student", request) == """
-        MATCH black=ann white=cy stones=4 komi=-3.5 gap=375 black_wins=0.50
-        MATCH black=bo white=di stones=0 komi=0.5 gap=43 black_wins=0.50
+        MATCH black=cy white=ann stones=0 komi=2.5 gap=33 black_wins=0.50
+        MATCH black=di white=bo stones=2 komi=1.5 gap=139 black_wins=0.50
         OK fit=5 matches=2
         """
     }
@@ -784,13 +784,17 @@ test "the weakest of an odd number gets a bye, and equals line up by name" {
   with_server(() => {
     fit_class()
     expect ask("student", "PAIR eve di cy bo ann") == """
-      MATCH black=ann white=cy stones=4 komi=-3.5 gap=375 black_wins=0.50
-      MATCH black=di white=eve stones=0 komi=6.5 gap=0 black_wins=0.50
-      BYE name=bo
+      MATCH black=cy white=ann stones=0 komi=2.5 gap=33 black_wins=0.50
+      MATCH black=di white=bo stones=2 komi=1.5 gap=139 black_wins=0.50
+      BYE name=eve
       OK fit=5 matches=2
       """
+    expect ask("student", "PAIR eve di") == """
+      MATCH black=di white=eve stones=0 komi=6.5 gap=0 black_wins=0.50
+      OK fit=5 matches=1
+      """
     expect ask("student", "PAIR eve di cy") == """
-      MATCH black=di white=cy stones=8 komi=3.5 gap=726 black_wins=0.50
+      MATCH black=di white=cy stones=8 komi=2.5 gap=728 black_wins=0.50
       BYE name=eve
       OK fit=5 matches=1
       """
@@ -803,7 +807,7 @@ test "names that the fit doesn't have are left out of the line-up" {
 
     fit_class()
     expect ask("student", "PAIR zed bo fay di") == """
-      MATCH black=bo white=di stones=0 komi=0.5 gap=43 black_wins=0.50
+      MATCH black=di white=bo stones=2 komi=1.5 gap=139 black_wins=0.50
       UNRATED name=fay
       UNRATED name=zed
       OK fit=5 matches=1
@@ -842,13 +846,13 @@ test "a newcomer is paired from the next fit on, and after a restart" {
     fit_class()
     record_all([fay_beats_ann])
     expect ask("student", "PAIR ann bo fay") == """
-      MATCH black=bo white=ann stones=4 komi=-5.5 gap=394 black_wins=0.50
+      MATCH black=bo white=ann stones=7 komi=3.5 gap=622 black_wins=0.50
       UNRATED name=fay
       OK fit=5 matches=1
       """
 
     fitted = """
-      MATCH black=ann white=fay stones=3 komi=3.5 gap=220 black_wins=0.50
+      MATCH black=ann white=fay stones=3 komi=1.5 gap=235 black_wins=0.50
       BYE name=bo
       OK fit=6 matches=1
       """
@@ -865,7 +869,7 @@ test "a pair that no chain joins is marked, and gets a handicap only if both are
     fit_assessed_academy()
     expect ask("student", "PAIR ann bo cy di") == """
       MATCH incomparable first=ann second=di
-      MATCH incomparable provisional black=cy white=bo stones=9 komi=-35.5 gap=1121 black_wins=0.50
+      MATCH incomparable provisional black=cy white=bo stones=9 komi=-15.5 gap=972 black_wins=0.50
       OK fit=5 matches=2
       """
 

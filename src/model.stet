@@ -1,17 +1,19 @@
 // The model, which is Rémi Coulom's Whole-History Rating with head starts and a normal prior.
 //
-// A *strength* is a rating on the scale of log-odds, where a student who hasn't been assessed is
-// expected to start at 0. The *slope* is the gradient of the log of the posterior probability,
+// A *strength* is a rating on the scale of log-odds, where a student in a group with no assessment
+// is expected to start at 0. The *slope* is the gradient of the log of the posterior probability,
 // which is 0 at the best fit.
+import math { dot }
 import time
 import ./handicap
 import ./history { History }
-import ./ranks
+import ./levels { Group, Span }
+import ./ranks { Rank }
 import ./springs { Springs }
 
 // These are in rating points, on Elo's scale. The last three are standard deviations.
 pub const rating_per_strength = 400.0 / F64(10).ln()
-pub const newcomer_rating = 1500.0
+const newcomer_rating = 1500.0
 const newcomer_spread = 500.0  // This, or an assessment, keeps an unbeaten rating finite.
 const drift_per_day = 15.0     // Over n days, it's √n times this.
 const assessment_spread = 100.0
@@ -20,9 +22,14 @@ data Contest { black: Size, white: Size, head_start: F64, games: F64, black_wins
 
 pub type Model {
   pub readonly point_count: Size,
-  pub readonly prior: Springs,  // what's believed before any game is seen, assessments included
+  prior: Springs,  // what's believed before any game is seen, assessments included
   // An assessment's spring holds its point toward a rank, and so pulls it from 0.
   pulls: List<F64>,
+  groups: List<Group>,  // the anchored ones in which someone hasn't been assessed
+
+  // An anchored group is fitted as if its first assessment were 1d, and its whole ratings are then
+  // lifted by this, point by point. So moving all its assessments changes no rounding error.
+  lifts: List<i32>,
   contests: List<Contest>,
 }
 
@@ -38,9 +45,10 @@ pub fn Model.new(history: History) -> Model {
   point_count = history.days.size
   var holds = List.filled(point_count, 0.0), ties = List.filled(point_count, 0.0)
   var pulls = List.filled(point_count, 0.0)
+  (lifts, groups) = anchor_groups(history)
   for at, point in history.assessed_points {
-    strength =
-      (F64(ranks.worth(history.assessments[at].rank)) - newcomer_rating) / rating_per_strength
+    worth = ranks.worth(history.assessments[at].rank) - lifts[point]
+    strength = (F64(worth) - newcomer_rating) / rating_per_strength
     holds[point] += stiffness(assessment_spread)
     pulls[point] += stiffness(assessment_spread) * strength
   }
@@ -62,7 +70,40 @@ pub fn Model.new(history: History) -> Model {
     black_wins: F64(pairing.black_halves) / 2.0,
   })
 
-  Model { point_count, prior: Springs(holds, ties), pulls, contests }
+  Model { point_count, prior: Springs(holds, ties), pulls, groups, lifts, contests }
+}
+
+// Returns the model's `lifts` and `groups`.
+fn anchor_groups(history: History) -> (List<i32>, List<Group>) {
+  var lifts = List.filled(history.days.size, i32(0))
+  if history.assessments.is_empty() { return (lifts, []) }
+
+  labels = history.group_labels()
+  var first_ranks = Map<Size, Rank>(), is_assessed = List.filled(history.students.size, false)
+  for at, point in history.assessed_points {
+    student = history.student_at(point)
+    is_assessed[student] = true
+    _ = first_ranks.get_or_insert(labels[student], history.assessments[at].rank)
+  }
+
+  var groups = Map<Size, Group>()
+  for at, student in history.students {
+    rank = first_ranks.get(labels[at]) else continue
+    lifts[student.first..student.end].fill(i32(ranks.worth(rank) - ranks.worth(0)))
+    span = Span { first: student.first, end: student.end }
+    edit group = groups.get_or_insert(labels[at], Group {})
+    if is_assessed[at] { group.assessed.push(span) } else { group.unassessed.push(span) }
+  }
+
+  (lifts, groups.values().filter(group => not group.unassessed.is_empty()))
+}
+
+pub fn Model.rating(self, point: Int, strength: F64) -> i32 {
+  whole(newcomer_rating + rating_per_strength * strength) + @lifts[point]
+}
+
+pub fn whole(rating: F64) -> i32 {
+  rating.round().to_int().map(number => i32(number)) else panic("a rating isn't finite")
 }
 
 fn stiffness(spread: F64) -> F64 { (rating_per_strength / spread).powi(2) }
@@ -74,8 +115,33 @@ fn Contest.black_chance(self, strengths: [F64]) -> F64 {
   win_chance(strengths[@black] + @head_start - strengths[@white])
 }
 
+// The forces that keep the prior at these strengths.
+fn Model.prior_forces(self, strengths: [F64]) -> List<F64> {
+  if @groups.is_empty() { return @prior.forces(strengths) }
+
+  var measured = copy strengths
+  for group in @groups { group.measure_from_level(edit measured) }
+
+  var forces = @prior.forces(measured)
+  for group in @groups { group.add_reaction(edit forces) }
+
+  forces
+}
+
+// The most that any strength could have to move, if the prior alone had to use up this slope.
+pub fn Model.prior_reach(self, slope: [F64]) -> F64 {
+  variances = @prior.variances()
+  level_spread = @groups.map(group => group.level_spread(variances)).max() else 0.0
+  widest = (variances.max() else 0.0).sqrt() + level_spread
+
+  var forces = copy slope
+  for group in @groups { group.remove_reaction(edit forces) }
+
+  widest * dot(forces, @prior.rest(forces)).abs().sqrt()
+}
+
 pub fn Model.slope(self, strengths: [F64]) -> List<F64> {
-  var slope = @prior.forces(strengths)
+  var slope = @prior_forces(strengths)
   for point, edit force in slope { force = @pulls[point] - force }
 
   for contest in @contests {
@@ -91,7 +157,8 @@ pub fn Model.slope(self, strengths: [F64]) -> List<F64> {
 pub type Curvature {
   weights: List<F64>,  // one for each contest
 
-  // The part for each student alone, as if all their opponents' strengths were fixed.
+  // The part for each student alone, as if their opponents' strengths and their group's starting
+  // level were fixed.
   pub readonly alone: Springs,
 }
 
@@ -110,7 +177,7 @@ pub fn Model.curvature(self, strengths: [F64]) -> Curvature {
 
 // How much the slope would fall after this step, if the curvature stayed as it is.
 pub fn Model.slope_lost(self, curvature: Curvature, step: [F64]) -> List<F64> {
-  var lost = @prior.forces(step)
+  var lost = @prior_forces(step)
   for i, contest in @contests {
     change = curvature.weights[i] * (step[contest.black] - step[contest.white])
     lost[contest.black] += change

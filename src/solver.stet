@@ -92,10 +92,7 @@ fn newton_step(model: Model, curvature: Curvature, slope: [F64]) -> List<F64> {
 
 // Games only add to the prior's curvature. So the best fit can be no further away than it would be
 // if the prior alone had to use up this slope.
-fn error_bound(model: Model, slope: [F64]) -> F64 {
-  widest = model.prior.variances().max() else 0.0
-  rating_per_strength * (widest * dot(slope, model.prior.rest(slope)).abs()).sqrt()
-}
+fn error_bound(model: Model, slope: [F64]) -> F64 { rating_per_strength * model.prior_reach(slope) }
 
 fn add_scaled(edit values: [F64], scale: F64, other: [F64]) {
   for i in 0..values.size { values[i] += scale * other[i] }

@@ -14,7 +14,9 @@ fn solve(all: [Tally], assessments: [Assessed] = []) -> List<F64> {
   }
 
   expect estimate.rounds < 100
-  estimate.strengths.map(strength => strength * rating_per_strength)
+  List.filled_by(model.point_count, point => {
+    F64(model.rating(point, 0.0) - 1500) + estimate.strengths[point] * rating_per_strength
+  })
 }
 
 fn series(

@@ -39,8 +39,8 @@ def run(servers):
     ranking = client.call("RANKING")
     assert ranking == [
         "GROUP number=1 students=2 incomparable=0",
-        "RANK place=1 name=ann rating=1515 uncertainty=487 date=2026-04-01 rank=6k",
-        "RANK place=2 name=bo rating=599 uncertainty=100 date=2026-04-01 rank=15k",
+        "RANK place=1 name=ann rating=1130 uncertainty=387 date=2026-04-01 rank=10k",
+        "RANK place=2 name=bo rating=600 uncertainty=99 date=2026-04-01 rank=15k",
         "OK fit=5 games=2 students=2 assessments=1",
     ], ranking
 

@@ -1,0 +1,55 @@
+// An anchored group's *starting level* is the average of its students' strengths on their own first
+// days. Those who haven't been assessed are pulled toward it, so it moves as they do.
+//
+// The prior's springs pull toward 0. They still serve, if such a student's strengths are measured
+// from the level.
+import math
+
+// One student's points.
+pub data Span { first: Size, end: Size }
+
+pub data Group { assessed: List<Span> = [], unassessed: List<Span> = [] }
+
+fn Group.size(self) -> F64 { F64(@assessed.size + @unassessed.size) }
+
+fn Group.sum_of_firsts(self, values: [F64]) -> F64 {
+  @assessed.sum(it => values[it.first]) + @unassessed.sum(it => values[it.first])
+}
+
+fn Group.add_to_firsts(self, edit values: [F64], amount: F64) {
+  for it in @assessed { values[it.first] += amount }
+  for it in @unassessed { values[it.first] += amount }
+}
+
+fn sum_over(spans: [Span], values: [F64]) -> F64 {
+  spans.sum(it => math.sum(values[it.first..it.end]))
+}
+
+fn add_over(spans: [Span], edit values: [F64], amount: F64) {
+  for it in spans {
+    for edit value in values[it.first..it.end] { value += amount }
+  }
+}
+
+// Changes the unassessed students' strengths to their leads over the level.
+pub fn Group.measure_from_level(self, edit strengths: [F64]) {
+  add_over(@unassessed, edit strengths, -@sum_of_firsts(strengths) / @size())
+}
+
+// What pulls students toward the level also pulls the level toward them, and so everyone's first
+// day. This adds that to the springs' forces.
+pub fn Group.add_reaction(self, edit forces: [F64]) {
+  @add_to_firsts(edit forces, -sum_over(@unassessed, forces) / @size())
+}
+
+// The reverse of `add_reaction`.
+pub fn Group.remove_reaction(self, edit forces: [F64]) {
+  @add_to_firsts(edit forces, sum_over(@unassessed, forces) / F64(@assessed.size))
+}
+
+// The level's standard deviation before any game is seen, given the springs' variances. The level
+// is the sum of the assessed students' first strengths and the others' leads, over the number who
+// were assessed. So it's very loosely held if they're a few among many.
+pub fn Group.level_spread(self, variances: [F64]) -> F64 {
+  @sum_of_firsts(variances).sqrt() / F64(@assessed.size)
+}
