@@ -53,3 +53,33 @@ pub fn Group.remove_reaction(self, edit forces: [F64]) {
 pub fn Group.level_spread(self, variances: [F64]) -> F64 {
   @sum_of_firsts(variances).sqrt() / F64(@assessed.size)
 }
+
+// How firmly a group is held when all of it moves as one, and when just its unassessed students do.
+// Their games with each other don't resist that, so both can be far looser than any one student.
+pub data Holds { whole: F64, unassessed: F64 }
+
+// `resist` gives the forces that it takes to make a move. No game joins two groups, so they can all
+// be moved at once.
+pub fn holds_of(groups: [Group], point_count: Size, resist: fn([F64]) -> List<F64>) -> List<Holds> {
+  if groups.is_empty() { return [] }
+
+  var move = List.filled(point_count, 0.0)
+  for group in groups { add_over(group.unassessed, edit move, 1.0) }
+  apart = resist(move)
+
+  for group in groups { add_over(group.assessed, edit move, 1.0) }
+  together = resist(move)
+
+  groups.map(group => Holds {
+    whole: sum_over(group.assessed, together) + sum_over(group.unassessed, together),
+    unassessed: sum_over(group.unassessed, apart),
+  })
+}
+
+// Adds how far these forces would take the group in each of those two ways.
+pub fn Group.add_moves(self, edit step: [F64], holds: Holds, forces: [F64]) {
+  on_unassessed = sum_over(@unassessed, forces)
+  whole = (sum_over(@assessed, forces) + on_unassessed) / holds.whole
+  add_over(@assessed, edit step, whole)
+  add_over(@unassessed, edit step, whole + on_unassessed / holds.unassessed)
+}

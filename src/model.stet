@@ -7,7 +7,7 @@ import math { dot }
 import time
 import ./handicap
 import ./history { History }
-import ./levels { Group, Span }
+import ./levels { Group, Holds, Span }
 import ./ranks { Rank }
 import ./springs { Springs }
 
@@ -160,6 +160,7 @@ pub type Curvature {
   // The part for each student alone, as if their opponents' strengths and their group's starting
   // level were fixed.
   pub readonly alone: Springs,
+  group_holds: List<Holds> = [],  // one for each of the model's groups
 }
 
 pub fn Model.curvature(self, strengths: [F64]) -> Curvature {
@@ -172,7 +173,19 @@ pub fn Model.curvature(self, strengths: [F64]) -> Curvature {
     holds[contest.white] += weight
   }
 
-  Curvature { weights, alone: @prior.with_more_holds(holds) }
+  var curvature = Curvature { weights, alone: @prior.with_more_holds(holds) }
+  curvature.group_holds =
+    levels.holds_of(@groups, @point_count, move => @slope_lost(curvature, move))
+  curvature
+}
+
+// A quick guess at the step that would use up this slope. It moves each student alone, and each
+// group as one.
+pub fn Model.rough_step(self, curvature: Curvature, slope: [F64]) -> List<F64> {
+  var step = curvature.alone.rest(slope)
+  for i, group in @groups { group.add_moves(edit step, curvature.group_holds[i], slope) }
+
+  step
 }
 
 // How much the slope would fall after this step, if the curvature stayed as it is.

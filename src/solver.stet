@@ -68,11 +68,11 @@ pub fn improve(model: Model, estimate: Estimate) -> Estimate {
   }
 }
 
-// Finds the step that would bring the slope to 0, by conjugate gradients. Solving for each student
-// alone is the preconditioner.
+// Finds the step that would bring the slope to 0, by conjugate gradients. The model's rough step is
+// the preconditioner.
 fn newton_step(model: Model, curvature: Curvature, slope: [F64]) -> List<F64> {
   var step = List.filled(slope.size, 0.0), residual = copy slope
-  var direction = curvature.alone.rest(residual)
+  var direction = model.rough_step(curvature, residual)
   var remaining = dot(residual, direction)
   target = remaining * step_accuracy * step_accuracy
   while remaining > target {
@@ -81,7 +81,7 @@ fn newton_step(model: Model, curvature: Curvature, slope: [F64]) -> List<F64> {
     add_scaled(edit step, length, direction)
     add_scaled(edit residual, -length, lost)
 
-    var next = curvature.alone.rest(residual)
+    var next = model.rough_step(curvature, residual)
     previous = replace(edit remaining, dot(residual, next))
     add_scaled(edit next, remaining / previous, direction)
     direction = next

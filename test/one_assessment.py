@@ -1,0 +1,83 @@
+#!/usr/bin/env python3
+"""Fits large groups that have one assessment each: one_assessment.py [ENTRIES].
+
+Nothing else holds such a group's level, so the student is rated just what was assessed.
+PROGRAM and PORT have to be set, and the current folder has to be empty.
+"""
+import datetime
+import random
+import shutil
+import sys
+import time
+from concurrent.futures import ThreadPoolExecutor
+
+sys.dont_write_bytecode = True
+from server import Client, start_server
+
+ENTRIES = int(sys.argv[1]) if len(sys.argv) > 1 else 50_000
+GAMES = ENTRIES - 1
+FIRST_DAY = datetime.date(2014, 1, 1)
+CONNECTIONS = 200
+rng = random.Random(1)
+
+
+def win(black, white, day=0):
+    return "GAME", f"{FIRST_DAY + datetime.timedelta(day)} s{black} s{white} 0 6.5 black"
+
+
+def assessment(student):
+    return "ASSESS", f"{FIRST_DAY} s{student} 25k"
+
+
+def ten_years():
+    strengths = [rng.gauss(0, 300) for _ in range(ENTRIES // 500)]
+    for _ in range(GAMES):
+        pair = rng.sample(range(len(strengths)), 2)
+        chance = 1 / (1 + 10 ** ((strengths[pair[1]] - strengths[pair[0]]) / 400))
+        yield win(*(pair if rng.random() < chance else pair[::-1]), rng.randrange(3650))
+
+
+def groups_of_every_size():
+    """Each has a student who has been assessed, and has played just once."""
+    first, size = 0, 2
+    while 2 * (first + size) < GAMES:
+        if first > 0:
+            yield assessment(first)
+        yield win(first, first + 1)
+        for _ in range(2 * size - 2):
+            yield win(*rng.sample(range(first + 1, first + size + 1), 2), rng.randrange(30))
+        first, size = first + size + 1, size + 1
+
+
+def enter(lines):
+    client = Client()
+    for at in range(0, len(lines), 100):
+        batch = lines[at:at + 100]
+        client.send(batch)
+        for _ in batch:
+            assert client.reply() == ["OK recorded"]
+
+
+def check(shape):
+    entries = [assessment(0), *shape()]
+    lines = [f"{command} e{i} {rest}" for i, (command, rest) in enumerate(entries)]
+    with ThreadPoolExecutor(CONNECTIONS) as pool:
+        list(pool.map(enter, [lines[i::CONNECTIONS] for i in range(CONNECTIONS)]))
+
+    client, began = Client(), time.monotonic()
+    fit = client.call("FIT")
+    print(f"{shape.__name__}: {len(fit) - 2} rounds, {time.monotonic() - began:.1f} s", flush=True)
+    assert fit[-1].startswith(f"OK fit={len(lines)} "), fit[-1]
+    for name in [rest.split()[1] for command, rest in entries if command == "ASSESS"]:
+        point = client.call(f"CURVE {name}")[1]
+        assert point.startswith("POINT rating=-400 ") and f" date={FIRST_DAY} " in point, point
+
+
+for each in [ten_years, groups_of_every_size]:
+    server = start_server()
+    try:
+        check(each)
+    finally:
+        server.kill()
+        server.wait()
+    shutil.rmtree("data")
