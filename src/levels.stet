@@ -1,9 +1,10 @@
 // An anchored group's *starting level* is the average of its students' strengths on their own first
 // days. Those who haven't been assessed are pulled toward it, so it moves as they do.
 //
-// The prior's springs pull toward 0. They still serve, if such a student's strengths are measured
-// from the level.
+// One assessment holds the level of a large group so loosely that a plain sum's rounding errors
+// would move it.
 import math
+import ./sums { Sum }
 
 // One student's points.
 pub data Span { first: Size, end: Size }
@@ -13,7 +14,11 @@ pub data Group { assessed: List<Span> = [], unassessed: List<Span> = [] }
 fn Group.size(self) -> F64 { F64(@assessed.size + @unassessed.size) }
 
 fn Group.sum_of_firsts(self, values: [F64]) -> F64 {
-  @assessed.sum(it => values[it.first]) + @unassessed.sum(it => values[it.first])
+  var sum = Sum()
+  for it in @assessed { sum.add(values[it.first]) }
+  for it in @unassessed { sum.add(values[it.first]) }
+
+  sum.value()
 }
 
 fn Group.add_to_firsts(self, edit values: [F64], amount: F64) {
@@ -22,7 +27,10 @@ fn Group.add_to_firsts(self, edit values: [F64], amount: F64) {
 }
 
 fn sum_over(spans: [Span], values: [F64]) -> F64 {
-  spans.sum(it => math.sum(values[it.first..it.end]))
+  var sum = Sum()
+  for it in spans { sum.add(math.sum(values[it.first..it.end])) }
+
+  sum.value()
 }
 
 fn add_over(spans: [Span], edit values: [F64], amount: F64) {
@@ -31,18 +39,17 @@ fn add_over(spans: [Span], edit values: [F64], amount: F64) {
   }
 }
 
-// Changes the unassessed students' strengths to their leads over the level.
-pub fn Group.measure_from_level(self, edit strengths: [F64]) {
-  add_over(@unassessed, edit strengths, -@sum_of_firsts(strengths) / @size())
-}
+// Turns the forces of springs that hold the unassessed students toward 0 into those of springs that
+// hold them toward the level.
+pub fn Group.hold_to_level(self, edit forces: [F64], strengths: [F64], hold: F64) {
+  level = @sum_of_firsts(strengths) / @size()
+  for it in @unassessed { forces[it.first] -= hold * level }
 
-// What pulls students toward the level also pulls the level toward them, and so everyone's first
-// day. This adds that to the springs' forces.
-pub fn Group.add_reaction(self, edit forces: [F64]) {
+  // There's a *reaction*, which pulls the level toward them, and so everyone's first day.
   @add_to_firsts(edit forces, -sum_over(@unassessed, forces) / @size())
 }
 
-// The reverse of `add_reaction`.
+// Leaves just what the springs themselves would bear.
 pub fn Group.remove_reaction(self, edit forces: [F64]) {
   @add_to_firsts(edit forces, sum_over(@unassessed, forces) / F64(@assessed.size))
 }

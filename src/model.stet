@@ -10,6 +10,7 @@ import ./history { History }
 import ./levels { Group, Holds, Span }
 import ./ranks { Rank }
 import ./springs { Springs }
+import ./sums { Sum }
 
 // These are in rating points, on Elo's scale. The last three are standard deviations.
 pub const rating_per_strength = 400.0 / F64(10).ln()
@@ -111,19 +112,24 @@ fn stiffness(spread: F64) -> F64 { (rating_per_strength / spread).powi(2) }
 // The chance of a win, for a player who leads by this much strength.
 pub fn win_chance(lead: F64) -> F64 { 1.0 / (1.0 + (-lead).exp()) }
 
-fn Contest.black_chance(self, strengths: [F64]) -> F64 {
-  win_chance(strengths[@black] + @head_start - strengths[@white])
+fn Contest.black_lead(self, strengths: [F64]) -> F64 {
+  strengths[@black] + @head_start - strengths[@white]
+}
+
+// How many more games Black won than expected. It goes by the smaller chance, since one that's near
+// 1 has lost most of its digits.
+fn Contest.surprise(self, strengths: [F64]) -> F64 {
+  lead = @black_lead(strengths)
+  upsets = @games * win_chance(-lead.abs())
+  if lead < 0.0 { @black_wins - upsets } else { upsets - (@games - @black_wins) }
 }
 
 // The forces that keep the prior at these strengths.
 fn Model.prior_forces(self, strengths: [F64]) -> List<F64> {
-  if @groups.is_empty() { return @prior.forces(strengths) }
-
-  var measured = copy strengths
-  for group in @groups { group.measure_from_level(edit measured) }
-
-  var forces = @prior.forces(measured)
-  for group in @groups { group.add_reaction(edit forces) }
+  var forces = @prior.forces(strengths)
+  for group in @groups {
+    group.hold_to_level(edit forces, strengths, stiffness(newcomer_spread))
+  }
 
   forces
 }
@@ -141,16 +147,15 @@ pub fn Model.prior_reach(self, slope: [F64]) -> F64 {
 }
 
 pub fn Model.slope(self, strengths: [F64]) -> List<F64> {
-  var slope = @prior_forces(strengths)
-  for point, edit force in slope { force = @pulls[point] - force }
-
+  forces = @prior_forces(strengths)
+  var slope = List.filled_by(forces.size, point => Sum(@pulls[point] - forces[point]))
   for contest in @contests {
-    surprise = contest.black_wins - contest.games * contest.black_chance(strengths)
-    slope[contest.black] += surprise
-    slope[contest.white] -= surprise
+    surprise = contest.surprise(strengths)
+    slope[contest.black].add(surprise)
+    slope[contest.white].add(-surprise)
   }
 
-  slope
+  slope.map(sum => sum.value())
 }
 
 // How fast the slope falls near some strengths. As a matrix, it's the negated Hessian.
@@ -166,7 +171,7 @@ pub type Curvature {
 pub fn Model.curvature(self, strengths: [F64]) -> Curvature {
   var weights = List<F64>(), holds = List.filled(@point_count, 0.0)
   for contest in @contests {
-    chance = contest.black_chance(strengths)
+    chance = win_chance(-contest.black_lead(strengths).abs())
     weight = contest.games * chance * (1.0 - chance)
     weights.push(weight)
     holds[contest.black] += weight

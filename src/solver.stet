@@ -9,6 +9,11 @@ const tolerance = 0.01
 // A round solves for its step until the residual has shrunk by this factor.
 const step_accuracy = 1e-3
 
+// Where a large group has few assessments, rounding errors alone can keep `error_bound` over the
+// tolerance. So a fit is also finished when this many steps in a row were within it. One isn't
+// enough, since a step may miss whatever is under `step_accuracy` of the rest.
+const max_small_steps = 3
+
 // The problem is strictly concave, so the method can't fail to settle unless there's a bug.
 const max_rounds = 500
 
@@ -19,6 +24,7 @@ pub type Estimate {
   error: F64,  // No rating is further than this from the best fit.
   first_error: F64,
   least_error: F64,
+  small_steps: Int = 0,
 }
 
 pub fn start(model: Model) -> Estimate {
@@ -29,7 +35,9 @@ pub fn start(model: Model) -> Estimate {
 }
 
 // This is false if any strength is infinite or isn't a number.
-pub fn Estimate.is_settled(self) -> Bool { @error <= tolerance }
+pub fn Estimate.is_settled(self) -> Bool {
+  @error <= tolerance or (@small_steps >= max_small_steps and @error.is_finite())
+}
 
 // How much of the way the error has fallen, counted in digits. It never goes back.
 pub fn Estimate.percent_done(self) -> Int {
@@ -42,6 +50,7 @@ pub fn improve(model: Model, estimate: Estimate) -> Estimate {
   if estimate.rounds >= max_rounds { panic("the fit didn't settle") }
   step = newton_step(model, model.curvature(estimate.strengths), estimate.slope)
   swing = model.largest_swing(step)
+  is_small = step.all(it => rating_per_strength * it.abs() <= tolerance)
 
   // A long step can overshoot, so halve it until it ends while still going uphill. A step that
   // swings no game's log-odds by more than 1 always gains, since the curvature changes by at most a
@@ -64,6 +73,7 @@ pub fn improve(model: Model, estimate: Estimate) -> Estimate {
       error,
       first_error: estimate.first_error,
       least_error: min(estimate.least_error, error),
+      small_steps: if is_small { estimate.small_steps + 1 } else { 0 },
     }
   }
 }

@@ -78,6 +78,43 @@ test "games settle when they flatly contradict the assessments" {
   expect ratings[0] > -2400.0
 }
 
+// In each of these, one assessment of s0 has to hold the level of a crowd. The slightest push could
+// move that a long way, so the fit has to cope with its own rounding errors. The games are repeated
+// beyond the server's limit, to make those as large as a far larger crowd's.
+const crowd = 5000
+
+fn solve_crowd(all: [Tally]) -> List<F64> {
+  ratings = solve(all, [assessed(0, "s0", "25k")])
+  expect (1500.0 + ratings[0] + 400.0).abs() < 0.01
+  ratings
+}
+
+test "a crowd settles when all of it has played one student" {
+  hub = each("s0", "s1")
+  games = List.filled_by(crowd, i => {
+    series(hub, "t{crowd + i}", 10_000, if i < crowd / 3 { 7000 } else { 4000 })
+  })
+
+  _ = solve_crowd([series("s0", "s1", 1, 1)] + games)
+}
+
+test "a crowd settles when its assessed student has played a great many games" {
+  wins = each(300_000_000, 1_000_000_000)
+  ladder = List.filled_by(crowd, i => series("s{i + 1}", "s{i + 2}", 1, i % 2))
+  _ = solve_crowd([series("s0", "s1", 1_000_000_000, wins)] + ladder)
+}
+
+// The pull on the whole crowd has to balance the push from that game.
+test "a crowd that has lost one game to its assessed student is as far behind as it should be" {
+  ladder = List.filled_by(crowd - 1, i => series("s{i + 1}", "s{i + 2}", 2, 1))
+  ratings = solve_crowd([series("s0", "s1", 1, 1)] + ladder)
+  pull = ratings.sum(it => ratings[0] - it) / (500.0 * F64(crowd + 1)).powi(2)
+  push = F64(10).ln() / 400.0 / (1.0 + F64(10).pow((ratings[0] - ratings[1]) / 400.0))
+
+  // This is what 0.01 more or less of a gap would do.
+  expect (push / pull - 1.0).abs() < 6e-5
+}
+
 test "any games and assessments settle, however often each game was repeated" (
   sketches: List<Sketch>,
   opinions: List<Opinion>,

@@ -49,6 +49,23 @@ def groups_of_every_size():
         first, size = first + size + 1, size + 1
 
 
+def all_played_the_assessed():
+    for student in range(1, GAMES + 1):
+        yield win(0, student) if student < GAMES / 3 else win(student, 0)
+
+
+def all_played_another():
+    yield win(0, 1)
+    for student in range(2, GAMES + 1):
+        yield win(1, student) if student < GAMES / 3 else win(student, 1)
+
+
+def unbeaten_atop_a_ladder():
+    for student in range(1, GAMES // 2):
+        yield win(0, 1)
+        yield win(*rng.sample([student, student + 1], 2))
+
+
 def enter(lines):
     client = Client()
     for at in range(0, len(lines), 100):
@@ -73,7 +90,13 @@ def check(shape):
         assert point.startswith("POINT rating=-400 ") and f" date={FIRST_DAY} " in point, point
 
 
-for each in [ten_years, groups_of_every_size]:
+for each in [
+    ten_years,
+    groups_of_every_size,
+    all_played_the_assessed,
+    all_played_another,
+    unbeaten_atop_a_ladder,
+]:
     server = start_server()
     try:
         check(each)
