@@ -1136,6 +1136,14 @@ test "a request that's cut off isn't run" {
   })
 }
 
+test "a line that isn't finished in 30 seconds is refused" {
+  with_server(() => {
+    expect peek("a", "RANKING", 29s) == ""
+    reply = write_bytes("a", "", 2s)
+    expect reply.bytes() == "ERR unfinished_line\n" and reply.is_closed()
+  })
+}
+
 test "signing in lasts for one connection, and wrong tokens don't lock a teacher out" {
   with_server(() => {
     sign_in("a")

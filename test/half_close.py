@@ -1,0 +1,44 @@
+#!/usr/bin/env python3
+"""Sends the built server some bytes and closes the sending side, which a scene can't do.
+
+PROGRAM and PORT have to be set, and the current folder has to be empty.
+"""
+import socket
+import sys
+
+sys.dont_write_bytecode = True
+from server import TOKEN, Client, start_server
+
+AUTH, SIGNED_IN = f"AUTH {TOKEN}\n", "OK teacher=sato"
+UNFINISHED, TOO_LONG = "ERR unfinished_line", "ERR too_long"
+
+
+def check(text, expected):
+    client = Client(is_teacher=False)
+    client.socket.sendall(text.encode())
+    client.socket.shutdown(socket.SHUT_WR)
+    replies = [line for line in client.lines.read().splitlines() if not line.startswith("PROGRESS")]
+    client.close()
+    assert replies == expected, (text[:200], len(text), replies)
+
+
+def check_lost_game():
+    games = "GAME g1 2026-03-01 ann bo 0 6.5 black\nGAME g2 2026-03-01 bo ann 0 6.5 black"
+    check(AUTH + games, [SIGNED_IN, "OK recorded", UNFINISHED])
+    check(f"{AUTH}FIT\nVOID g1", [SIGNED_IN, "OK fit=1 games=1 students=2", UNFINISHED])
+    check(f"{AUTH}{games}\n", [SIGNED_IN, "OK duplicate", "OK recorded"])
+
+
+def check_strangers():
+    for text in ["RANKING", " ", "PAIR " + "x" * 300]:
+        check(text, [UNFINISHED])
+    check("x" * 300, [TOO_LONG])
+    check("", [])
+
+
+server = start_server()
+try:
+    check_lost_game()
+    check_strangers()
+finally:
+    server.kill()
