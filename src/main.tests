@@ -1144,6 +1144,33 @@ test "a line that isn't finished in 30 seconds is refused" {
   })
 }
 
+test "wherever a batch is cut off, its whole lines are answered, and then the rest is refused" (
+  cut: u8,
+  has_crlf: Bool,
+) {
+  calls: List<(Text, Text)> = [
+    ("RANKING", "OK fit=0 games=0 students=0"),
+    ("AUTH {token}", "OK teacher=sato"),
+    ("GAME g1 2020-03-01 ann bo 0 6.5 black", "OK recorded"),
+    ("ASSESS g12 2020-03-01 ann 5k", "OK recorded"),
+    ("VOID g12", "OK voided"),
+    ("SUGGEST ann bo", "ERR unrated"),
+  ]
+
+  batch = calls.map(call => call.0 + if has_crlf { "\r\n" } else { "\n" }).join("")
+  sent = batch[..1 + cut % batch.size]
+  whole = calls[..sent.count("\n")]
+  refusal = if sent.ends_with("\n") { "" } else { "ERR unfinished_line\n" }
+  with_server(() => {
+    reply = write_bytes_until("a", sent, 6m, it => it.is_closed())
+    expect reply.is_closed()
+    expect reply.bytes().utf8_lossy() == whole.map(call => "{call.1}\n").join("") + refusal
+
+    changes = whole.count(call => call.1 is "OK recorded" | "OK voided")
+    expect last_line(send("b", "FIT")).starts_with("OK fit={changes} ")
+  })
+}
+
 test "signing in lasts for one connection, and wrong tokens don't lock a teacher out" {
   with_server(() => {
     sign_in("a")

@@ -58,6 +58,16 @@ pub fn handle_connection(edit connection: listener.Connection, teachers: config.
 // Only two requests may go over the limit on a line. AUTH has to carry any token, and PAIR a whole
 // class.
 fn read_request(edit connection: listener.Connection) -> List<u8> {
+  // **A request is a whole line,** up to its newline.
+  claim if succeeds {
+    connection.consumed
+      == old connection.consumed + result + listener.line_ending(connection.had_crlf)
+  }
+
+  // **It only ends as a closed or idle connection, which gets no reply, if no bytes are left
+  // over.**
+  claim if fails listener.EndReason(:closed | :idle) { connection.buffered().is_empty() }
+
   connection.read_line(max_line_size) catch :too_long {
     if connection.buffered().starts_with("AUTH ") {
       return connection.read_line("AUTH ".size + max_token_size)

@@ -36,9 +36,39 @@ def check_strangers():
     check("", [])
 
 
+def check_every_cut():
+    calls = [
+        ("CURVE zed\n", "ERR unrated"),
+        (AUTH, SIGNED_IN),
+        ("GAME g1 2026-03-01 ann bo 0 6.5 black\r\n", "OK duplicate"),
+        ("VOID g12\n", "ERR unknown_game"),
+    ]
+    batch = "".join(line for line, _ in calls)
+    for sent in [batch[:cut] for cut in range(1, len(batch) + 1)]:
+        replies = [reply for _, reply in calls[:sent.count("\n")]]
+        check(sent, replies if sent.endswith("\n") else replies + [UNFINISHED])
+
+
+def check_longest_lines():
+    for start, room in [("SUGGEST ", 256), ("PAIR ", 4096), ("AUTH ", 5 + 16_384)]:
+        for ending in ["", "\r"]:
+            check(start.ljust(room, "x") + ending, [UNFINISHED])
+            check(start.ljust(room + 1, "x") + ending, [TOO_LONG])
+
+
+def check_http():
+    line = "POST / HTTP/1.1"
+    for text in [line, f"{line}\r", f"{line}\r\nHost: x", f"{line}\r\n\r\n{AUTH}VOID g1"]:
+        check(text, [])
+    check(AUTH + line, [SIGNED_IN, UNFINISHED])
+
+
 server = start_server()
 try:
     check_lost_game()
     check_strangers()
+    check_every_cut()
+    check_longest_lines()
+    check_http()
 finally:
     server.kill()
