@@ -19,6 +19,7 @@ None.
 13. The order of the names in a PAIR never changes its reply.
 14. PAIR lines students up by rating whatever their groups, since games across groups are how groups get joined. A pair that no chain of games joins gets what rule 3 gives it.
 15. Only assessments set an anchored group's level. Moving all of a group's assessments by some number of ranks moves each of its ratings by just as much.
+16. A line that's cut off is never run.
 
 ## Other rules
 - A student exists from their first game or assessment. There's no enrollment, so a mistyped name is a new student until that is voided.
@@ -37,7 +38,8 @@ None.
 - A PAIR line is any whose first word is `PAIR`, however it's spaced. Bytes in it that aren't UTF-8 are a malformed name, where in any other request they get `ERR unknown_command`.
 - A FIT that arrives during an older fit shows that one's progress first, and then its own.
 - Two WITHOUT calls run at a time. Others wait up to a minute, and then get `ERR busy`. One ends if its caller leaves, or reads nothing for a minute. A shutdown gives those who wait `ERR stopping`.
-- A connection that's idle for five minutes is closed, and so is one that takes over 30 seconds to finish a line. A line that's cut off isn't run.
-- A connection whose first line looks like an HTTP request is closed with no reply, even if that line is an `AUTH`.
+- A connection that's idle for five minutes is closed with no reply.
+- A cut-off line that's already over its limit gets `ERR too_long`. One that could still have become a `PAIR`, such as 300 spaces, has a `PAIR`'s limit.
+- A connection whose first line looks like an HTTP request is closed with no reply, even if that line is an `AUTH`. A first line that's cut off looks like one if its third word begins with `HTTP/`.
 - When memory runs out, a FIT gets `ERR fit_failed`, and a WITHOUT's connection is reset with no `ERR`.
 - A data file that was cut short is refused at startup if the server had shut down cleanly. After a crash it can't be told from an unfinished write, so the server starts without the games that were cut off.

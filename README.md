@@ -91,6 +91,8 @@ Pairing has two limits:
 ## The protocol
 A request is one line of at most 256 bytes, except that a `PAIR` may have 4,096, and `AUTH` has room for a token of 16,384. Its reply is any number of lines of data, and then one that begins with `OK` or `ERR`. A connection makes one call at a time, so open more for calls that should run side by side.
 
+**End every line with a newline, even a file's last.** A line that's cut off is never run, since `VOID g1` may be the start of `VOID g12`. If the client closes its sending side partway through a line, or takes over 30 seconds to finish one, it gets `ERR unfinished_line` after the replies to its earlier lines.
+
 | Request | Who | What it does |
 |-|-|-|
 | `AUTH token` | anyone | Signs this connection in as a teacher. The token is the rest of the line, so it may have spaces in it. |
@@ -109,7 +111,7 @@ A request is one line of at most 256 bytes, except that a `PAIR` may have 4,096,
 - The first day for a game or an assessment is 1950-01-01. A new one that's dated earlier gets `ERR early_date`, and its id stays free. A wrong year after that can't be told from a true one, so it's taken.
 - `fit=N` names the fit that an answer came from. N is its *revision*, which is how many games and assessments had been recorded or voided when it began. New ones change no answer until the next `FIT`.
 - In the last line of `FIT`, `RANKING` and `WITHOUT`, `games` counts games alone and `students` everyone rated. It ends with `assessments=N` if that fit has any.
-- src/rejection.stet lists the words that follow `ERR`. After `unknown_command`, `bad_token`, `too_long`, `stopping` or `down`, the server closes the connection. `down` means that a write may not have been saved. It's always safe to send a request again.
+- src/rejection.stet lists the words that follow `ERR`. After `unknown_command`, `bad_token`, `too_long`, `unfinished_line`, `stopping` or `down`, the server closes the connection. `down` means that a write may not have been saved. It's always safe to send a request again.
 
 ## The model
 This is Whole-History Rating, on Elo's scale, where a lead of 400 points gives odds of ten to one. Its numbers are fixed. They come from go's customs, and weren't fitted to the academy's games.
@@ -160,6 +162,7 @@ The proofs take the store and Stet's other libraries at their word, and assume t
 - **Pairing.** Each student who's named is placed once, in a match, as the bye or as unrated, and nobody else is. Just those whom the fit doesn't have are unrated. The rest are paired off from the highest rating down, equals by name, and only the last can get the bye. Each pair gets the colors and handicap that `SUGGEST` would give, if any, and is marked as incomparable or provisional by the same rule. The order of the names changes nothing in a pairing, but that it changes no refusal is only tested. `PAIR` saves nothing.
 - **One finished fit.** A request picks up the current fit at most once, so a newer one can't get into its answer halfway. `SUGGEST`, `PAIR`, `CURVE` and `RANKING` start no fit and don't wait for one to end. A fit is only used once it has passed the solver's test for being finished, but that this means within 0.01 is only tested. It was made from the revision that it names, and never replaces a newer fit.
 - **Disputes.** `WITHOUT` saves nothing, and leaves the current fit as it is. It works out the very fit that a server would make if it had never had that game or assessment, or had voided it. That the ranking in its reply comes from that fit is only tested, and so are the `was_` fields and the `UNRATED` lines. Once a write to its caller has failed, it starts no further round of the fit.
+- **Whole lines.** A request is read up to its newline, so it's never a line that was cut off. Reading one never takes a connection for closed or idle while part of a line is waiting. That the client is then sent the right `ERR` is only tested.
 - **Teachers.** A connection that isn't signed in saves nothing and starts no calculation, and it's only signed in if the library's token check passes. That a new connection begins signed out is only tested.
 
 **Checked as the server runs, and not proved**
@@ -178,4 +181,4 @@ The proofs take the store and Stet's other libraries at their word, and assume t
 
 **Not tested:** the `ERR busy` for too many wrong tokens. Wrong tokens are only limited from a public address, so make tokens long and random.
 
-test/academy.py runs the built server on 100,000 games, and test/assessed.sh with assessments too. Both send a `PAIR` of 4,096 bytes. test/one_assessment.py gives it large groups that each have one assessment. test/full.py fills it with games, and test/crowd.py with connections. test/old_data.py starts it on a data folder from before there was a first day, test/games_only.py on one from before assessments, test/old_fit.py on one from before starting levels, and test/copy_data.py on a copy that's taken as above. slow/largest.sh fits a million games and assessments in a few shapes.
+test/academy.py runs the built server on 100,000 games, and test/assessed.sh with assessments too. Both send a `PAIR` of 4,096 bytes. test/one_assessment.py gives it large groups that each have one assessment. test/full.py fills it with games, and test/crowd.py with connections. test/half_close.py cuts its lines off. test/old_data.py starts it on a data folder from before there was a first day, test/games_only.py on one from before assessments, test/old_fit.py on one from before starting levels, and test/copy_data.py on a copy that's taken as above. slow/largest.sh fits a million games and assessments in a few shapes.

@@ -64,6 +64,10 @@ pub fn may_begin_pair_line(start: [u8]) -> Bool {
   is_pair_line(start) or "PAIR".bytes.starts_with(start.trim_start())
 }
 
+pub fn looks_like_http(line: [u8]) -> Bool {
+  line.words().get(2) is some(version) and version.starts_with("HTTP/")
+}
+
 // It takes bytes, so that a name that isn't UTF-8 is refused like any other malformed one.
 fn parse_class(words: [[u8]]) -> List<Name> {
   // A class is just the names that were given, and has none twice.

@@ -1,7 +1,8 @@
 // Why a request was rejected. The client gets "ERR" and the case's name.
 pub type Rejection =
   | unknown_command
-  | bad_arguments  // There are too many or too few.
+  | unfinished_line  // The client closed its sending side, or ran out of time, before a newline.
+  | bad_arguments    // There are too many or too few.
   | bad_id
   | bad_date
   | bad_name

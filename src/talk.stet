@@ -35,10 +35,16 @@ pub const options: listener.Options = listener.Options {
 data Session { is_teacher: Bool = false }
 
 pub fn handle_connection(edit connection: listener.Connection, teachers: config.Tokens) {
-  var session = Session {}
+  var session = Session {}, is_first_line = true
   loop {
     connection.mark_idle()  // A shutdown doesn't wait for a connection that is between requests.
-    line = read_request(edit connection)
+    line = read_request(edit connection) catch Rejection(reason) {
+      // The listener only knows HTTP by a line that has ended.
+      if is_first_line and protocol.looks_like_http(connection.buffered()) { return }
+      return connection.send("ERR {reason.name}\n")
+    }
+
+    is_first_line = false
     respond(edit connection, edit session, teachers, protocol.parse(line)) catch e {
       match e {
         // The client may be speaking another protocol, so its later lines mustn't run as commands.
@@ -55,8 +61,6 @@ pub fn handle_connection(edit connection: listener.Connection, teachers: config.
   }
 }
 
-// Only two requests may go over the limit on a line. AUTH has to carry any token, and PAIR a whole
-// class.
 fn read_request(edit connection: listener.Connection) -> List<u8> {
   // **A request is a whole line,** up to its newline.
   claim if succeeds {
@@ -68,16 +72,33 @@ fn read_request(edit connection: listener.Connection) -> List<u8> {
   // over.**
   claim if fails listener.EndReason(:closed | :idle) { connection.buffered().is_empty() }
 
+  read_line(edit connection) catch e {
+    rest = connection.buffered()
+    if e is not :closed | :idle or rest.is_empty() { fail e }
+
+    // A last CR may be the start of the line's ending.
+    size = (rest.strip_suffix("\r") else rest).size
+    if size > room_for(rest) { fail listener.EndReason.too_long }
+    fail Rejection.unfinished_line
+  }
+}
+
+fn read_line(edit connection: listener.Connection) -> List<u8> {
   connection.read_line(max_line_size) catch :too_long {
-    if connection.buffered().starts_with("AUTH ") {
-      return connection.read_line("AUTH ".size + max_token_size)
+    line = connection.read_line(room_for(connection.buffered()))
+    if not (line.starts_with("AUTH ") or protocol.is_pair_line(line)) {
+      fail listener.EndReason.too_long
     }
 
-    if not protocol.may_begin_pair_line(connection.buffered()) { fail listener.EndReason.too_long }
-    line = connection.read_line(max_pair_line_size)
-    if not protocol.is_pair_line(line) { fail listener.EndReason.too_long }
     line
   }
+}
+
+// Only two requests may go over the limit on a line. AUTH has to carry any token, and PAIR a whole
+// class.
+fn room_for(start: [u8]) -> Int {
+  if start.starts_with("AUTH ") { return "AUTH ".size + max_token_size }
+  if protocol.may_begin_pair_line(start) { max_pair_line_size } else { max_line_size }
 }
 
 pub fn send_goodbye(socket: net.Conn, reason: listener.EndReason) {

@@ -53,7 +53,7 @@ def check_longest_lines():
     for start, room in [("SUGGEST ", 256), ("PAIR ", 4096), ("AUTH ", 5 + 16_384)]:
         for ending in ["", "\r"]:
             check(start.ljust(room, "x") + ending, [UNFINISHED])
-            check(start.ljust(room + 1, "x") + ending, [TOO_LONG])
+            check("CURVE zed\n" + start.ljust(room + 1, "x") + ending, ["ERR unrated", TOO_LONG])
 
 
 def check_http():
