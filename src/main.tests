@@ -882,6 +882,61 @@ test "a pair that no chain joins is marked, and gets a handicap only if both are
   })
 }
 
+// ## Stale ratings
+
+// Cy was assessed 365 days before Bo, and Di 366.
+fn fit_old_and_new() {
+  record_all([
+    "ASSESS a1 2016-03-01 ann 15k",
+    "ASSESS a2 2026-03-01 bo 10k",
+    "ASSESS a3 2025-03-01 cy 12k",
+    "ASSESS a4 2025-02-28 di 18k",
+    "GAME g1 2016-03-01 eve fay 0 6.5 black",
+  ])
+  _ = ask("a", "FIT")
+}
+
+const ann_takes_six =
+  "incomparable provisional black=ann white=bo stones=6 komi=6.5 gap=500 black_wins=0.50"
+
+test "a handicap names those whose last day is over 365 before the fit's latest" {
+  with_server(() => {
+    fit_old_and_new()
+    expect ask("a", "PAIR ann bo") == "MATCH {ann_takes_six} stale=ann\nOK fit=5 matches=1"
+    expect ask("a", "SUGGEST bo cy")
+      == "OK fit=5 incomparable provisional black=cy white=bo stones=3 komi=6.5 gap=200"
+        + " black_wins=0.50"
+    expect ask("a", "SUGGEST di ann")
+      == "OK fit=5 incomparable provisional black=di white=ann stones=4 komi=6.5 gap=300"
+        + " black_wins=0.50 stale=ann,di"
+    expect ask("a", "SUGGEST eve fay")
+      == "OK fit=5 black=fay white=eve stones=4 komi=0.5 gap=346 black_wins=0.50 stale=eve,fay"
+    expect ask("a", "SUGGEST ann eve") == "OK fit=5 incomparable"
+    expect ask("a", "PAIR eve ann di") == """
+      MATCH incomparable first=ann second=eve
+      BYE name=di
+      OK fit=5 matches=1
+      """
+  })
+}
+
+test "who is stale goes by just what the fit counts" {
+  with_server(() => {
+    fit_old_and_new()
+    record_all(["ASSESS a5 2026-03-01 ann 15k"])
+    expect ask("a", "SUGGEST ann bo") == "OK fit=5 {ann_takes_six} stale=ann"
+    _ = ask("a", "FIT")
+    expect ask("a", "SUGGEST ann bo") == "OK fit=6 {ann_takes_six}"
+
+    for id in ["a2", "a5"] { expect ask("a", "VOID {id}") == "OK voided" }
+
+    _ = ask("a", "FIT")
+    expect ask("a", "SUGGEST cy di")
+      == "OK fit=8 incomparable provisional black=di white=cy stones=7 komi=6.5 gap=600"
+        + " black_wins=0.50"
+  })
+}
+
 // ## Turns for disputes
 
 // Sends bytes, and returns what has arrived by the first pause.
