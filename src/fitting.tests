@@ -1,9 +1,11 @@
 import random
 import ./assessments { Assessed }
+import ./board { Published }
 import ./fits { Point }
 import ./games { Game }
 import ./handicap { Handicap }
-import ./plain
+import ./plain { Standing }
+import ./replies
 import ./samples { assessed, win, Opinion, Sketch }
 
 fn fit_of(played: [Game], assessments: [Assessed] = []) -> Frozen<Fit> {
@@ -123,6 +125,33 @@ test "the curve follows a student who gains six stones in a year" {
   for day in [30, 180, 330] {
     lead = fit.student("pupil").curve[day].rating - fit.student("teacher").curve[day].rating
     expect (Int(lead) - (-800 + 600 * day / 360)).abs() < 100
+  }
+}
+
+test "every handicap names just the students who are stale" (
+  sketches: List<Sketch>,
+  opinions: List<Opinion>,
+) {
+  evidence = samples.evidence_of(sketches, opinions, days: [-3000, 0, 1, 2, 366, 367])
+  published = Published { revision: 0, fit: fit_of(evidence.games, evidence.assessments) }
+  standings = published.fit.students.map(it => {
+    Standing { name: it.name, rating: 0, uncertainty: 0, day: it.latest().day }
+  })
+
+  for i, first in standings {
+    for second in standings[..i] {
+      for reply in [
+        replies.suggestion(published, first.name, second.name),
+        replies.pairing(published, [first.name, second.name]),
+      ] {
+        line = reply.lines()[0]
+        if line.cut_text(" black_wins=").1 is some(rest) {
+          expect rest["0.50".size..] == plain.stale_field(evidence, first, second)
+        } else {
+          expect not line.contains("stale=")
+        }
+      }
+    }
   }
 }
 

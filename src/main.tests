@@ -1362,7 +1362,7 @@ test "a shutdown doesn't wait for an idle client" {
 type Id = Int where 0 <= it < 10
 type Pupil = Int where 0 <= it < 6
 type Few = Int where 0 <= it < 3
-type DayIndex = Int where 0 <= it < 6
+type DayIndex = Int where 0 <= it < 8
 data Result { id: Id, day: DayIndex, black: Pupil, white: Pupil, stones: Few, winner: Winner }
 type Results = List<Result> where it.size <= 5
 data Opinion { id: Id, day: DayIndex, pupil: Pupil, rank: Rank }
@@ -1370,9 +1370,10 @@ type Opinions = List<Opinion> where it.size <= 3
 type Action = enter(Results) | assess(Opinions) | enter_again | void(Id) | fit | without(Id) | crash
 type Actions = List<Action> where it.size <= 12
 
-// The last two are too early.
+// The second and third are 365 and 366 days after the first. The last two are too early.
 const days: List<Text> = [
-  "2020-01-01", "2020-01-31", "2020-03-01", "1950-01-01", "1949-12-31", "1020-01-01",
+  "2020-01-01", "2020-12-31", "2021-01-01", "2020-01-31", "2020-03-01", "1950-01-01", "1949-12-31",
+  "1020-01-01",
 ]
 
 data Academy {
@@ -1530,14 +1531,14 @@ fn Academy.check_curves(self) {
 
 // Komi goes by whole points, so a handicap may be off by half of one, which is a 26th of a stone.
 // No handicap makes up for a gap over 2,000.
-fn check_is_even(reply: Str, gap: Int) {
+fn check_is_even(reply: Str, gap: Int, ending: Str) {
   komi = field(reply, "komi").to_float() else panic("there's no komi in {reply}")
   stones = F64(max(number_in(reply, "stones"), 1) - 1) + (6.5 - komi) / 13.0
   lead = 100.0 * stones - F64(gap)
   is_largest = reply.contains(" stones=9 komi=-149.5 ")
   expect if gap > 2000 { is_largest } else { lead.abs() <= 100.0 / 26.0 + 1e-9 }
   chance = 1.0 / (1.0 + F64(10).pow(-lead / 400.0))
-  expect reply.ends_with(" gap={gap} black_wins={chance.to_fixed(2)}")
+  expect reply.ends_with(" gap={gap} black_wins={chance.to_fixed(2)}{ending}")
 }
 
 fn Academy.check_suggestions(self) {
@@ -1547,14 +1548,15 @@ fn Academy.check_suggestions(self) {
     names = plain.circle(evidence.games, white.name)
     for black in shown[..i] {
       reply = ask("a", "SUGGEST {white.name} {black.name}")
+      stale = plain.stale_field(evidence, black, white)
       if names.has(black.name) {
         expect reply.starts_with("OK fit={@fit} black={black.name} white={white.name} ")
-        check_is_even(reply, gap: white.rating - black.rating)
+        check_is_even(reply, gap: white.rating - black.rating, ending: stale)
       } else if [black, white].all(it => plain.is_anchored(evidence, it.name)) {
         expect reply.starts_with(
           "OK fit={@fit} incomparable provisional black={black.name} white={white.name} "
         )
-        check_is_even(reply, gap: white.rating - black.rating)
+        check_is_even(reply, gap: white.rating - black.rating, ending: stale)
       } else {
         expect reply == "OK fit={@fit} incomparable"
       }

@@ -161,6 +161,15 @@ pub fn rank_field(evidence: Evidence, student: Standing) -> Text {
   if is_anchored(evidence, student.name) { " rank={rank_text(student.rating)}" } else { "" }
 }
 
+// What ends a line that gives these two a handicap.
+pub fn stale_field(evidence: Evidence, first: Standing, second: Standing) -> Text {
+  days = evidence.games.map(it => it.day) + evidence.assessments.map(it => it.day)
+  names = [first, second]
+    .filter(it => days.any(day => day.day_number() - it.day.day_number() > 365))
+    .map(it => it.name)
+  if names.is_empty() { "" } else { " stale={names.sorted().join(",")}" }
+}
+
 pub fn counts(evidence: Evidence) -> Text {
   names = Set.of(
     evidence.games.map(it => it.black)

@@ -26,10 +26,12 @@ type Student = Int where 0 <= it < 7
 type Day = Int where 0 <= it < 6
 pub data Sketch { day: Day, black: Student, white: Student, handicap: Handicap, winner: Winner }
 
-// The days are 0, 1, 8, 27 and so on, so that some are close and some aren't.
-pub fn games_of(sketches: [Sketch]) -> List<Game> {
+// Some of these days are close and some aren't.
+const usual_days = [0, 1, 8, 27, 64, 125]
+
+pub fn games_of(sketches: [Sketch], days: [Int; 6] = usual_days) -> List<Game> {
   sketches.filter(it => it.black != it.white).map(it => Game {
-    day: day(it.day.pow(3)),
+    day: day(days[it.day]),
     black: "s{it.black}",
     white: "s{it.white}",
     handicap: it.handicap,
@@ -40,13 +42,17 @@ pub fn games_of(sketches: [Sketch]) -> List<Game> {
 // A generated assessment.
 pub data Opinion { day: Day, student: Student, rank: Rank }
 
-pub fn evidence_of(sketches: [Sketch], opinions: [Opinion]) -> Evidence {
+pub fn evidence_of(
+  sketches: [Sketch],
+  opinions: [Opinion],
+  days: [Int; 6] = usual_days,
+) -> Evidence {
   assessments = List.filled_by(opinions.size, i => Assessed {
     name: "s{opinions[i].student}",
-    day: day(opinions[i].day.pow(3)),
+    day: day(days[opinions[i].day]),
     id: "a{i}",
     rank: opinions[i].rank,
   })
 
-  Evidence { games: games_of(sketches), assessments }
+  Evidence { games: games_of(sketches, days), assessments }
 }
