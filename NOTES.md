@@ -20,6 +20,7 @@ None.
 14. PAIR lines students up by rating whatever their groups, since games across groups are how groups get joined. A pair that no chain of games joins gets what rule 3 gives it.
 15. Only assessments set an anchored group's level. Moving all of a group's assessments by some number of ranks moves each of its ratings by just as much.
 16. A line that's cut off is never run.
+17. A handicap names each of its two students whose last day is more than 365 days before the latest day that its fit counts, and no other. Today's date plays no part.
 
 ## Other rules
 - A student exists from their first game or assessment. There's no enrollment, so a mistyped name is a new student until that is voided.
@@ -30,6 +31,7 @@ None.
 - A game from before 1950 that's already saved counts until it's voided, and sending it again gets the same reply as any other saved game.
 - A voided id stays taken, and a second VOID gets `OK voided`. Voided games and assessments still use up the room for a million.
 - A ranking and a suggestion use each student's rating on the last day that they played or were assessed, however long ago that was.
+- The latest day that makes a student stale may be in any group.
 - A rating within 0.01 of a half may be rounded either way, but the same way wherever its group's assessments are moved to.
 - Students with the same whole rating share a place, and are listed by name. In a match between them, the first by name takes Black.
 - Groups are listed from the largest, and then by their first name. Their numbers can change from one fit to the next.

@@ -88,6 +88,18 @@ Pairing has two limits:
 - **It doesn't remember earlier rounds,** so it may give the same pairs again. `PAIR` saves nothing.
 - **The line-up takes no notice of groups,** though ratings from two groups say little about who is stronger unless both are anchored.
 
+## Stale ratings
+A student is *stale* when their last day in the fit is more than 365 days before the latest day of any game or assessment that the fit counts. Today's date plays no part. A `SUGGEST` reply or `MATCH` line that gives a handicap to a pair with a stale student ends with `stale=` and their names, in order. The handicap is the usual one, so **assess that student again.** Here the session goes on.
+
+    > ASSESS a3 2016-03-01 gus 12k
+    OK recorded
+    > FIT
+    OK fit=6 games=3 students=6 assessments=3
+    > SUGGEST gus bo
+    OK fit=6 incomparable provisional black=bo white=gus stones=4 komi=6.5 gap=300 black_wins=0.50 stale=gus
+
+If both are stale, there's a comma between them, as in `stale=ann,di`. No other line has the mark.
+
 ## The protocol
 A request is one line of at most 256 bytes, except that a `PAIR` may have 4,096, and `AUTH` has room for a token of 16,384. Its reply is any number of lines of data, and then one that begins with `OK` or `ERR`. A connection makes one call at a time, so open more for calls that should run side by side.
 
@@ -159,6 +171,7 @@ The proofs take the store and Stet's other libraries at their word, and assume t
 - **Ranks.** Anchored students are given a rank, and no others are. It's the nearest to their rating, and the stronger on a tie. The `ASSESSED` lines are only tested.
 - **Rankings.** Each student is listed once, under their own group's heading. The heading counts that group, and all other students as incomparable. A place is one more than the number of students in the group who have a higher latest rating.
 - **Suggestions.** `SUGGEST` answers for any two students of the fit, and says `incomparable` exactly when they're in different groups. It then adds a provisional handicap exactly when both are anchored. The weaker student takes Black, or between equals the first by name. The handicap rules out a draw, and no other that does is fairer for the gap in their ratings. `black_wins` is only tested.
+- **Stale ratings.** A student is stale exactly when the fit has a game or an assessment from more than 365 days after their last. A suggested or paired handicap lists just those of its two students who are, in order of name. Writing that list as `stale=` is only tested.
 - **Pairing.** Each student who's named is placed once, in a match, as the bye or as unrated, and nobody else is. Just those whom the fit doesn't have are unrated. The rest are paired off from the highest rating down, equals by name, and only the last can get the bye. Each pair gets the colors and handicap that `SUGGEST` would give, if any, and is marked as incomparable or provisional by the same rule. The order of the names changes nothing in a pairing, but that it changes no refusal is only tested. `PAIR` saves nothing.
 - **One finished fit.** A request picks up the current fit at most once, so a newer one can't get into its answer halfway. `SUGGEST`, `PAIR`, `CURVE` and `RANKING` start no fit and don't wait for one to end. A fit is only used once it has passed the solver's test for being finished, but that this means within 0.01 is only tested. It was made from the revision that it names, and never replaces a newer fit.
 - **Disputes.** `WITHOUT` saves nothing, and leaves the current fit as it is. It works out the very fit that a server would make if it had never had that game or assessment, or had voided it. That the ranking in its reply comes from that fit is only tested, and so are the `was_` fields and the `UNRATED` lines. Once a write to its caller has failed, it starts no further round of the fit.

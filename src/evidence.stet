@@ -40,6 +40,12 @@ pub spec fn Evidence.anchors(self, name: Name) -> Bool {
   any it in @assessments { are_joined(@games, name, it.name) }
 }
 
+// Whether any game or assessment is from after the day with that number.
+pub spec fn Evidence.goes_past(self, day_number: Int) -> Bool {
+  (any game in @games { game.day.day_number() > day_number })
+    or any it in @assessments { it.day.day_number() > day_number }
+}
+
 pub spec fn Evidence.is_reordering_of(self, other: Evidence) -> Bool {
   is_permutation(@games, other.games) and is_permutation(@assessments, other.assessments)
 }

@@ -14,9 +14,11 @@ import ./solver { Estimate }
 // level as they were fitted.
 pub data Point { day: time.Date, rating: i32, uncertainty: i32 }
 
+const max_days_away = 365
+
 // Students can be compared if they have the same `group`. It's anchored if any of them was
-// assessed.
-pub data Student { name: Name, group: Size, is_anchored: Bool, curve: List<Point> }
+// assessed. One is stale if their last day is over `max_days_away` before the fit's.
+pub data Student { name: Name, group: Size, is_anchored: Bool, is_stale: Bool, curve: List<Point> }
   where curve.size > 0
 
 pub fn Student.latest(self) -> Point { @curve[@curve.size - 1] }
@@ -46,6 +48,9 @@ pub spec fn Fit.is_of(self, evidence: Evidence) -> Bool {
       every point in student.curve { evidence.has_day(student.name, point.day) }
     })
     and (every student in @students { student.is_anchored == evidence.anchors(student.name) })
+    and (every student in @students {
+      student.is_stale == evidence.goes_past(student.latest().day.day_number() + 365)
+    })
     and every a in @students {
       every b in @students { (a.group == b.group) == are_joined(played, a.name, b.name) }
     }
@@ -62,7 +67,8 @@ pub fn Fit.new(history: History, model: Model, estimate: Estimate) -> Fit {
   proved require estimate.is_settled()
 
   // **It rates just those who played or were assessed, on just those days, and groups them by
-  // chains of games. A student is anchored exactly when such a chain leads to an assessment.**
+  // chains of games. A student is anchored exactly when such a chain leads to an assessment, and
+  // stale exactly when anyone played or was assessed over 365 days after they last did.**
   claim every evidence: Evidence {
     if history.has_evidence(evidence) { result.is_of(evidence) }
   }
@@ -76,6 +82,7 @@ pub fn Fit.new(history: History, model: Model, estimate: Estimate) -> Fit {
 
   labels = history.group_labels()
   anchored = history.anchored_labels(labels)
+  last_day = history.last_day_number()
   var students = List<Student>()
   for i, student in history.students {
     invariant students.size == i
@@ -83,6 +90,7 @@ pub fn Fit.new(history: History, model: Model, estimate: Estimate) -> Fit {
       students[at].name == history.students[at].name
         and students[at].group == labels[at]
         and students[at].is_anchored == anchored.has(labels[at])
+        and students[at].is_stale == is_stale(students[at].latest().day, last_day)
         and students[at].curve == points[history.students[at].first..history.students[at].end]
     }
 
@@ -91,6 +99,7 @@ pub fn Fit.new(history: History, model: Model, estimate: Estimate) -> Fit {
       name: student.name,
       group: labels[i],
       is_anchored: anchored.has(labels[i]),
+      is_stale: is_stale(curve[curve.size - 1].day, last_day),
       curve,
     })
   }
@@ -101,6 +110,10 @@ pub fn Fit.new(history: History, model: Model, estimate: Estimate) -> Fit {
     ranking: ranking.rank(students),
     students,
   }
+}
+
+fn is_stale(day: time.Date, last_day: Int?) -> Bool {
+  last_day is some(last) and last > day.day_number() + max_days_away
 }
 
 // Returns the student's position in `students`.

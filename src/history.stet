@@ -202,6 +202,19 @@ fn History.point_of(self, name: Str, day: time.Date) -> Size {
   student.first + @days[student.first..student.end].partition_point(it => it < day)
 }
 
+// The number of the latest day that anyone played or was assessed on.
+pub fn History.last_day_number(self) -> Int? {
+  claim every evidence: Evidence {
+    if @has_evidence(evidence) {
+      every number: Int {
+        (result is some(last) and last > number) == evidence.goes_past(number)
+      }
+    }
+  }
+
+  @students.map(student => Int(@days[student.end - 1].day_number())).max()
+}
+
 // The number of the student that a point belongs to.
 pub fn History.student_at(self, point: Size) -> u32 {
   claim every at, student in @students {

@@ -6,7 +6,14 @@ import ./model { rating_per_strength }
 
 // `gap` is how many rating points White is ahead. A provisional match rests on assessments, since
 // no chain of games joins the two.
-pub data Match { black: Name, white: Name, gap: u32, handicap: Handicap, is_provisional: Bool }
+pub data Match {
+  black: Name,
+  white: Name,
+  gap: u32,
+  handicap: Handicap,
+  is_provisional: Bool,
+  stale: List<Name>,
+}
 
 // Returns none if the students can't be compared, unless both are anchored.
 pub fn suggest(first: Student, second: Student) -> Match? {
@@ -32,6 +39,14 @@ pub fn suggest(first: Student, second: Student) -> Match? {
     }
   }
 
+  // It lists just those of the two who are stale, in order of name.
+  claim if result is some(it) {
+    it.stale.size == Int(first.is_stale) + Int(second.is_stale)
+      and (not first.is_stale or it.stale.has(first.name))
+      and (not second.is_stale or it.stale.has(second.name))
+      and it.stale.sorted((a, b) => a < b)
+  }
+
   is_provisional = first.group != second.group
   if is_provisional and not (first.is_anchored and second.is_anchored) { return none }
 
@@ -41,12 +56,17 @@ pub fn suggest(first: Student, second: Student) -> Match? {
   black = if is_first_weaker { first } else { second }
   white = if is_first_weaker { second } else { first }
   gap = u32(Int(white.latest().rating) - Int(black.latest().rating))
+  var stale = List<Name>()
+  if first.is_stale { stale.push(first.name) }
+  if second.is_stale { stale.push(second.name) }
+
   Match {
     black: black.name,
     white: white.name,
     gap,
     handicap: handicap.fairest(gap),
     is_provisional,
+    stale: stale.sorted(),
   }
 }
 

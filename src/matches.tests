@@ -7,7 +7,7 @@ fn student(name: Name, ratings: [i32], group: Size = 0) -> Student {
     curve.push(Point { day: samples.day(i), rating, uncertainty: 50 })
   }
 
-  Student { name, group, is_anchored: false, curve }
+  Student { name, group, is_anchored: false, is_stale: false, curve }
 }
 
 test "a student who has overtaken another now gives the stones" {
@@ -17,6 +17,7 @@ test "a student who has overtaken another now gives the stones" {
     gap: 246,
     handicap: Handicap { stones: 3, komi: 1 },
     is_provisional: false,
+    stale: [],
   }
 }
 

@@ -9,6 +9,7 @@ fn students_of(entrants: [(Few, Few)]) -> List<Student> {
     name: "s",
     group,
     is_anchored: false,
+    is_stale: false,
     curve: [Point { day: samples.day(0), rating: i32(rating), uncertainty: 50 }],
   })
 }

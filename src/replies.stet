@@ -56,9 +56,10 @@ pub fn suggestion(published: Published, first: Name, second: Name) -> Text {
 // Each field has a space before it.
 fn match_fields(it: Match) -> Text {
   mark = if it.is_provisional { " incomparable provisional" } else { "" }
+  stale = if it.stale.is_empty() { "" } else { " stale={it.stale.join(",")}" }
   "{mark} black={it.black} white={it.white} stones={it.handicap.stones}"
     + " komi={handicap.komi_text(it.handicap.komi)} gap={it.gap}"
-    + " black_wins={it.black_chance().to_fixed(2)}"
+    + " black_wins={it.black_chance().to_fixed(2)}{stale}"
 }
 
 pub fn pairing(published: Published, names: [Name]) -> Text {
