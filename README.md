@@ -64,7 +64,7 @@ A group is *anchored* if the fit has an assessment of any of its students. Its `
 
 Ranks have two limits:
 - **They lag when assessments stop.** Whatever the whole class has gained since its last assessments doesn't show.
-- **A group's ranks are only as good as its assessments, and the games that lead to them.** Assessments alone set its level, and a student who hasn't been assessed is taken to start near the rest of the group. So **a student who's far from the rest of their group needs an assessment.** Above, Ann has only beaten a 15k twice, and is shown as 10k, however strong she is.
+- **A group's ranks are only as good as its assessments, and the games that lead to them.** Assessments alone set its level, and a student who hasn't been assessed is taken to start near the rest of the group. So **a student who's far from the rest of their group needs an assessment.** Above, Ann has only beaten a 15k twice, and is shown as 10k, however strong she is. And if a 25k is the only assessed student in an even class of 24, and has lost her only game, all the rest are shown as 18k.
 
 ## Pairing a class
 `PAIR` takes the students who are present, in any order, and lines them up by their latest whole ratings, strongest first and equals by name. The first plays the second, the third plays the fourth, and so on. Here the session goes on.
@@ -89,7 +89,7 @@ Pairing has two limits:
 - **The line-up takes no notice of groups,** though ratings from two groups say little about who is stronger unless both are anchored.
 
 ## Stale ratings
-A student is *stale* when their last day in the fit is more than 365 days before the latest day of any game or assessment that the fit counts. Today's date plays no part. A `SUGGEST` reply or `MATCH` line that gives a handicap to a pair with a stale student ends with `stale=` and their names, in order. The handicap is the usual one, so **assess that student again.** Here the session goes on.
+A student is *stale* when their last day in the fit is more than 365 days before the latest day of any game or assessment that the fit counts. Today's date plays no part. A `SUGGEST` reply or `MATCH` line that gives a handicap to a pair with a stale student ends with `stale=` and their names, in order. The handicap is the usual one, so **assess that student again.** Here the session goes on, again with no `PROGRESS` lines.
 
     > ASSESS a3 2016-03-01 gus 12k
     OK recorded
@@ -135,7 +135,7 @@ This is Whole-History Rating, on Elo's scale, where a lead of 400 points gives o
 - A fit finds the likeliest ratings for all students and days together, to within 0.01, and shows them as whole numbers.
 - `uncertainty` is one standard deviation on that date, taking the opponents' ratings and the starting level as they were fitted. So it leaves out doubt about the level of a whole circle of students who seldom play anyone else. **A suggestion between two circles that few games join can be stones out, however small their uncertainties are.**
 
-The server holds a million games and assessments in all. With a million games, from 2,000 students over ten years, a fit took 12 s on a four-core machine, and no suggestion waited over 20 ms beside it. It took 19 s when students only played those nearest in strength, and over a minute when 3,000 of those games also had the wrong century, as games in an older data folder can. With 60,000 assessments among the million it took 6 s. A fit of a million needs about 0.5 GB of memory, or 1.5 GB with two `WITHOUT` calls beside it. Startup makes the last fit again before it listens, so it refuses connections for about as long as that fit took.
+The server holds a million games and assessments in all. With a million games, from 2,000 students over ten years, a fit took 12 s on a four-core machine, and no suggestion waited over 20 ms beside it. It took 19 s when students only played those nearest in strength, and over a minute when 3,000 of those games also had the wrong century, as games in an older data folder can. With 60,000 assessments among the million it took 6 s. With just one, it takes about a quarter longer than with none. A fit of a million needs about 0.5 GB of memory, or 1.5 GB with two `WITHOUT` calls beside it. Startup makes the last fit again before it listens, so it refuses connections for about as long as that fit took.
 
 ## Copying the data
 Copy the data folder only while the server is stopped, since a running one can change its files partway through the copy.

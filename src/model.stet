@@ -23,7 +23,10 @@ data Contest { black: Size, white: Size, head_start: F64, games: F64, black_wins
 
 pub type Model {
   pub readonly point_count: Size,
-  prior: Springs,  // what's believed before any game is seen, assessments included
+
+  // What's believed before any game is seen, assessments included, if every starting level is 0.
+  prior: Springs,
+
   // An assessment's spring holds its point toward a rank, and so pulls it from 0.
   pulls: List<F64>,
   groups: List<Group>,  // the anchored ones in which someone hasn't been assessed
