@@ -79,6 +79,7 @@ pub proof fn order_is_ignored(fit: Fit, names: [Name], shuffled: [Name]) {
 
   claim identical(pair_class(fit, names), pair_class(fit, shuffled))
 
+  // The names are sorted before anything else is done with them.
   permutation_sorted(names.sorted(), shuffled.sorted(), (a, b) => a < b)
 }
 

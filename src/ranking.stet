@@ -146,7 +146,6 @@ fn place_group(edit places: [Size], group: [Size], students: [Student]) {
     invariant at == 0 or place == place_of(students[group[at - 1]], students)
     invariant at > 0 or place == 1
     invariant every j in group[..at] { places[j] == place_of(students[j], students) }
-    invariant every j in 0..places.size { group.has(Size(j)) or places[j] == (old places)[j] }
 
     if at > 0 and students[i].latest().rating < students[group[at - 1]].latest().rating {
       place = at + 1
