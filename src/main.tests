@@ -753,6 +753,53 @@ test "assessments that are ten ranks higher raise their group by as much, and no
   })
 }
 
+test "leaving out a game can cut students off from their group's only assessment" {
+  with_server(() => {
+    record_all([
+      "ASSESS a1 2026-03-01 ann 20k",
+      "GAME g1 2026-03-01 bo ann 0 6.5 black",
+      "GAME g2 2026-03-01 cy bo 0 6.5 black",
+      "GAME g3 2026-03-01 di cy 0 6.5 black",
+    ])
+    _ = ask("a", "FIT")
+    expect without_progress(ask("a", "WITHOUT g2")) == """
+      GROUP number=1 students=2 incomparable=2
+      RANK place=1 name=bo rating=535 uncertainty=398 date=2026-03-01 rank=16k was_place=3 was_rating=515
+      RANK place=2 name=ann rating=100 uncertainty=99 date=2026-03-01 rank=20k was_place=4 was_rating=100
+      GROUP number=2 students=2 incomparable=2
+      RANK place=1 name=di rating=1673 uncertainty=365 date=2026-03-01 was_place=1 was_rating=985
+      RANK place=2 name=cy rating=1327 uncertainty=365 date=2026-03-01 was_place=2 was_rating=738
+      OK fit=4 without=g2 games=2 students=4 assessments=1
+      """
+  })
+}
+
+test "two anchored groups have one starting level once a game joins them" {
+  with_server(() => {
+    record_all([
+      "ASSESS a1 2026-03-01 ann 30k",
+      "ASSESS a2 2026-03-01 cy 9d",
+      "GAME g1 2026-03-01 bo ann 0 6.5 black",
+      "GAME g2 2026-03-01 cy di 0 6.5 black",
+    ])
+    _ = ask("a", "FIT")
+    expect ask("a", "SUGGEST bo di")
+      == "OK fit=4 incomparable provisional black=bo white=di stones=9 komi=-149.5 gap=2930"
+        + " black_wins=0.00"
+
+    record_all(["GAME g3 2026-03-01 di bo 0 6.5 black"])
+    _ = ask("a", "FIT")
+    expect ask("a", "RANKING") == """
+      GROUP number=1 students=4 incomparable=0
+      RANK place=1 name=cy rating=2900 uncertainty=100 date=2026-03-01 rank=9d
+      RANK place=2 name=di rating=1173 uncertainty=365 date=2026-03-01 rank=9k
+      RANK place=3 name=bo rating=827 uncertainty=365 date=2026-03-01 rank=13k
+      RANK place=4 name=ann rating=-900 uncertainty=100 date=2026-03-01 rank=30k
+      OK fit=5 games=3 students=4 assessments=2
+      """
+  })
+}
+
 // ## Pairing a class
 
 // This rates Ann 1600, Cy 1567, Bo 978, and Di and Eve 839.
@@ -934,6 +981,25 @@ test "who is stale goes by just what the fit counts" {
     expect ask("a", "SUGGEST cy di")
       == "OK fit=8 incomparable provisional black=di white=cy stones=7 komi=6.5 gap=600"
         + " black_wins=0.50"
+  })
+}
+
+test "a new assessment with an old date leaves a student stale" {
+  with_server(() => {
+    record_all(["GAME g1 2024-03-01 ann bo 0 6.5 black", "GAME g2 2026-03-01 bo cy 0 6.5 draw"])
+    _ = ask("a", "FIT")
+    expect ask("a", "PAIR ann bo cy") == """
+      MATCH black=cy white=ann stones=3 komi=-0.5 gap=254 black_wins=0.50 stale=ann
+      BYE name=bo
+      OK fit=2 matches=1
+      """
+
+    record_all(["ASSESS a1 2023-03-01 ann 10k"])
+    _ = ask("a", "FIT")
+    expect ask("a", "SUGGEST ann bo")
+      == "OK fit=3 black=bo white=ann stones=5 komi=0.5 gap=446 black_wins=0.50 stale=ann"
+    expect ask("a", "SUGGEST bo cy")
+      == "OK fit=3 black=bo white=cy stones=0 komi=4.5 gap=14 black_wins=0.50"
   })
 }
 
@@ -1293,6 +1359,18 @@ test "no other line gets a PAIR's room" {
     expect_too_long("b", "{" ".repeat(257)}\nPAIR ann bo\n")
     expect peek("c", "PAIR".pad_start(300), 1s) == ""
     expect_too_long("c", "S ann bo\n")
+  })
+}
+
+test "a line only gets an AUTH's room if it begins with AUTH and a space" {
+  secret = "x".repeat(300)
+  with_server(() => {
+    start(["TEACHERS=sato:{secret}"])
+    expect ask("a", "AUTH {secret}") == "OK teacher=sato"
+    expect ask("b", "AUTH   {secret}") == "OK teacher=sato"
+    expect_too_long("c", " AUTH {secret}\n")
+    expect_too_long("d", " AUTH   {secret}\n")
+    expect_too_long("e", "AUTH\t{secret}\n")
   })
 }
 

@@ -56,6 +56,13 @@ def check_longest_lines():
             check("CURVE zed\n" + start.ljust(room + 1, "x") + ending, ["ERR unrated", TOO_LONG])
 
 
+def check_lines_that_may_become_a_pair():
+    for text in [" " * 300, " " * 4096, " " * 300 + "PAI"]:
+        check(text, [UNFINISHED])
+    for text in [" " * 4097, " " * 300 + "X", " " * 300 + "PAI\n"]:
+        check(text, [TOO_LONG])
+
+
 def check_http():
     line = "POST / HTTP/1.1"
     for text in [line, f"{line}\r", f"{line}\r\nHost: x", f"{line}\r\n\r\n{AUTH}VOID g1"]:
@@ -69,6 +76,7 @@ try:
     check_strangers()
     check_every_cut()
     check_longest_lines()
+    check_lines_that_may_become_a_pair()
     check_http()
 finally:
     server.kill()

@@ -75,21 +75,51 @@ def enter(lines):
             assert client.reply() == ["OK recorded"]
 
 
-def check(shape):
-    entries = [assessment(0), *shape()]
+def enter_all(entries):
     lines = [f"{command} e{i} {rest}" for i, (command, rest) in enumerate(entries)]
     with ThreadPoolExecutor(CONNECTIONS) as pool:
         list(pool.map(enter, [lines[i::CONNECTIONS] for i in range(CONNECTIONS)]))
 
+
+def check_hub(others, rating):
+    """The assessed student has lost her only game, to one who is even with all the others."""
+    entries = [assessment(0), win(1, 0)]
+    for student in range(2, others + 2):
+        for winner in ["black", "white"]:
+            entries.append(("GAME", f"{FIRST_DAY} s1 s{student} 0 6.5 {winner}"))
+    enter_all(entries)
+
+    client = Client()
+    assert client.call("FIT")[-1].startswith(f"OK fit={len(entries)} ")
+    ratings = dict(line.split()[2:4] for line in client.call("RANKING")[1:-1])
+    assert ratings.pop("name=s0") == "rating=-400"
+    assert list(ratings.values()) == [f"rating={rating}"] * (others + 1), set(ratings.values())
+
+
+def check(shape):
+    entries = [assessment(0), *shape()]
+    enter_all(entries)
     client, began = Client(), time.monotonic()
     fit = client.call("FIT")
     print(f"{shape.__name__}: {len(fit) - 2} rounds, {time.monotonic() - began:.1f} s", flush=True)
-    assert fit[-1].startswith(f"OK fit={len(lines)} "), fit[-1]
+    assert fit[-1].startswith(f"OK fit={len(entries)} "), fit[-1]
     for name in [rest.split()[1] for command, rest in entries if command == "ASSESS"]:
         point = client.call(f"CURVE {name}")[1]
         assert point.startswith("POINT rating=-400 ") and f" date={FIRST_DAY} " in point, point
 
 
+def on_new_server(run, *args):
+    server = start_server()
+    try:
+        run(*args)
+    finally:
+        server.kill()
+        server.wait()
+    shutil.rmtree("data")
+
+
+on_new_server(check_hub, 2000, 934)
+on_new_server(check_hub, 50_000, 1437)
 for each in [
     ten_years,
     groups_of_every_size,
@@ -97,10 +127,4 @@ for each in [
     all_played_another,
     unbeaten_atop_a_ladder,
 ]:
-    server = start_server()
-    try:
-        check(each)
-    finally:
-        server.kill()
-        server.wait()
-    shutil.rmtree("data")
+    on_new_server(check, each)
