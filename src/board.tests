@@ -3,9 +3,9 @@ import ./model { Model }
 import ./solver
 
 fn published(revision: Revision) -> Published {
-  (history, model) = (History([]), Model(History([])))
+  (history, model) = (History([]), Model(History([]), []))
   estimate = solver.start(model)
-  Published { revision, fit: Frozen.of(Fit(history, model, estimate)) }
+  Published { revision, fit: Frozen.of(Fit(history, [], model, estimate)) }
 }
 
 test "giving up on a fit drops only the requests that it would have met" {

@@ -1,5 +1,6 @@
 // A finished fit. It never changes, and holds all that an answer needs.
 import time
+import ./anchors { Membership }
 import ./assessments { Assessed }
 import ./chains { are_joined }
 import ./evidence { Evidence }
@@ -62,7 +63,7 @@ spec fn Fit.has_point(self, name: Str, day: time.Date) -> Bool {
   }
 }
 
-pub fn Fit.new(history: History, model: Model, estimate: Estimate) -> Fit {
+pub fn Fit.new(history: History, members: [Membership], model: Model, estimate: Estimate) -> Fit {
   // **Only a finished fit gives answers.**
   proved require estimate.is_settled()
 
@@ -70,7 +71,9 @@ pub fn Fit.new(history: History, model: Model, estimate: Estimate) -> Fit {
   // chains of games. A student is anchored exactly when such a chain leads to an assessment, and
   // stale exactly when anyone played or was assessed over 365 days after they last did.**
   claim every evidence: Evidence {
-    if history.has_evidence(evidence) { result.is_of(evidence) }
+    if history.has_evidence(evidence) and anchors.are_of(members, history, evidence) {
+      result.is_of(evidence)
+    }
   }
 
   variances = model.curvature(estimate.strengths).alone.variances()
@@ -80,16 +83,14 @@ pub fn Fit.new(history: History, model: Model, estimate: Estimate) -> Fit {
     uncertainty: whole(rating_per_strength * variances[i].sqrt()),
   })
 
-  labels = history.group_labels()
-  anchored = history.anchored_labels(labels)
   last_day = history.last_day_number()
   var students = List<Student>()
   for i, student in history.students {
     invariant students.size == i
     invariant every at in 0..i {
       students[at].name == history.students[at].name
-        and students[at].group == labels[at]
-        and students[at].is_anchored == anchored.has(labels[at])
+        and students[at].group == members[at].group
+        and students[at].is_anchored == (members[at].anchor is not none)
         and students[at].is_stale == is_stale(students[at].latest().day, last_day)
         and students[at].curve == points[history.students[at].first..history.students[at].end]
     }
@@ -97,8 +98,8 @@ pub fn Fit.new(history: History, model: Model, estimate: Estimate) -> Fit {
     curve = copy points[student.first..student.end]
     students.push(Student {
       name: student.name,
-      group: labels[i],
-      is_anchored: anchored.has(labels[i]),
+      group: members[i].group,
+      is_anchored: members[i].anchor is not none,
       is_stale: is_stale(curve[curve.size - 1].day, last_day),
       curve,
     })

@@ -1,6 +1,7 @@
 // Runs a whole fit on a helper thread, so that the server goes on answering meanwhile.
 import cores
 import server/saved_state
+import ./anchors
 import ./assessments
 import ./evidence { Evidence }
 import ./fits { Fit }
@@ -54,8 +55,10 @@ fn run<E>(evidence: Evidence, report: fn(Progress) fails E) -> Frozen<Fit>? fail
   history = try cores.compute(() => Frozen.of(History.of_evidence(evidence)))
   prove history.has_evidence(evidence)
   prove identical(history.value, History.of_evidence(evidence))
-  model = try cores.compute(() => Frozen.of(Model(history)))
-  prove identical(model.value, Model(history))
+  members = try cores.compute(() => Frozen.of(anchors.memberships(history)))
+  prove identical(members.value, anchors.memberships(history))
+  model = try cores.compute(() => Frozen.of(Model(history, members)))
+  prove identical(model.value, Model(history, members))
   var estimate = try start(model)
   spec var rounds = 0
   while not estimate.is_settled() {
@@ -67,7 +70,7 @@ fn run<E>(evidence: Evidence, report: fn(Progress) fails E) -> Frozen<Fit>? fail
   }
 
   cores.compute(() => {
-    fit = Fit(history, model, estimate)
+    fit = Fit(history, members, model, estimate)
     prove fit.is_of(evidence)
     prove identical(fit, fit_at_once(history))
     Frozen.of(fit)
@@ -103,11 +106,12 @@ pub spec fn is_fit_of(fit: Fit, evidence: Evidence) -> Bool {
 
 // What `run` works out. It can't wait or see anything but its argument. Only proofs use it.
 fn fit_at_once(history: History) -> Fit {
-  model = Model(history)
+  members = anchors.memberships(history)
+  model = Model(history, members)
   var estimate = solver.start(model)
   while not estimate.is_settled() { estimate = solver.improve(model, estimate) }
 
-  Fit(history, model, estimate)
+  Fit(history, members, model, estimate)
 }
 
 // **The order of entry changes nothing in a fit,** down to its last rating and place.

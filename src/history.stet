@@ -243,19 +243,6 @@ pub fn History.group_labels(self) -> List<Size> {
   labels
 }
 
-// Returns the labels of the groups in which someone was assessed.
-pub fn History.anchored_labels(self, labels: [Size]) -> Set<Size> {
-  claim every evidence: Evidence {
-    if @has_evidence(evidence) and @is_grouped_by(labels, evidence.games) {
-      every at, student in @students {
-        (labels.get(at) is some(label) and result.has(label)) == evidence.anchors(student.name)
-      }
-    }
-  }
-
-  Set.of(@assessed_points.map(point => labels[@student_at(point)]))
-}
-
 pub spec fn History.is_grouped_by(self, labels: [Size], played: [Game]) -> Bool {
   every a, first in @students {
     every b, second in @students {

@@ -4,12 +4,27 @@
 // One assessment holds the level of a large group so loosely that a plain sum's rounding errors
 // would move it.
 import math
+import ./anchors { Membership }
+import ./history { History }
 import ./sums { Sum }
 
 // One student's points.
 pub data Span { first: Size, end: Size }
 
 pub data Group { assessed: List<Span> = [], unassessed: List<Span> = [] }
+
+// Returns the anchored groups in which someone hasn't been assessed.
+pub fn groups_of(history: History, members: [Membership]) -> List<Group> {
+  var groups = Map<Size, Group>()
+  for at, member in members {
+    if member.anchor is none { continue }
+    span = Span { first: history.students[at].first, end: history.students[at].end }
+    edit group = groups.get_or_insert(member.group, Group {})
+    if member.is_assessed { group.assessed.push(span) } else { group.unassessed.push(span) }
+  }
+
+  groups.values().filter(group => not group.unassessed.is_empty())
+}
 
 fn Group.size(self) -> F64 { F64(@assessed.size + @unassessed.size) }
 

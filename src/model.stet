@@ -5,10 +5,11 @@
 // which is 0 at the best fit.
 import math { dot }
 import time
+import ./anchors { Membership }
 import ./handicap
 import ./history { History }
-import ./levels { Group, Holds, Span }
-import ./ranks { Rank }
+import ./levels { Group, Holds }
+import ./ranks
 import ./springs { Springs }
 import ./sums { Sum }
 
@@ -37,7 +38,7 @@ pub type Model {
   contests: List<Contest>,
 }
 
-pub fn Model.new(history: History) -> Model {
+pub fn Model.new(history: History, members: [Membership]) -> Model {
   // Each tally is weighed once, between its own points.
   claim result.point_count == history.days.size and result.contests.size == history.pairings.size
   claim every at, pairing in history.pairings {
@@ -49,7 +50,7 @@ pub fn Model.new(history: History) -> Model {
   point_count = history.days.size
   var holds = List.filled(point_count, 0.0), ties = List.filled(point_count, 0.0)
   var pulls = List.filled(point_count, 0.0)
-  (lifts, groups) = anchor_groups(history)
+  lifts = lifts_of(history, members)
   for at, point in history.assessed_points {
     worth = ranks.worth(history.assessments[at].rank) - lifts[point]
     strength = (F64(worth) - newcomer_rating) / rating_per_strength
@@ -57,9 +58,8 @@ pub fn Model.new(history: History) -> Model {
     pulls[point] += stiffness(assessment_spread) * strength
   }
 
-  for student in history.students {
-    is_assessed = holds[student.first..student.end].any(hold => hold > 0.0)
-    if not is_assessed { holds[student.first] = stiffness(newcomer_spread) }
+  for at, student in history.students {
+    if not members[at].is_assessed { holds[student.first] = stiffness(newcomer_spread) }
     for point in student.first..student.end - 1 {
       days = time.days_between(history.days[point], history.days[point + 1])
       ties[point] = stiffness(drift_per_day) / F64(days)
@@ -74,32 +74,18 @@ pub fn Model.new(history: History) -> Model {
     black_wins: F64(pairing.black_halves) / 2.0,
   })
 
+  groups = levels.groups_of(history, members)
   Model { point_count, prior: Springs(holds, ties), pulls, groups, lifts, contests }
 }
 
-// Returns the model's `lifts` and `groups`.
-fn anchor_groups(history: History) -> (List<i32>, List<Group>) {
+fn lifts_of(history: History, members: [Membership]) -> List<i32> {
   var lifts = List.filled(history.days.size, i32(0))
-  if history.assessments.is_empty() { return (lifts, []) }
-
-  labels = history.group_labels()
-  var first_ranks = Map<Size, Rank>(), is_assessed = List.filled(history.students.size, false)
-  for at, point in history.assessed_points {
-    student = history.student_at(point)
-    is_assessed[student] = true
-    _ = first_ranks.get_or_insert(labels[student], history.assessments[at].rank)
-  }
-
-  var groups = Map<Size, Group>()
   for at, student in history.students {
-    rank = first_ranks.get(labels[at]) else continue
-    lifts[student.first..student.end].fill(i32(ranks.worth(rank) - ranks.worth(0)))
-    span = Span { first: student.first, end: student.end }
-    edit group = groups.get_or_insert(labels[at], Group {})
-    if is_assessed[at] { group.assessed.push(span) } else { group.unassessed.push(span) }
+    rank = members[at].anchor else continue
+    lifts[student.first..student.end].fill(i32(ranks.worth(rank) - ranks.worth(ranks.first_dan)))
   }
 
-  (lifts, groups.values().filter(group => not group.unassessed.is_empty()))
+  lifts
 }
 
 pub fn Model.rating(self, point: Int, strength: F64) -> i32 {

@@ -3,7 +3,10 @@ import ./handicap { Handicap }
 import ./samples { win, Sketch }
 import ./tallies
 
-fn model_of(played: [Game]) -> Model { Model(History(tallies.tally(played))) }
+fn model_of(played: [Game]) -> Model {
+  history = History(tallies.tally(played))
+  Model(history, anchors.memberships(history))
+}
 
 test "a lead of 400 rating points gives odds of ten to one" {
   expect (win_chance(400.0 / rating_per_strength) - 10.0 / 11.0).abs() < 1e-12

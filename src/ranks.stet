@@ -5,6 +5,7 @@ const weakest = -30
 const strongest = 8
 pub type Rank = Int where weakest <= it <= strongest
 
+pub const first_dan: Rank = 0
 const first_dan_worth = 2100
 const rating_per_rank = 100
 

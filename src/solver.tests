@@ -1,3 +1,4 @@
+import ./anchors
 import ./assessments { Assessed }
 import ./history { History }
 import ./samples { assessed, win, Opinion, Sketch }
@@ -5,7 +6,8 @@ import ./tallies { Fixture, Tally }
 
 // Returns each point's rating, where a newcomer's is 0.
 fn solve(all: [Tally], assessments: [Assessed] = []) -> List<F64> {
-  model = Model(History(all, assessments.sorted()))
+  history = History(all, assessments.sorted())
+  model = Model(history, anchors.memberships(history))
   var estimate = start(model)
   while not estimate.is_settled() {
     percent = estimate.percent_done()
