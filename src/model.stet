@@ -1,22 +1,26 @@
 // The model, which is Rémi Coulom's Whole-History Rating with head starts and a normal prior.
 //
-// A *strength* is a rating on the scale of log-odds, where a student in a group with no assessment
-// is expected to start at 0. The *slope* is the gradient of the log of the posterior probability,
-// which is 0 at the best fit.
+// A *strength* is a rating on the scale of log-odds, which is what the solver works in. The *slope*
+// is the gradient of the log of the posterior probability, which is 0 at the best fit.
 import math { dot }
 import time
 import ./anchors { Membership }
 import ./handicap
 import ./history { History }
 import ./levels { Group, Holds }
-import ./ranks
+import ./ranks { Rank }
 import ./springs { Springs }
 import ./sums { Sum }
 
-// These are in rating points, on Elo's scale. The last three are standard deviations.
+// The scale of strengths. A fit begins with every strength at 0.
 pub const rating_per_strength = 400.0 / F64(10).ln()
-const newcomer_rating = 1500.0
-const newcomer_spread = 500.0  // This, or an assessment, keeps an unbeaten rating finite.
+const rating_at_zero = 1500
+
+// The starting level of a group that isn't anchored. src/levels.stet has the others'.
+const unanchored_level = 1500
+
+// These are standard deviations, in rating points.
+const starting_spread = 500.0  // This, or an assessment, keeps an unbeaten rating finite.
 const drift_per_day = 15.0     // Over n days, it's √n times this.
 const assessment_spread = 100.0
 
@@ -31,10 +35,7 @@ pub type Model {
   // An assessment's spring holds its point toward a rank, and so pulls it from 0.
   pulls: List<F64>,
   groups: List<Group>,  // the anchored ones in which someone hasn't been assessed
-
-  // An anchored group is fitted as if its first assessment were 1d, and its whole ratings are then
-  // lifted by this, point by point. So moving all its assessments changes no rounding error.
-  lifts: List<i32>,
+  lifts: List<i32>,     // one for each point, from `lift_of`
   contests: List<Contest>,
 }
 
@@ -53,13 +54,13 @@ pub fn Model.new(history: History, members: [Membership]) -> Model {
   lifts = lifts_of(history, members)
   for at, point in history.assessed_points {
     worth = ranks.worth(history.assessments[at].rank) - lifts[point]
-    strength = (F64(worth) - newcomer_rating) / rating_per_strength
+    strength = F64(worth - rating_at_zero) / rating_per_strength
     holds[point] += stiffness(assessment_spread)
     pulls[point] += stiffness(assessment_spread) * strength
   }
 
   for at, student in history.students {
-    if not members[at].is_assessed { holds[student.first] = stiffness(newcomer_spread) }
+    if not members[at].is_assessed { holds[student.first] = stiffness(starting_spread) }
     for point in student.first..student.end - 1 {
       days = time.days_between(history.days[point], history.days[point + 1])
       ties[point] = stiffness(drift_per_day) / F64(days)
@@ -78,18 +79,25 @@ pub fn Model.new(history: History, members: [Membership]) -> Model {
   Model { point_count, prior: Springs(holds, ties), pulls, groups, lifts, contests }
 }
 
+// A group is fitted in a standard position, and its whole ratings are then lifted by this much. An
+// anchored one is fitted as if its anchor were 1d, so that moving all its assessments changes no
+// rounding error. Any other is fitted around a strength of 0.
+fn lift_of(anchor: Rank?) -> Int {
+  rank = anchor else return unanchored_level - rating_at_zero
+  ranks.worth(rank) - ranks.worth(ranks.first_dan)
+}
+
 fn lifts_of(history: History, members: [Membership]) -> List<i32> {
   var lifts = List.filled(history.days.size, i32(0))
   for at, student in history.students {
-    rank = members[at].anchor else continue
-    lifts[student.first..student.end].fill(i32(ranks.worth(rank) - ranks.worth(ranks.first_dan)))
+    lifts[student.first..student.end].fill(i32(lift_of(members[at].anchor)))
   }
 
   lifts
 }
 
 pub fn Model.rating(self, point: Int, strength: F64) -> i32 {
-  whole(newcomer_rating + rating_per_strength * strength) + @lifts[point]
+  whole(F64(rating_at_zero) + rating_per_strength * strength) + @lifts[point]
 }
 
 pub fn whole(rating: F64) -> i32 {
@@ -117,7 +125,7 @@ fn Contest.surprise(self, strengths: [F64]) -> F64 {
 fn Model.prior_forces(self, strengths: [F64]) -> List<F64> {
   var forces = @prior.forces(strengths)
   for group in @groups {
-    group.hold_to_level(edit forces, strengths, stiffness(newcomer_spread))
+    group.hold_to_level(edit forces, strengths, stiffness(starting_spread))
   }
 
   forces

@@ -4,7 +4,7 @@ import ./history { History }
 import ./samples { assessed, win, Opinion, Sketch }
 import ./tallies { Fixture, Tally }
 
-// Returns each point's rating, where a newcomer's is 0.
+// Returns each point's rating, less 1500.
 fn solve(all: [Tally], assessments: [Assessed] = []) -> List<F64> {
   history = History(all, assessments.sorted())
   model = Model(history, anchors.memberships(history))
