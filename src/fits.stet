@@ -92,10 +92,11 @@ pub fn Fit.new(history: History, members: [Membership], model: Model, estimate: 
         and students[at].group == members[at].group
         and students[at].is_anchored == (members[at].anchor is not none)
         and students[at].is_stale == is_stale(students[at].latest().day, last_day)
-        and students[at].curve == points[history.students[at].first..history.students[at].end]
+        and students[at].curve
+          == points[history.students[at].span.first..history.students[at].span.end]
     }
 
-    curve = copy points[student.first..student.end]
+    curve = copy points[student.span.first..student.span.end]
     students.push(Student {
       name: student.name,
       group: members[i].group,

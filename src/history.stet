@@ -8,8 +8,10 @@ import ./games { Game, Name }
 import ./groups { Link }
 import ./tallies { Tally }
 
-// A student's points are `first..end`, in order of date.
-pub data Student { name: Name, first: Size, end: Size }
+// One student's points are `first..end`, in order of date.
+pub data Span { first: Size, end: Size }
+
+pub data Student { name: Name, span: Span }
 
 // A tally, between two points.
 pub data Pairing { black: Size, white: Size, head_start: Int, games: Int, black_halves: Int }
@@ -26,17 +28,17 @@ pub type History {
   // No student is numbered twice, and nor is any day of theirs.
   claim are_in_order(@students, @days.size)
   claim every student in @students {
-    every later in student.first..student.end {
-      every point in student.first..later { @days[point] < @days[later] }
+    every later in student.span.first..student.span.end {
+      every point in student.span.first..later { @days[point] < @days[later] }
     }
   }
 
 // The students go by name, and share out the points in that order.
 pub spec fn are_in_order(students: [Student], point_count: Int) -> Bool {
-  (every student in students { student.first < student.end <= point_count })
+  (every student in students { student.span.first < student.span.end <= point_count })
     and every j in 0..students.size {
       every i in 0..j {
-        students[i].name < students[j].name and students[i].end <= students[j].first
+        students[i].name < students[j].name and students[i].span.end <= students[j].span.first
       }
     }
 }
@@ -44,7 +46,7 @@ pub spec fn are_in_order(students: [Student], point_count: Int) -> Bool {
 // Whether the point stands for the student of that name, on that day.
 pub spec fn History.is_point(self, point: Int, name: Str, day: time.Date) -> Bool {
   @days.get(point) == day and any student in @students {
-    student.name == name and student.first <= point < student.end
+    student.name == name and student.span.first <= point < student.span.end
   }
 }
 
@@ -61,7 +63,7 @@ pub spec fn History.is_of(self, tallies: [Tally], assessments: [Assessed]) -> Bo
         and pairing.black_halves == tallies[at].black_halves
     })
     and every student in @students {
-      every point in student.first..student.end {
+      every point in student.span.first..student.span.end {
         has_day(tallies, assessments, student.name, @days[point])
       }
     }
@@ -91,7 +93,9 @@ pub spec fn History.has_evidence(self, evidence: Evidence) -> Bool {
       any game in played { @is_pairing(pairing, game) }
     })
     and every student in @students {
-      every point in student.first..student.end { evidence.has_day(student.name, @days[point]) }
+      every point in student.span.first..student.span.end {
+        evidence.has_day(student.name, @days[point])
+      }
     }
 }
 
@@ -161,11 +165,11 @@ fn students_of(points: [(Str, time.Date)]) -> List<Student> {
 
   claim are_in_order(result, points.size)
   claim every student in result {
-    every point in student.first..student.end { points[point].0 == student.name }
+    every point in student.span.first..student.span.end { points[point].0 == student.name }
   }
 
   claim every point in 0..points.size {
-    any student in result { student.first <= point < student.end }
+    any student in result { student.span.first <= point < student.span.end }
   }
 
   var students = List<Student>(), first: Size = 0
@@ -176,17 +180,17 @@ fn students_of(points: [(Str, time.Date)]) -> List<Student> {
     invariant first == 0 or first == points.size or points[first - 1].0 != points[first].0
     invariant are_in_order(students, first)
     invariant every student in students {
-      every point in student.first..student.end { points[point].0 == student.name }
+      every point in student.span.first..student.span.end { points[point].0 == student.name }
     }
 
     invariant every point in 0..first {
-      any student in students { student.first <= point < student.end }
+      any student in students { student.span.first <= point < student.span.end }
     }
 
     prove first + run.size <= points.size
     prove every point in first..first + run.size { points[point].0 == run[0].0 }
     prove every student in students { student.name < run[0].0 }
-    students.push(Student { name: run[0].0, first, end: first + run.size })
+    students.push(Student { name: run[0].0, span: Span { first, end: first + run.size } })
     first += run.size
   }
 
@@ -199,7 +203,7 @@ fn History.point_of(self, name: Str, day: time.Date) -> Size {
   }
 
   student = @students[@students.partition_point(it => it.name < name)]
-  student.first + @days[student.first..student.end].partition_point(it => it < day)
+  student.span.first + @days[student.span.first..student.span.end].partition_point(it => it < day)
 }
 
 // The number of the latest day that anyone played or was assessed on.
@@ -212,16 +216,16 @@ pub fn History.last_day_number(self) -> Int? {
     }
   }
 
-  @students.map(student => Int(@days[student.end - 1].day_number())).max()
+  @students.map(student => Int(@days[student.span.end - 1].day_number())).max()
 }
 
 // The number of the student that a point belongs to.
 pub fn History.student_at(self, point: Size) -> u32 {
   claim every at, student in @students {
-    if student.first <= point < student.end { result == at }
+    if student.span.first <= point < student.span.end { result == at }
   }
 
-  u32(@students.partition_point(student => student.end <= point))
+  u32(@students.partition_point(student => student.span.end <= point))
 }
 
 // Returns a label for each student, which is shared by those who can be compared.

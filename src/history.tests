@@ -2,7 +2,7 @@ import ./samples { day, win, Sketch }
 
 test "a student has one point for each day played" {
   history = History(tallies.tally([win(9, "bo", "ann"), win(2, "ann", "cy"), win(2, "ann", "bo")]))
-  expect history.students.map(it => (it.name, it.first, it.end))
+  expect history.students.map(it => (it.name, it.span.first, it.span.end))
     == [("ann", 0, 2), ("bo", 2, 4), ("cy", 4, 5)]
   expect history.days == [day(2), day(9), day(2), day(9), day(2)]
   expect history.pairings.map(it => (it.black, it.white)) == [(0, 2), (0, 4), (3, 1)]

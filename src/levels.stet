@@ -5,11 +5,8 @@
 // would move it.
 import math
 import ./anchors { Membership }
-import ./history { History }
+import ./history { History, Span }
 import ./sums { Sum }
-
-// One student's points.
-pub data Span { first: Size, end: Size }
 
 pub data Group { assessed: List<Span> = [], unassessed: List<Span> = [] }
 
@@ -18,7 +15,7 @@ pub fn groups_of(history: History, members: [Membership]) -> List<Group> {
   var groups = Map<Size, Group>()
   for at, member in members {
     if member.anchor is none { continue }
-    span = Span { first: history.students[at].first, end: history.students[at].end }
+    span = history.students[at].span
     edit group = groups.get_or_insert(member.group, Group {})
     if member.is_assessed { group.assessed.push(span) } else { group.unassessed.push(span) }
   }

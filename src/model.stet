@@ -60,8 +60,8 @@ pub fn Model.new(history: History, members: [Membership]) -> Model {
   }
 
   for at, student in history.students {
-    if not members[at].is_assessed { holds[student.first] = stiffness(starting_spread) }
-    for point in student.first..student.end - 1 {
+    if not members[at].is_assessed { holds[student.span.first] = stiffness(starting_spread) }
+    for point in student.span.first..student.span.end - 1 {
       days = time.days_between(history.days[point], history.days[point + 1])
       ties[point] = stiffness(drift_per_day) / F64(days)
     }
@@ -90,7 +90,7 @@ fn lift_of(anchor: Rank?) -> Int {
 fn lifts_of(history: History, members: [Membership]) -> List<i32> {
   var lifts = List.filled(history.days.size, i32(0))
   for at, student in history.students {
-    lifts[student.first..student.end].fill(i32(lift_of(members[at].anchor)))
+    lifts[student.span.first..student.span.end].fill(i32(lift_of(members[at].anchor)))
   }
 
   lifts
