@@ -7,6 +7,10 @@ import server/scenarios {
   send_sigterm, set_disk_fault, start, write_bytes, write_bytes_until,
 }
 import ./assessments { Assessed, Assessment }
+import ./client {
+  ask, ask_as_teacher, is_open_and_quiet, last_line, outcome, peek, record, refit, sign_in, token,
+  without_progress,
+}
 import ./evidence { Evidence, Submission }
 import ./games { Game, Winner }
 import ./handicap { Handicap }
@@ -15,27 +19,8 @@ import ./ranks { Rank }
 
 with scenarios
 
-const token = "a-token-of-more-than-16-bytes"
-
 fn with_server(scenario: fn()) {
   scenarios.run(main, settings: ["TEACHERS=sato:{token}", "--listen", "127.0.0.1:8090"], scenario)
-}
-
-fn is_whole(reply: Str) -> Bool {
-  last = reply.lines().last() else return false
-  reply.ends_with("\n") and (last.starts_with("OK") or last.starts_with("ERR"))
-}
-
-// Sends a request on the named connection, which stays open. Returns all the lines of its reply.
-fn ask(connection: Str, request: Str) -> Text {
-  reply = write_bytes_until(connection, "{request}\n", 30s, it => is_whole(it.bytes().utf8_lossy()))
-  reply.bytes().utf8_lossy().trim_end()
-}
-
-// The same, as a teacher.
-fn send(connection: Str, request: Str) -> Text {
-  signed_in = ask(connection, "AUTH {token}")
-  if signed_in == "OK teacher=sato" { ask(connection, request) } else { signed_in }
 }
 
 const ann_beats_bo = "GAME g1 2020-03-01 ann bo 0 6.5 black"
@@ -44,17 +29,17 @@ const ann_beats_bo = "GAME g1 2020-03-01 ann bo 0 6.5 black"
 
 test "a game that's sent again isn't added, and its id can't be given to another" {
   with_server(() => {
-    expect send("a", ann_beats_bo) == "OK recorded"
-    expect send("b", ann_beats_bo) == "OK duplicate"
-    expect send("b", "GAME g1 2020-03-01 ann bo 0 6.5 white") == "ERR conflict"
-    expect send("b", "GAME g2 2020-03-01 ann bo 0 6.5 black") == "OK recorded"
+    expect ask_as_teacher("a", ann_beats_bo) == "OK recorded"
+    expect ask_as_teacher("b", ann_beats_bo) == "OK duplicate"
+    expect ask_as_teacher("b", "GAME g1 2020-03-01 ann bo 0 6.5 white") == "ERR conflict"
+    expect ask_as_teacher("b", "GAME g2 2020-03-01 ann bo 0 6.5 black") == "OK recorded"
   })
 }
 
 test "a voided game that's sent again is refused, and counts once it has a new id" {
   (g1, g2) = ("GAME g1 2026-03-01 ann bo 0 6.5 black", "GAME g2 2026-04-01 bo ann 0 6.5 white")
   with_server(() => {
-    expect send("a", g1) == "OK recorded"
+    expect ask_as_teacher("a", g1) == "OK recorded"
     expect ask("a", g2) == "OK recorded"
     expect ask("a", "VOID g1") == "OK voided"
     expect ask("a", g1) == "ERR voided"
@@ -67,7 +52,7 @@ test "a voided game that's sent again is refused, and counts once it has a new i
 
     send_sigterm()
     start([])
-    expect send("b", g1) == "ERR voided"
+    expect ask_as_teacher("b", g1) == "ERR voided"
     expect ask("student", g1) == "ERR teachers_only"
 
     expect ask("b", "GAME g1b 2026-03-01 ann bo 0 6.5 black") == "OK recorded"
@@ -79,7 +64,7 @@ test "a voided game that's sent again is refused, and counts once it has a new i
 
 test "a new game can't be dated before 1950, and its id stays free" {
   with_server(() => {
-    expect send("a", "GAME g1 2026-03-01 ann bo 0 6.5 black") == "OK recorded"
+    expect ask_as_teacher("a", "GAME g1 2026-03-01 ann bo 0 6.5 black") == "OK recorded"
     for year in ["1026", "1926"] {
       expect ask("a", "GAME g2 {year}-03-01 ann bo 0 6.5 black") == "ERR early_date"
     }
@@ -101,7 +86,7 @@ test "a new game can't be dated before 1950, and its id stays free" {
 
 test "a game can't be dated in the future" {
   with_server(() => {
-    expect send("a", "GAME g1 2999-03-01 ann bo 0 6.5 black") == "ERR future_date"
+    expect ask_as_teacher("a", "GAME g1 2999-03-01 ann bo 0 6.5 black") == "ERR future_date"
   })
 }
 
@@ -110,15 +95,16 @@ test "a game can be dated on a day as soon as that day has begun anywhere" {
     // It's just after 09:00 UTC, and tomorrow begins in Kiribati at 10:00.
     tomorrow = "GAME g1 2027-03-02 ann bo 0 6.5 black"
     move_clock(55m)
-    expect send("a", tomorrow) == "ERR future_date"
+    expect ask_as_teacher("a", tomorrow) == "ERR future_date"
     move_clock(5m)
-    expect send("a", tomorrow) == "OK recorded"
+    expect ask_as_teacher("a", tomorrow) == "OK recorded"
   })
 }
 
 test "when teachers send the same game at once, only one records it" {
   with_server(() => {
-    replies = simulate(only: [], () => tasks.map_index(3, i => send("teacher-{i}", ann_beats_bo)))
+    replies =
+      simulate(only: [], () => tasks.map_index(3, i => ask_as_teacher("teacher-{i}", ann_beats_bo)))
     expect replies.sorted() == ["OK duplicate", "OK duplicate", "OK recorded"]
   })
 }
@@ -126,62 +112,62 @@ test "when teachers send the same game at once, only one records it" {
 test "when teachers give one id to different games at once, only the confirmed one counts" {
   with_server(() => {
     replies = simulate(only: [], () => tasks.map_index(3, i => {
-      send("teacher-{i}", "GAME g1 2020-03-01 ann s{i} 0 6.5 black")
+      ask_as_teacher("teacher-{i}", "GAME g1 2020-03-01 ann s{i} 0 6.5 black")
     }))
 
     expect replies.sorted() == ["ERR conflict", "ERR conflict", "OK recorded"]
-    expect last_line(send("a", "FIT")) == "OK fit=1 games=1 students=2"
+    expect last_line(ask_as_teacher("a", "FIT")) == "OK fit=1 games=1 students=2"
     for i, reply in replies {
-      expect (send("a", "CURVE s{i}") == "ERR unrated") == (reply == "ERR conflict")
+      expect (ask_as_teacher("a", "CURVE s{i}") == "ERR unrated") == (reply == "ERR conflict")
     }
   })
 }
 
 test "while teachers send a game again, none gets OK once its VOID is confirmed" {
   with_server(() => {
-    expect send("a", ann_beats_bo) == "OK recorded"
+    expect ask_as_teacher("a", ann_beats_bo) == "OK recorded"
     simulate(only: [], () => tasks.each_index(3, i => {
-      expect send("teacher-{i}", ann_beats_bo) is "OK duplicate" | "ERR voided"
+      expect ask_as_teacher("teacher-{i}", ann_beats_bo) is "OK duplicate" | "ERR voided"
       expect ask("teacher-{i}", "VOID g1") == "OK voided"
-      expect send("other-{i}", ann_beats_bo) == "ERR voided"
+      expect ask_as_teacher("other-{i}", ann_beats_bo) == "ERR voided"
     }))
 
-    expect last_line(send("a", "FIT")) == "OK fit=2 games=0 students=0"
+    expect last_line(ask_as_teacher("a", "FIT")) == "OK fit=2 games=0 students=0"
   })
 }
 
 test "a game that can't be saved isn't confirmed" {
   with_server(() => {
     set_disk_fault(:full)
-    expect send("a", ann_beats_bo) == "ERR down"
+    expect ask_as_teacher("a", ann_beats_bo) == "ERR down"
     set_disk_fault(:ok)
-    expect send("b", ann_beats_bo) == "OK recorded"
+    expect ask_as_teacher("b", ann_beats_bo) == "OK recorded"
   })
 }
 
 test "whatever fails, a confirmed game is kept" {
   with_server(() => {
-    reply = simulate(() => send("first", ann_beats_bo))
+    reply = simulate(() => ask_as_teacher("first", ann_beats_bo))
     power_loss()
     start([])
-    retry = send("second", ann_beats_bo)
+    retry = ask_as_teacher("second", ann_beats_bo)
     expect retry == "OK duplicate" or (retry == "OK recorded" and reply != "OK recorded")
   })
 }
 
 test "whatever fails, a confirmed VOID is kept, and one that's sent again counts once" {
   with_server(() => {
-    enter(small_academy[..2])
-    reply = simulate(() => send("first", "VOID g1"))
+    record(small_academy[..2])
+    reply = simulate(() => ask_as_teacher("first", "VOID g1"))
     power_loss()
     start([])
-    kept = last_line(send("second", "FIT"))
+    kept = last_line(ask_as_teacher("second", "FIT"))
     voided = "OK fit=3 games=1 students=2"
     expect kept == voided or (kept == "OK fit=2 games=2 students=2" and reply != "OK voided")
-    expect send("second", ann_beats_bo)
+    expect ask_as_teacher("second", ann_beats_bo)
       == if kept == voided { "ERR voided" } else { "OK duplicate" }
-    expect send("second", "VOID g1") == "OK voided"
-    expect last_line(send("second", "FIT")) == voided
+    expect ask_as_teacher("second", "VOID g1") == "OK voided"
+    expect last_line(ask_as_teacher("second", "FIT")) == voided
   })
 }
 
@@ -189,48 +175,44 @@ test "an OK that follows a failed GAME or VOID is still true after a crash" {
   (fault, was_void) = (each(DiskFault.full, :error), each(false, true))
   crashes_by_power = each(false, true)
   with_server(() => {
-    if was_void { expect send("a", ann_beats_bo) == "OK recorded" }
+    if was_void { expect ask_as_teacher("a", ann_beats_bo) == "OK recorded" }
     set_disk_fault(fault)
-    expect send("a", if was_void { "VOID g1" } else { ann_beats_bo }) == "ERR down"
+    expect ask_as_teacher("a", if was_void { "VOID g1" } else { ann_beats_bo }) == "ERR down"
     set_disk_fault(:ok)
-    expect send("b", ann_beats_bo) == if was_void { "OK duplicate" } else { "OK recorded" }
+    expect ask_as_teacher("b", ann_beats_bo)
+      == if was_void { "OK duplicate" } else { "OK recorded" }
 
     if crashes_by_power { power_loss() } else { kill() }
     start([])
-    expect last_line(send("c", "FIT")) == "OK fit=1 games=1 students=2"
+    expect last_line(ask_as_teacher("c", "FIT")) == "OK fit=1 games=1 students=2"
   })
 }
 
 // ## Fitting
 
-fn enter(games: [Text]) {
-  for game in games { expect send("teacher", "GAME {game}") == "OK recorded" }
-}
-
-fn last_line(reply: Str) -> Text { reply.lines().last() else "" }
-
 test "a fit reports its progress, and then what it counted" {
   with_server(() => {
-    expect send("a", "FIT") == "OK fit=0 games=0 students=0"
-    expect send("a", ann_beats_bo) == "OK recorded"
-    expect send("a", ann_beats_bo) == "OK duplicate"
+    expect ask_as_teacher("a", "FIT") == "OK fit=0 games=0 students=0"
+    expect ask_as_teacher("a", ann_beats_bo) == "OK recorded"
+    expect ask_as_teacher("a", ann_beats_bo) == "OK duplicate"
 
-    lines = send("a", "FIT").lines().map(line => Text(line))
+    lines = ask_as_teacher("a", "FIT").lines().map(line => Text(line))
     expect lines[0] == "PROGRESS fit=1 round=0 percent=0"
     expect lines[1].starts_with("PROGRESS fit=1 round=1 ")
     expect lines[lines.size - 2].ends_with(" percent=100")
     expect lines.last() == "OK fit=1 games=1 students=2"
 
     // Nothing has changed, so there's nothing to do.
-    expect send("a", "FIT") == "OK fit=1 games=1 students=2"
+    expect ask_as_teacher("a", "FIT") == "OK fit=1 games=1 students=2"
   })
 }
 
 test "when teachers ask at once, each gets a fit that has their own game" {
   with_server(() => simulate(only: [], () => tasks.each_index(3, i => {
-    expect send("teacher-{i}", "GAME g{i} 2020-03-01 ann s{i} 0 6.5 black") == "OK recorded"
-    expect last_line(send("teacher-{i}", "FIT")).starts_with("OK fit=")
-    expect send("teacher-{i}", "SUGGEST ann s{i}").contains(" black=s{i} white=ann ")
+    expect ask_as_teacher("teacher-{i}", "GAME g{i} 2020-03-01 ann s{i} 0 6.5 black")
+      == "OK recorded"
+    expect last_line(ask_as_teacher("teacher-{i}", "FIT")).starts_with("OK fit=")
+    expect ask_as_teacher("teacher-{i}", "SUGGEST ann s{i}").contains(" black=s{i} white=ann ")
   })))
 }
 
@@ -239,57 +221,57 @@ test "when teachers ask at once, each gets a fit that has their own game" {
 // Ann beats Bo twice, and Bo splits two games with Cy, who takes three stones. Di and Eve have only
 // played each other.
 const small_academy: List<Text> = [
-  "g1 2020-03-01 ann bo 0 6.5 black",
-  "g2 2020-04-01 bo ann 0 6.5 white",
-  "g3 2020-03-01 cy bo 3 0.5 black",
-  "g4 2020-03-08 cy bo 3 0.5 white",
-  "g5 2020-03-01 di eve 0 7 draw",
+  "GAME g1 2020-03-01 ann bo 0 6.5 black",
+  "GAME g2 2020-04-01 bo ann 0 6.5 white",
+  "GAME g3 2020-03-01 cy bo 3 0.5 black",
+  "GAME g4 2020-03-08 cy bo 3 0.5 white",
+  "GAME g5 2020-03-01 di eve 0 7 draw",
 ]
 
 fn fit_small_academy() {
-  enter(small_academy)
-  expect last_line(send("teacher", "FIT")) == "OK fit=5 games=5 students=5"
+  record(small_academy)
+  expect last_line(ask_as_teacher("teacher", "FIT")) == "OK fit=5 games=5 students=5"
 }
 
 test "a handicap is suggested only for students who can be compared" {
   with_server(() => {
     fit_small_academy()
-    expect send("a", "SUGGEST ann cy")
+    expect ask_as_teacher("a", "SUGGEST ann cy")
       == "OK fit=5 black=cy white=ann stones=6 komi=-1.5 gap=559 black_wins=0.50"
-    expect send("a", "SUGGEST ann di") == "OK fit=5 incomparable"
-    expect send("a", "SUGGEST ann ann") == "ERR same_student"
-    expect send("a", "SUGGEST ann zed") == "ERR unrated"
+    expect ask_as_teacher("a", "SUGGEST ann di") == "OK fit=5 incomparable"
+    expect ask_as_teacher("a", "SUGGEST ann ann") == "ERR same_student"
+    expect ask_as_teacher("a", "SUGGEST ann zed") == "ERR unrated"
   })
 }
 
 test "a new game changes no answer until it's been fitted" {
   with_server(() => {
     fit_small_academy()
-    enter(["g6 2020-05-01 di cy 0 6.5 black"])
-    expect send("a", "SUGGEST ann di") == "OK fit=5 incomparable"
-    _ = send("teacher", "FIT")
-    expect send("a", "SUGGEST ann di").starts_with("OK fit=6 black=di white=ann ")
+    record(["GAME g6 2020-05-01 di cy 0 6.5 black"])
+    expect ask_as_teacher("a", "SUGGEST ann di") == "OK fit=5 incomparable"
+    refit()
+    expect ask_as_teacher("a", "SUGGEST ann di").starts_with("OK fit=6 black=di white=ann ")
   })
 }
 
 test "a curve has a point for each day that the student played" {
   with_server(() => {
     fit_small_academy()
-    expect send("a", "CURVE bo") == """
+    expect ask_as_teacher("a", "CURVE bo") == """
       POINT rating=1438 uncertainty=196 date=2020-03-01
       POINT rating=1442 uncertainty=196 date=2020-03-08
       POINT rating=1439 uncertainty=206 date=2020-04-01
       OK fit=5 points=3
       """
-    expect send("a", "CURVE zed") == "ERR unrated"
+    expect ask_as_teacher("a", "CURVE zed") == "ERR unrated"
   })
 }
 
 test "the ranking keeps apart the students who can't be compared" {
   with_server(() => {
-    expect send("a", "RANKING") == "OK fit=0 games=0 students=0"
+    expect ask_as_teacher("a", "RANKING") == "OK fit=0 games=0 students=0"
     fit_small_academy()
-    expect send("a", "RANKING") == """
+    expect ask_as_teacher("a", "RANKING") == """
       GROUP number=1 students=3 incomparable=2
       RANK place=1 name=ann rating=1810 uncertainty=317 date=2020-04-01
       RANK place=2 name=bo rating=1439 uncertainty=206 date=2020-04-01
@@ -314,48 +296,48 @@ test "the ranking without a game is that of a server that never had it, in any o
   disputed = each(0..5)
   with_server(() => {
     fit_small_academy()
-    before = send("a", "RANKING")
-    without = send("a", "WITHOUT g{disputed + 1}")
+    before = ask_as_teacher("a", "RANKING")
+    without = ask_as_teacher("a", "WITHOUT g{disputed + 1}")
     expect without.starts_with("PROGRESS fit=5 round=0 percent=0\n")
     expect last_line(without).starts_with("OK fit=5 without=g{disputed + 1} games=4 ")
-    expect send("a", "RANKING") == before
+    expect ask_as_teacher("a", "RANKING") == before
 
     send_sigterm()
     start(["--listen", "127.0.0.1:8090", "--data", "other"])
     for game in reverse small_academy {
-      if game != small_academy[disputed] { expect send("b", "GAME {game}") == "OK recorded" }
-      _ = send("b", "FIT")
+      if game != small_academy[disputed] { expect ask_as_teacher("b", game) == "OK recorded" }
+      _ = ask_as_teacher("b", "FIT")
     }
 
-    expect standings(send("b", "RANKING")) == standings(without)
+    expect standings(ask_as_teacher("b", "RANKING")) == standings(without)
   })
 }
 
 test "leaving out a game can split a group, or leave students unrated" {
   with_server(() => {
     fit_small_academy()
-    expect send("a", "WITHOUT g5").ends_with("""
+    expect ask_as_teacher("a", "WITHOUT g5").ends_with("""
       RANK place=3 name=cy rating=1251 uncertainty=224 date=2020-03-08 was_place=3 was_rating=1251
       UNRATED name=di
       UNRATED name=eve
       OK fit=5 without=g5 games=4 students=3
       """)
 
-    before = send("a", "RANKING")
-    enter(["bridge 2020-05-01 di cy 0 6.5 black"])
-    expect send("a", "WITHOUT bridge") == "ERR not_in_fit"
-    expect send("a", "WITHOUT g9") == "ERR unknown_game"
+    before = ask_as_teacher("a", "RANKING")
+    record(["GAME bridge 2020-05-01 di cy 0 6.5 black"])
+    expect ask_as_teacher("a", "WITHOUT bridge") == "ERR not_in_fit"
+    expect ask_as_teacher("a", "WITHOUT g9") == "ERR unknown_game"
 
-    _ = send("a", "FIT")
-    expect send("a", "RANKING").starts_with("GROUP number=1 students=5 incomparable=0\n")
-    expect standings(send("a", "WITHOUT bridge")) == standings(before)
+    refit()
+    expect ask_as_teacher("a", "RANKING").starts_with("GROUP number=1 students=5 incomparable=0\n")
+    expect standings(ask_as_teacher("a", "WITHOUT bridge")) == standings(before)
   })
 }
 
 test "calls that run beside a fit each answer wholly from the old one or the new one" {
   with_server(() => {
     fit_small_academy()
-    enter(["bridge 2020-05-01 di cy 0 6.5 black"])
+    record(["GAME bridge 2020-05-01 di cy 0 6.5 black"])
     requests = [
       "RANKING",
       "CURVE cy",
@@ -365,16 +347,16 @@ test "calls that run beside a fit each answer wholly from the old one or the new
       "WITHOUT g2",
       "WITHOUT g3",
     ]
-    from_old = requests.map(request => send("a", request))
+    from_old = requests.map(request => ask_as_teacher("a", request))
     (_, beside) = simulate(
       only: [],
       () => tasks.all(
-        () => send("teacher", "FIT"),
-        () => tasks.map_index(requests.size, i => send("client-{i}", requests[i])),
+        () => ask_as_teacher("teacher", "FIT"),
+        () => tasks.map_index(requests.size, i => ask_as_teacher("client-{i}", requests[i])),
       ),
     )
 
-    from_new = requests.map(request => send("a", request))
+    from_new = requests.map(request => ask_as_teacher("a", request))
     for i, reply in beside {
       expect from_old[i] != from_new[i]
       expect reply == from_old[i] or reply == from_new[i]
@@ -385,14 +367,14 @@ test "calls that run beside a fit each answer wholly from the old one or the new
 test "voiding a disputed game gives the ranking that was shown without it" {
   with_server(() => {
     fit_small_academy()
-    without = send("a", "WITHOUT g3")
-    expect send("a", "VOID g3") == "OK voided"
-    expect send("a", "VOID g9") == "ERR unknown_game"
-    expect send("a", "WITHOUT g3") == without
+    without = ask_as_teacher("a", "WITHOUT g3")
+    expect ask_as_teacher("a", "VOID g3") == "OK voided"
+    expect ask_as_teacher("a", "VOID g9") == "ERR unknown_game"
+    expect ask_as_teacher("a", "WITHOUT g3") == without
 
-    expect last_line(send("a", "FIT")) == "OK fit=6 games=4 students=5"
-    expect standings(send("a", "RANKING")) == standings(without)
-    expect send("a", "WITHOUT g3") == "ERR not_in_fit"
+    expect last_line(ask_as_teacher("a", "FIT")) == "OK fit=6 games=4 students=5"
+    expect standings(ask_as_teacher("a", "RANKING")) == standings(without)
+    expect ask_as_teacher("a", "WITHOUT g3") == "ERR not_in_fit"
   })
 }
 
@@ -402,7 +384,7 @@ const ann_is_5k = "ASSESS a1 2026-03-01 ann 5k"
 
 test "an assessment is entered as a game is, and shares the games' ids" {
   with_server(() => {
-    expect send("a", ann_is_5k) == "OK recorded"
+    expect ask_as_teacher("a", ann_is_5k) == "OK recorded"
     expect ask("a", ann_is_5k) == "OK duplicate"
     expect ask("a", "ASSESS a1 2026-03-01 ann 4k") == "ERR conflict"
     expect ask("a", "GAME a1 2026-03-01 ann bo 0 6.5 black") == "ERR conflict"
@@ -440,8 +422,9 @@ test "a refused assessment leaves its id free, and the connection open" {
 test "when teachers give one id to a game and an assessment at once, only one counts" {
   lines: List<Text> = [ann_is_5k, "GAME a1 2026-03-01 ann bo 0 6.5 black", ann_is_5k]
   with_server(() => {
-    replies = simulate(only: [], () => tasks.map_index(3, i => send("teacher-{i}", lines[i])))
-    fit = last_line(send("a", "FIT"))
+    replies =
+      simulate(only: [], () => tasks.map_index(3, i => ask_as_teacher("teacher-{i}", lines[i])))
+    fit = last_line(ask_as_teacher("a", "FIT"))
     if replies[1] == "OK recorded" {
       expect replies == ["ERR conflict", "OK recorded", "ERR conflict"]
       expect fit == "OK fit=1 games=1 students=2"
@@ -455,27 +438,19 @@ test "when teachers give one id to a game and an assessment at once, only one co
 
 test "whatever fails, a confirmed assessment is kept, and one that's sent again counts once" {
   with_server(() => {
-    reply = simulate(() => send("first", ann_is_5k))
+    reply = simulate(() => ask_as_teacher("first", ann_is_5k))
     power_loss()
     start([])
-    retry = send("second", ann_is_5k)
+    retry = ask_as_teacher("second", ann_is_5k)
     expect retry == "OK duplicate" or (retry == "OK recorded" and reply != "OK recorded")
-    expect last_line(send("second", "FIT")) == "OK fit=1 games=0 students=1 assessments=1"
+    expect last_line(ask_as_teacher("second", "FIT")) == "OK fit=1 games=0 students=1 assessments=1"
   })
-}
-
-fn record_all(lines: [Text]) {
-  for line in lines { expect send("a", line) == "OK recorded" }
-}
-
-fn without_progress(reply: Str) -> Text {
-  reply.lines().filter(it => not it.starts_with("PROGRESS ")).join("\n")
 }
 
 test "a student who has only been assessed is rated, in a group of one" {
   with_server(() => {
-    record_all([ann_is_5k])
-    _ = ask("a", "FIT")
+    record([ann_is_5k])
+    refit()
     expect ask("a", "RANKING") == """
       GROUP number=1 students=1 incomparable=0
       RANK place=1 name=ann rating=1600 uncertainty=100 date=2026-03-01 rank=5k
@@ -486,14 +461,14 @@ test "a student who has only been assessed is rated, in a group of one" {
 
 // Ann and Cy are assessed, Bo has played Ann, and Di and Eve have only played each other.
 fn fit_assessed_academy() {
-  record_all([
+  record([
     ann_is_5k,
     "GAME g1 2026-03-01 ann bo 0 6.5 black",
     "GAME g2 2026-04-01 bo ann 0 6.5 white",
     "GAME g3 2026-03-01 di eve 0 7 draw",
     "ASSESS a2 2026-04-01 cy 20k",
   ])
-  _ = ask("a", "FIT")
+  refit()
 }
 
 const ann_in_autumn: List<Text> = ["ASSESS a4 2026-09-01 ann 1k", "ASSESS a3 2026-09-01 ann 2k"]
@@ -519,11 +494,11 @@ test "a curve lists the fit's assessments, and has a point for each assessed day
   does_restart = each(false, true)
   with_server(() => {
     fit_assessed_academy()
-    record_all(ann_in_autumn)
+    record(ann_in_autumn)
     before = ask("a", "CURVE ann")
     expect before.starts_with("ASSESSED id=a1 date=2026-03-01 rank=5k\nPOINT ")
     expect last_line(before) == "OK fit=5 points=2"
-    expect last_line(ask("a", "FIT")) == "OK fit=7 games=3 students=5 assessments=4"
+    expect last_line(ask_as_teacher("a", "FIT")) == "OK fit=7 games=3 students=5 assessments=4"
 
     if does_restart {
       send_sigterm()
@@ -550,9 +525,9 @@ test "a curve lists the fit's assessments, and has a point for each assessed day
 test "leaving out an assessment can leave a student unrated, or a group without ranks" {
   with_server(() => {
     fit_assessed_academy()
-    record_all(ann_in_autumn)
-    _ = ask("a", "FIT")
-    expect without_progress(ask("a", "WITHOUT a2")) == """
+    record(ann_in_autumn)
+    refit()
+    expect without_progress(ask_as_teacher("a", "WITHOUT a2")) == """
       GROUP number=1 students=2 incomparable=2
       RANK place=1 name=ann rating=1919 uncertainty=67 date=2026-09-01 rank=2k was_place=1 was_rating=1919
       RANK place=2 name=bo rating=1149 uncertainty=389 date=2026-04-01 rank=10k was_place=2 was_rating=1149
@@ -563,12 +538,12 @@ test "leaving out an assessment can leave a student unrated, or a group without 
       OK fit=7 without=a2 games=3 students=4 assessments=3
       """
 
-    for id in ["a1", "a3"] { expect ask("a", "VOID {id}") == "OK voided" }
+    for id in ["a1", "a3"] { expect ask_as_teacher("a", "VOID {id}") == "OK voided" }
 
-    expect last_line(ask("a", "FIT")) == "OK fit=9 games=3 students=5 assessments=2"
-    expect ask("a", ann_is_5k) == "ERR voided"
-    expect ask("a", "WITHOUT a1") == "ERR not_in_fit"
-    expect without_progress(ask("a", "WITHOUT a4")) == """
+    expect last_line(ask_as_teacher("a", "FIT")) == "OK fit=9 games=3 students=5 assessments=2"
+    expect ask_as_teacher("a", ann_is_5k) == "ERR voided"
+    expect ask_as_teacher("a", "WITHOUT a1") == "ERR not_in_fit"
+    expect without_progress(ask_as_teacher("a", "WITHOUT a4")) == """
       GROUP number=1 students=2 incomparable=3
       RANK place=1 name=ann rating=1719 uncertainty=346 date=2026-04-01 was_place=1 was_rating=2000
       RANK place=2 name=bo rating=1281 uncertainty=346 date=2026-04-01 was_place=2 was_rating=1470
@@ -584,9 +559,9 @@ test "leaving out an assessment can leave a student unrated, or a group without 
 
 fn fit_extremes() {
   ranks = ["ann 1k", "ann 1d", "bo 30k", "bo 29k", "cy 9d", "di 9d", "eve 30k", "fay 30k"]
-  record_all(List.filled_by(ranks.size, i => "ASSESS a{i} 2026-03-01 {ranks[i]}"))
-  enter(["g1 2026-03-01 di cy 9 0.5 white", "g2 2026-03-01 fay eve 9 0.5 white"])
-  _ = ask("a", "FIT")
+  record(List.filled_by(ranks.size, i => "ASSESS a{i} 2026-03-01 {ranks[i]}"))
+  record(["GAME g1 2026-03-01 di cy 9 0.5 white", "GAME g2 2026-03-01 fay eve 9 0.5 white"])
+  refit()
 }
 
 test "a rank that's shown stops at 30k and 9d, and is the stronger on a tie" {
@@ -630,39 +605,28 @@ test "a provisional gap that's too wide gets the largest handicap" {
 }
 
 test "the ranking without an assessment is that of a server that never had it, in any order" {
-  lines = small_academy.map(it => "GAME {it}")
-    + [ann_is_5k, "ASSESS a2 2020-03-01 di 20k"]
-    + ann_in_autumn
+  lines = small_academy + [ann_is_5k, "ASSESS a2 2020-03-01 di 20k"] + ann_in_autumn
   disputed = each("a1", "a2", "a3")
   with_server(() => {
-    record_all(lines)
-    _ = ask("a", "FIT")
+    record(lines)
+    refit()
     before = ask("a", "RANKING")
-    without = ask("a", "WITHOUT {disputed}")
+    without = ask_as_teacher("a", "WITHOUT {disputed}")
     expect standings(without) != standings(before)
     expect ask("a", "FIT") == last_line(before) and ask("a", "RANKING") == before
 
     send_sigterm()
     start(["--listen", "127.0.0.1:8090", "--data", "other"])
     for line in reverse lines {
-      if not line.contains(" {disputed} ") { expect send("b", line) == "OK recorded" }
-      _ = send("b", "FIT")
+      if not line.contains(" {disputed} ") { expect ask_as_teacher("b", line) == "OK recorded" }
+      _ = ask_as_teacher("b", "FIT")
     }
 
-    expect standings(send("b", "RANKING")) == standings(without)
+    expect standings(ask_as_teacher("b", "RANKING")) == standings(without)
   })
 }
 
 // ## Students who haven't been assessed
-
-// Sends them together, which is quicker for a long list.
-fn record_batch(lines: [Text]) {
-  sign_in("teacher")
-  all_recorded = "OK recorded\n".repeat(lines.size)
-  batch = lines.map(line => "{line}\n").join("")
-  reply = write_bytes_until("teacher", batch, 30s, it => it.bytes().size >= all_recorded.size)
-  expect reply.bytes() == all_recorded
-}
 
 test "one assessment sets the level of an evenly matched class" {
   names = List.filled_by(24, i => "s{(i + 1).zero_pad(2)}")
@@ -671,8 +635,8 @@ test "one assessment sets the level of an evenly matched class" {
   }))
 
   with_server(() => {
-    record_batch(games + ["ASSESS a1 2026-03-01 s01 25k", "ASSESS a2 2026-03-01 zoe 25k"])
-    _ = send("a", "FIT")
+    record(games + ["ASSESS a1 2026-03-01 s01 25k", "ASSESS a2 2026-03-01 zoe 25k"])
+    refit()
     expect ask("a", "CURVE s01") == """
       ASSESSED id=a1 date=2026-03-01 rank=25k
       POINT rating=-400 uncertainty=46 date=2026-03-01 rank=25k
@@ -691,12 +655,12 @@ test "one assessment sets the level of an evenly matched class" {
 test "a student who has beaten a beginner once is still a beginner" {
   does_restart = each(false, true)
   with_server(() => {
-    record_all([
+    record([
       "ASSESS a1 2026-03-01 ann 25k",
       "ASSESS a2 2026-03-01 cy 10k",
       "GAME g1 2026-03-01 bo ann 0 6.5 black",
     ])
-    _ = ask("a", "FIT")
+    refit()
     if does_restart {
       send_sigterm()
       start([])
@@ -715,7 +679,7 @@ test "a student who has beaten a beginner once is still a beginner" {
       BYE name=ann
       OK fit=3 matches=1
       """
-    expect without_progress(send("b", "WITHOUT a1")) == """
+    expect without_progress(ask_as_teacher("b", "WITHOUT a1")) == """
       GROUP number=1 students=2 incomparable=1
       RANK place=1 name=bo rating=1673 uncertainty=365 date=2026-03-01 was_place=1 was_rating=35
       RANK place=2 name=ann rating=1327 uncertainty=365 date=2026-03-01 was_place=2 was_rating=-400
@@ -729,7 +693,7 @@ test "a student who has beaten a beginner once is still a beginner" {
 test "assessments that are ten ranks higher raise their group by as much, and no other" {
   up = each(0, 10)
   with_server(() => {
-    record_all([
+    record([
       "ASSESS a1 2026-01-10 ann {20 - up}k",
       "GAME g1 2026-01-10 bo ann 2 0.5 black",
       "GAME g2 2026-02-07 bo cy 4 0.5 black",
@@ -738,7 +702,7 @@ test "assessments that are ten ranks higher raise their group by as much, and no
       "ASSESS a2 2026-03-07 cy {15 - up}k",
       "GAME g5 2026-03-07 eve fay 0 6.5 black",
     ])
-    _ = ask("a", "FIT")
+    refit()
     expect ask("a", "RANKING") == """
       GROUP number=1 students=4 incomparable=2
       RANK place=1 name=bo rating={788 + 100 * up} uncertainty=319 date=2026-03-07 rank={13 - up}k
@@ -755,14 +719,14 @@ test "assessments that are ten ranks higher raise their group by as much, and no
 
 test "leaving out a game can cut students off from their group's only assessment" {
   with_server(() => {
-    record_all([
+    record([
       "ASSESS a1 2026-03-01 ann 20k",
       "GAME g1 2026-03-01 bo ann 0 6.5 black",
       "GAME g2 2026-03-01 cy bo 0 6.5 black",
       "GAME g3 2026-03-01 di cy 0 6.5 black",
     ])
-    _ = ask("a", "FIT")
-    expect without_progress(ask("a", "WITHOUT g2")) == """
+    refit()
+    expect without_progress(ask_as_teacher("a", "WITHOUT g2")) == """
       GROUP number=1 students=2 incomparable=2
       RANK place=1 name=bo rating=535 uncertainty=398 date=2026-03-01 rank=16k was_place=3 was_rating=515
       RANK place=2 name=ann rating=100 uncertainty=99 date=2026-03-01 rank=20k was_place=4 was_rating=100
@@ -776,19 +740,19 @@ test "leaving out a game can cut students off from their group's only assessment
 
 test "two anchored groups have one starting level once a game joins them" {
   with_server(() => {
-    record_all([
+    record([
       "ASSESS a1 2026-03-01 ann 30k",
       "ASSESS a2 2026-03-01 cy 9d",
       "GAME g1 2026-03-01 bo ann 0 6.5 black",
       "GAME g2 2026-03-01 cy di 0 6.5 black",
     ])
-    _ = ask("a", "FIT")
+    refit()
     expect ask("a", "SUGGEST bo di")
       == "OK fit=4 incomparable provisional black=bo white=di stones=9 komi=-149.5 gap=2930"
         + " black_wins=0.00"
 
-    record_all(["GAME g3 2026-03-01 di bo 0 6.5 black"])
-    _ = ask("a", "FIT")
+    record(["GAME g3 2026-03-01 di bo 0 6.5 black"])
+    refit()
     expect ask("a", "RANKING") == """
       GROUP number=1 students=4 incomparable=0
       RANK place=1 name=cy rating=2900 uncertainty=100 date=2026-03-01 rank=9d
@@ -804,14 +768,14 @@ test "two anchored groups have one starting level once a game joins them" {
 
 // This rates Ann 1600, Cy 1567, Bo 978, and Di and Eve 839.
 fn fit_class() {
-  record_all([
+  record([
     ann_is_5k,
     "GAME g1 2026-03-01 bo ann 2 0.5 white",
     "GAME g2 2026-03-01 cy bo 3 0.5 black",
     "GAME g3 2026-03-08 di cy 5 0.5 white",
     "GAME g4 2026-03-08 eve cy 5 0.5 white",
   ])
-  _ = ask("a", "FIT")
+  refit()
 }
 
 test "a class is paired from the strongest, in whatever order it's named" {
@@ -881,17 +845,12 @@ test "a refusal is a PAIR's whole reply, and leaves the connection open" {
   })
 }
 
-fn is_open_and_quiet(connection: Str) -> Bool {
-  more = write_bytes(connection, "", 1s)
-  more.bytes().is_empty() and not more.is_closed()
-}
-
 const fay_beats_ann = "GAME g5 2026-03-15 fay ann 0 6.5 black"
 
 test "a newcomer is paired from the next fit on, and after a restart" {
   with_server(() => {
     fit_class()
-    record_all([fay_beats_ann])
+    record([fay_beats_ann])
     expect ask("student", "PAIR ann bo fay") == """
       MATCH black=bo white=ann stones=7 komi=3.5 gap=622 black_wins=0.50
       UNRATED name=fay
@@ -903,7 +862,7 @@ test "a newcomer is paired from the next fit on, and after a restart" {
       BYE name=bo
       OK fit=6 matches=1
       """
-    _ = ask("a", "FIT")
+    refit()
     expect ask("student", "PAIR ann bo fay") == fitted
     send_sigterm()
     start([])
@@ -933,14 +892,14 @@ test "a pair that no chain joins is marked, and gets a handicap only if both are
 
 // Cy was assessed 365 days before Bo, and Di 366.
 fn fit_old_and_new() {
-  record_all([
+  record([
     "ASSESS a1 2016-03-01 ann 15k",
     "ASSESS a2 2026-03-01 bo 10k",
     "ASSESS a3 2025-03-01 cy 12k",
     "ASSESS a4 2025-02-28 di 18k",
     "GAME g1 2016-03-01 eve fay 0 6.5 black",
   ])
-  _ = ask("a", "FIT")
+  refit()
 }
 
 const ann_takes_six =
@@ -970,14 +929,14 @@ test "a handicap names those whose last day is over 365 before the fit's latest"
 test "who is stale goes by just what the fit counts" {
   with_server(() => {
     fit_old_and_new()
-    record_all(["ASSESS a5 2026-03-01 ann 15k"])
+    record(["ASSESS a5 2026-03-01 ann 15k"])
     expect ask("a", "SUGGEST ann bo") == "OK fit=5 {ann_takes_six} stale=ann"
-    _ = ask("a", "FIT")
+    refit()
     expect ask("a", "SUGGEST ann bo") == "OK fit=6 {ann_takes_six}"
 
-    for id in ["a2", "a5"] { expect ask("a", "VOID {id}") == "OK voided" }
+    for id in ["a2", "a5"] { expect ask_as_teacher("a", "VOID {id}") == "OK voided" }
 
-    _ = ask("a", "FIT")
+    refit()
     expect ask("a", "SUGGEST cy di")
       == "OK fit=8 incomparable provisional black=di white=cy stones=7 komi=6.5 gap=600"
         + " black_wins=0.50"
@@ -986,16 +945,16 @@ test "who is stale goes by just what the fit counts" {
 
 test "a new assessment with an old date leaves a student stale" {
   with_server(() => {
-    record_all(["GAME g1 2024-03-01 ann bo 0 6.5 black", "GAME g2 2026-03-01 bo cy 0 6.5 draw"])
-    _ = ask("a", "FIT")
+    record(["GAME g1 2024-03-01 ann bo 0 6.5 black", "GAME g2 2026-03-01 bo cy 0 6.5 draw"])
+    refit()
     expect ask("a", "PAIR ann bo cy") == """
       MATCH black=cy white=ann stones=3 komi=-0.5 gap=254 black_wins=0.50 stale=ann
       BYE name=bo
       OK fit=2 matches=1
       """
 
-    record_all(["ASSESS a1 2023-03-01 ann 10k"])
-    _ = ask("a", "FIT")
+    record(["ASSESS a1 2023-03-01 ann 10k"])
+    refit()
     expect ask("a", "SUGGEST ann bo")
       == "OK fit=3 black=bo white=ann stones=5 komi=0.5 gap=446 black_wins=0.50 stale=ann"
     expect ask("a", "SUGGEST bo cy")
@@ -1005,16 +964,9 @@ test "a new assessment with an old date leaves a student stale" {
 
 // ## Turns for disputes
 
-// Sends bytes, and returns what has arrived by the first pause.
-fn peek(connection: Str, bytes: Str, timeout: Duration) -> Text {
-  write_bytes(connection, bytes, timeout).bytes().utf8_lossy()
-}
-
-fn sign_in(connection: Str) { expect ask(connection, "AUTH {token}") == "OK teacher=sato" }
-
 // Their ranking is longer than the 64 KB that a connection holds unread.
 fn enter_large_academy() {
-  record_batch(List.filled_by(300, i => {
+  record(List.filled_by(300, i => {
     "GAME g{i} 2020-03-01 b{i.zero_pad(31)} w{i.zero_pad(31)} 0 6.5 black"
   }))
 }
@@ -1039,18 +991,12 @@ fn wait_in_line(connection: Str) {
   expect peek(connection, "WITHOUT g1\n", 1s) == ""
 }
 
-// The last line of the reply that's on its way, or nothing if none comes in that time.
-fn outcome(connection: Str, timeout: Duration) -> Text {
-  reply = write_bytes_until(connection, "", timeout, it => is_whole(it.bytes().utf8_lossy()))
-  last_line(reply.bytes().utf8_lossy())
-}
-
 const without_g1 = "OK fit=300 without=g1 games=299 students=598"
 
 test "one dispute doesn't hold up a second" {
   with_server(() => {
     take_turns(["first"])
-    expect last_line(send("second", "WITHOUT g1")) == without_g1
+    expect last_line(ask_as_teacher("second", "WITHOUT g1")) == without_g1
   })
 }
 
@@ -1116,9 +1062,9 @@ test "disputes hold up no other call, and one that waits keeps to the fit that i
   with_server(() => {
     take_turns(["first", "second"])
     wait_in_line("third")
-    enter(["late 2020-03-01 ann bo 0 6.5 black"])
-    expect send("teacher", "VOID g2") == "OK voided"
-    expect last_line(send("teacher", "FIT")) == "OK fit=302 games=300 students=600"
+    record(["GAME late 2020-03-01 ann bo 0 6.5 black"])
+    expect ask_as_teacher("teacher", "VOID g2") == "OK voided"
+    expect last_line(ask_as_teacher("teacher", "FIT")) == "OK fit=302 games=300 students=600"
     expect ask("student", "SUGGEST ann bo").starts_with("OK fit=302 black=bo ")
     close("first")
     expect outcome("third", 1s) == without_g1
@@ -1141,45 +1087,44 @@ test "a shutdown tells a caller who is waiting for a turn" {
 test "after a power failure, answers come from the same fit as before" {
   with_server(() => {
     fit_small_academy()
-    enter(["g6 2020-05-01 di cy 0 6.5 black"])
-    before = send("a", "RANKING")
+    record(["GAME g6 2020-05-01 di cy 0 6.5 black"])
+    before = ask_as_teacher("a", "RANKING")
     power_loss()
     start([])
-    expect send("b", "RANKING") == before
-    expect last_line(send("b", "FIT")) == "OK fit=6 games=6 students=5"
+    expect ask_as_teacher("b", "RANKING") == before
+    expect last_line(ask_as_teacher("b", "FIT")) == "OK fit=6 games=6 students=5"
   })
 }
 
 test "whatever fails during a fit, a confirmed one is kept, and the next counts each game once" {
   with_server(() => {
-    enter(small_academy[..2])
-    reply = simulate(() => last_line(send("first", "FIT")))
-    kept = last_line(send("second", "RANKING"))
+    record(small_academy[..2])
+    reply = simulate(() => last_line(ask_as_teacher("first", "FIT")))
+    kept = last_line(ask_as_teacher("second", "RANKING"))
     fitted = "OK fit=2 games=2 students=2"
     expect kept == fitted or (kept == "OK fit=0 games=0 students=0" and reply != fitted)
-    expect last_line(send("second", "FIT")) == fitted
+    expect last_line(ask_as_teacher("second", "FIT")) == fitted
   })
 }
 
 test "a fit that can't be saved gives no answers, and can be asked for again" {
   with_server(() => {
-    enter(small_academy)
+    record(small_academy)
     set_disk_fault(:full)
-    expect last_line(send("a", "FIT")) == "ERR fit_failed"
-    expect send("a", "SUGGEST ann bo") == "ERR unrated"
+    expect last_line(ask_as_teacher("a", "FIT")) == "ERR fit_failed"
+    expect ask_as_teacher("a", "SUGGEST ann bo") == "ERR unrated"
     set_disk_fault(:ok)
-    expect last_line(send("a", "FIT")) == "OK fit=5 games=5 students=5"
+    expect last_line(ask_as_teacher("a", "FIT")) == "OK fit=5 games=5 students=5"
   })
 }
 
 // Work takes no time in these tests, so a slow disk stands in for a long calculation.
 fn begin_slow_fit(connection: Str) {
   fit_small_academy()
-  enter(["g6 2020-05-01 di cy 0 6.5 black"])
+  record(["GAME g6 2020-05-01 di cy 0 6.5 black"])
   set_disk_fault(:slow(2s))
-  expect ask(connection, "AUTH {token}") == "OK teacher=sato"
-  expect last_line(write_bytes(connection, "FIT\n", 1s).bytes().utf8_lossy())
-    .starts_with("PROGRESS")
+  sign_in(connection)
+  expect last_line(peek(connection, "FIT\n", 1s)).starts_with("PROGRESS")
 }
 
 test "a suggestion or a pairing doesn't wait for a fit, and the fit goes on when its caller leaves" {
@@ -1190,7 +1135,7 @@ test "a suggestion or a pairing doesn't wait for a fit, and the fit goes on when
       == "MATCH incomparable first=ann second=di\nOK fit=5 matches=1\n"
     close("leaver")
     wait(10s)
-    expect send("a", "SUGGEST ann di").starts_with("OK fit=6 black=di ")
+    expect ask_as_teacher("a", "SUGGEST ann di").starts_with("OK fit=6 black=di ")
   })
 }
 
@@ -1220,7 +1165,7 @@ test "anyone may read a fit, but the rest takes a teacher's token" {
     reply = write_bytes("student", "AUTH guess\nVOID g1\n", 10s)
     expect reply.bytes() == "ERR bad_token\n"
     expect reply.is_closed()
-    expect send("teacher", "FIT") == "OK fit=5 games=5 students=5"
+    expect ask_as_teacher("teacher", "FIT") == "OK fit=5 games=5 students=5"
   })
 }
 
@@ -1229,8 +1174,8 @@ test "a line that isn't a command closes the connection, and the lines after it 
     reply = write_bytes("stranger", "HELLO\nAUTH {token}\n{ann_beats_bo}\n", 1s)
     expect reply.bytes() == "ERR unknown_command\n"
     expect reply.is_closed()
-    expect send("a", "x".repeat(300)) == "ERR too_long"
-    expect send("b", ann_beats_bo) == "OK recorded"
+    expect ask_as_teacher("a", "x".repeat(300)) == "ERR too_long"
+    expect ask_as_teacher("b", ann_beats_bo) == "OK recorded"
   })
 }
 
@@ -1253,7 +1198,7 @@ test "a request that's cut off isn't run" {
     sign_in("a")
     expect peek("a", ann_beats_bo, 1s) == ""
     if does_leave { close("a") } else { expect write_bytes("a", "", 31s).is_closed() }
-    expect send("b", ann_beats_bo) == "OK recorded"
+    expect ask_as_teacher("b", ann_beats_bo) == "OK recorded"
   })
 }
 
@@ -1288,7 +1233,7 @@ test "wherever a batch is cut off, its whole lines are answered, and then the re
     expect reply.bytes().utf8_lossy() == whole.map(call => "{call.1}\n").join("") + refusal
 
     changes = whole.count(call => call.1 is "OK recorded" | "OK voided")
-    expect last_line(send("b", "FIT")).starts_with("OK fit={changes} ")
+    expect last_line(ask_as_teacher("b", "FIT")).starts_with("OK fit={changes} ")
   })
 }
 
@@ -1303,7 +1248,7 @@ test "signing in lasts for one connection, and wrong tokens don't lock a teacher
     }
 
     expect ask("guesser-39", ann_beats_bo) == "ERR teachers_only"
-    expect send("teacher", ann_beats_bo) == "OK recorded"
+    expect ask_as_teacher("teacher", ann_beats_bo) == "OK recorded"
   })
 }
 
@@ -1330,8 +1275,8 @@ test "a PAIR line may have 4,096 bytes, and a SUGGEST still only 256" {
   expect longest.size == 4096
   with_server(() => {
     fit_class()
-    record_all([fay_beats_ann])
-    _ = ask("a", "FIT")
+    record([fay_beats_ann])
+    refit()
     expect ask("student", longest)
       == names.map(name => "UNRATED name={name}\n").join("") + "OK fit=6 matches=0"
     expect_too_long("student", "PAIR {names[0]}  {names[1..].join(" ")}\n")
@@ -1415,7 +1360,7 @@ test "a token is never sent back, logged or saved" {
     }
 
     set_disk_fault(:full)
-    expect send("a", "VOID g1") == "ERR down"
+    expect ask_as_teacher("a", "VOID g1") == "ERR down"
     expect since.places_reached(token).is_empty() and count_writes_containing(token) == 0
 
     // The same searches do find what's there.
@@ -1425,7 +1370,7 @@ test "a token is never sent back, logged or saved" {
 
 test "a shutdown doesn't wait for an idle client" {
   with_server(() => {
-    expect send("a", ann_beats_bo) == "OK recorded"
+    expect ask_as_teacher("a", ann_beats_bo) == "OK recorded"
     since = checkpoint()
     send_sigterm()
     expect since.exit_codes() == [0]
@@ -1467,8 +1412,10 @@ fn date_of(index: DayIndex) -> time.Date {
 
 fn Academy.enter(edit self, result: Result) {
   (day, black, white) = (date_of(result.day), "s{result.black}", "s{result.white}")
-  reply =
-    send("a", "GAME g{result.id} {day} {black} {white} {result.stones} 6.5 {result.winner.name}")
+  reply = ask_as_teacher(
+    "a",
+    "GAME g{result.id} {day} {black} {white} {result.stones} 6.5 {result.winner.name}",
+  )
 
   if black == white {
     expect reply == "ERR same_student"
@@ -1487,7 +1434,7 @@ fn Academy.enter(edit self, result: Result) {
 
 fn Academy.assess(edit self, opinion: Opinion) {
   (day, name) = (date_of(opinion.day), "s{opinion.pupil}")
-  reply = send("a", "ASSESS g{opinion.id} {day} {name} {rank_word(opinion.rank)}")
+  reply = ask_as_teacher("a", "ASSESS g{opinion.id} {day} {name} {rank_word(opinion.rank)}")
   @check_receipt(reply, opinion.id, day, :assessment(Assessment { day, name, rank: opinion.rank }))
 }
 
@@ -1523,14 +1470,15 @@ fn Academy.evidence(self, left_out: Id? = none) -> Evidence {
 }
 
 fn Academy.void(edit self, id: Id) {
-  expect send("a", "VOID g{id}") == if @entries.has(id) { "OK voided" } else { "ERR unknown_game" }
+  expect ask_as_teacher("a", "VOID g{id}")
+    == if @entries.has(id) { "OK voided" } else { "ERR unknown_game" }
   if @entries.has(id) { _ = @voided.add(id) }
 }
 
 fn Academy.refit(edit self) {
   @fit = @entries.size + @voided.size
   @fitted = @entries.map((id, entry) => (id, entry)).filter(it => not @voided.has(it.0))
-  expect last_line(send("a", "FIT")) == "OK fit={@fit} {plain.counts(@evidence())}"
+  expect last_line(ask_as_teacher("a", "FIT")) == "OK fit={@fit} {plain.counts(@evidence())}"
 }
 
 fn field(line: Str, name: Str) -> Text {
@@ -1568,7 +1516,7 @@ fn Academy.check_ranking(self) -> List<Standing> {
 }
 
 fn Academy.check_without(self, id: Id) {
-  reply = send("a", "WITHOUT g{id}")
+  reply = ask_as_teacher("a", "WITHOUT g{id}")
   if not @fitted.any(it => it.0 == id) {
     expect reply == if @entries.has(id) { "ERR not_in_fit" } else { "ERR unknown_game" }
     return
