@@ -292,24 +292,37 @@ fn standings(reply: Str) -> List<Text> {
   lines.map(line => Text(line.cut_text(" was_").0))
 }
 
-test "the ranking without a game is that of a server that never had it, in any order of entry" {
-  disputed = each(0..5)
+const small_assessments: List<Text> = [
+  "ASSESS a1 2026-03-01 ann 5k",
+  "ASSESS a2 2020-03-01 di 20k",
+  "ASSESS a4 2026-09-01 ann 1k",
+  "ASSESS a3 2026-09-01 ann 2k",
+]
+
+test "the ranking without an entry is that of a server that never had it, in any order of entry" {
+  disputed = each("g1", "g2", "g3", "g4", "g5", "a1", "a2", "a3")
+  is_game = disputed.starts_with("g")
+  lines = if is_game { small_academy } else { small_academy + small_assessments }
   with_server(() => {
-    fit_small_academy()
-    before = ask_as_teacher("a", "RANKING")
-    without = ask_as_teacher("a", "WITHOUT g{disputed + 1}")
-    expect without.starts_with("PROGRESS fit=5 round=0 percent=0\n")
-    expect last_line(without).starts_with("OK fit=5 without=g{disputed + 1} games=4 ")
-    expect ask_as_teacher("a", "RANKING") == before
+    record(lines)
+    refit()
+    before = ask("a", "RANKING")
+    without = ask_as_teacher("a", "WITHOUT {disputed}")
+    expect without.starts_with("PROGRESS fit={lines.size} round=0 percent=0\n")
+    expect last_line(without)
+      .starts_with("OK fit={lines.size} without={disputed} games={if is_game { 4 } else { 5 }} ")
+    expect standings(without) != standings(before)
+    expect ask("a", "FIT") == last_line(before) and ask("a", "RANKING") == before
 
     send_sigterm()
     start(["--listen", "127.0.0.1:8090", "--data", "other"])
-    for game in reverse small_academy {
-      if game != small_academy[disputed] { expect ask_as_teacher("b", game) == "OK recorded" }
-      _ = ask_as_teacher("b", "FIT")
+    close("teacher")
+    for line in reverse lines {
+      if not line.contains(" {disputed} ") { record([line]) }
+      refit()
     }
 
-    expect standings(ask_as_teacher("b", "RANKING")) == standings(without)
+    expect standings(ask("b", "RANKING")) == standings(without)
   })
 }
 
@@ -601,28 +614,6 @@ test "a provisional gap that's too wide gets the largest handicap" {
     expect ask("a", "SUGGEST ann bo")
       == "OK fit=10 incomparable provisional black=bo white=ann stones=9 komi=-149.5 gap=2900"
         + " black_wins=0.01"
-  })
-}
-
-test "the ranking without an assessment is that of a server that never had it, in any order" {
-  lines = small_academy + [ann_is_5k, "ASSESS a2 2020-03-01 di 20k"] + ann_in_autumn
-  disputed = each("a1", "a2", "a3")
-  with_server(() => {
-    record(lines)
-    refit()
-    before = ask("a", "RANKING")
-    without = ask_as_teacher("a", "WITHOUT {disputed}")
-    expect standings(without) != standings(before)
-    expect ask("a", "FIT") == last_line(before) and ask("a", "RANKING") == before
-
-    send_sigterm()
-    start(["--listen", "127.0.0.1:8090", "--data", "other"])
-    for line in reverse lines {
-      if not line.contains(" {disputed} ") { expect ask_as_teacher("b", line) == "OK recorded" }
-      _ = ask_as_teacher("b", "FIT")
-    }
-
-    expect standings(ask_as_teacher("b", "RANKING")) == standings(without)
   })
 }
 
