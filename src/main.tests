@@ -1,10 +1,8 @@
 // These tests run the real main on a simulated network, disk and clock. Those here are about its
 // main job, and src/scenes/ has a file for each other subject.
-import json
 import tasks
 import server/scenarios {
-  checkpoint, close, count_writes_containing, power_loss, send_sigterm, set_disk_fault, start, wait,
-  write_bytes, write_bytes_until,
+  checkpoint, close, power_loss, send_sigterm, set_disk_fault, start, wait, write_bytes,
 }
 import ./scenes/academies {
   ann_beats_bo, ann_is_5k, fay_beats_ann, fit_assessed_academy, fit_class, fit_small_academy,
@@ -927,235 +925,5 @@ test "a shutdown tells a caller who is waiting for a fit" {
     send_sigterm()
     expect write_bytes("waiter", "", 1s).bytes() == "ERR stopping\n"
     expect since.exit_codes() == [0]
-  })
-}
-
-// ## Connections
-
-test "anyone may read a fit, but the rest takes a teacher's token" {
-  with_server(() => {
-    fit_small_academy()
-    for request in ["RANKING", "CURVE ann", "SUGGEST ann bo", "PAIR ann bo"] {
-      expect last_line(ask("student", request)).starts_with("OK fit=5 ")
-    }
-
-    for request in ["GAME g6 2020-05-01 di cy 0 6.5 black", "VOID g1", "FIT", "WITHOUT g1"] {
-      expect ask("student", request) == "ERR teachers_only"
-    }
-
-    reply = write_bytes("student", "AUTH guess\nVOID g1\n", 10s)
-    expect reply.bytes() == "ERR bad_token\n"
-    expect reply.is_closed()
-    expect ask_as_teacher("teacher", "FIT") == "OK fit=5 games=5 students=5"
-  })
-}
-
-test "a line that isn't a command closes the connection, and the lines after it aren't run" {
-  with_server(() => {
-    reply = write_bytes("stranger", "HELLO\nAUTH {token}\n{ann_beats_bo}\n", 1s)
-    expect reply.bytes() == "ERR unknown_command\n"
-    expect reply.is_closed()
-    expect ask_as_teacher("a", "x".repeat(300)) == "ERR too_long"
-    expect ask_as_teacher("b", ann_beats_bo) == "OK recorded"
-  })
-}
-
-test "a connection is closed after five idle minutes, and each request starts them again" {
-  with_server(() => {
-    for _ in 0..2 {
-      expect ask("a", "RANKING") == "OK fit=0 games=0 students=0"
-      wait(295s)
-      expect not write_bytes("a", "", 1s).is_closed()
-    }
-
-    reply = write_bytes("a", "", 10s)
-    expect reply.is_closed() and reply.bytes().is_empty()
-  })
-}
-
-test "a request that's cut off isn't run" {
-  does_leave = each(true, false)
-  with_server(() => {
-    sign_in("a")
-    expect peek("a", ann_beats_bo, 1s) == ""
-    if does_leave { close("a") } else { expect write_bytes("a", "", 31s).is_closed() }
-    expect ask_as_teacher("b", ann_beats_bo) == "OK recorded"
-  })
-}
-
-test "a line that isn't finished in 30 seconds is refused" {
-  with_server(() => {
-    expect peek("a", "RANKING", 29s) == ""
-    reply = write_bytes("a", "", 2s)
-    expect reply.bytes() == "ERR unfinished_line\n" and reply.is_closed()
-  })
-}
-
-test "wherever a batch is cut off, its whole lines are answered, and then the rest is refused" (
-  cut: u8,
-  has_crlf: Bool,
-) {
-  calls: List<(Text, Text)> = [
-    ("RANKING", "OK fit=0 games=0 students=0"),
-    ("AUTH {token}", "OK teacher=sato"),
-    ("GAME g1 2020-03-01 ann bo 0 6.5 black", "OK recorded"),
-    ("ASSESS g12 2020-03-01 ann 5k", "OK recorded"),
-    ("VOID g12", "OK voided"),
-    ("SUGGEST ann bo", "ERR unrated"),
-  ]
-
-  batch = calls.map(call => call.0 + if has_crlf { "\r\n" } else { "\n" }).join("")
-  sent = batch[..1 + cut % batch.size]
-  whole = calls[..sent.count("\n")]
-  refusal = if sent.ends_with("\n") { "" } else { "ERR unfinished_line\n" }
-  with_server(() => {
-    reply = write_bytes_until("a", sent, 6m, it => it.is_closed())
-    expect reply.is_closed()
-    expect reply.bytes().utf8_lossy() == whole.map(call => "{call.1}\n").join("") + refusal
-
-    changes = whole.count(call => call.1 is "OK recorded" | "OK voided")
-    expect last_line(ask_as_teacher("b", "FIT")).starts_with("OK fit={changes} ")
-  })
-}
-
-test "signing in lasts for one connection, and wrong tokens don't lock a teacher out" {
-  with_server(() => {
-    sign_in("a")
-    close("a")
-    expect ask("a", ann_beats_bo) == "ERR teachers_only"
-
-    for i in 0..40 {
-      expect ask("guesser-{i}", "AUTH guess-{i}") == "ERR bad_token"
-    }
-
-    expect ask("guesser-39", ann_beats_bo) == "ERR teachers_only"
-    expect ask_as_teacher("teacher", ann_beats_bo) == "OK recorded"
-  })
-}
-
-test "a teacher can sign in with a passphrase, or with a token that's longer than other requests" {
-  secret = each(Text("my long pass phrase here"), "0123456789abcdef".repeat(16), "x".repeat(16_384))
-  with_server(() => {
-    start(["TEACHERS=ito:{secret}"])
-    expect ask("a", "AUTH {secret}") == "OK teacher=ito"
-  })
-}
-
-test "a line may have 256 bytes, and an AUTH no more than the longest token needs" {
-  with_server(() => {
-    expect ask("a", "RANKING".pad_end(256)) == "OK fit=0 games=0 students=0"
-    expect ask("a", "RANKING".pad_end(257)) == "ERR too_long"
-    expect ask("b", "AUTH {"x".repeat(16_384)}") == "ERR bad_token"
-    expect ask("c", "AUTH {"x".repeat(16_385)}") == "ERR too_long"
-  })
-}
-
-test "a PAIR line may have 4,096 bytes, and a SUGGEST still only 256" {
-  names = List.filled_by(124, i => "{Char(u8(97 + i / 26))}{Char(u8(97 + i % 26))}".repeat(16))
-  longest = "PAIR {names.join(" ")}"
-  expect longest.size == 4096
-  with_server(() => {
-    fit_class()
-    record([fay_beats_ann])
-    refit()
-    expect ask("student", longest)
-      == names.map(name => "UNRATED name={name}\n").join("") + "OK fit=6 matches=0"
-    expect_too_long("student", "PAIR {names[0]}  {names[1..].join(" ")}\n")
-    expect_too_long("other", "{"SUGGEST ann bo".pad_end(257)}\n")
-  })
-}
-
-fn expect_too_long(connection: Str, bytes: Str) {
-  reply = write_bytes(connection, bytes, 1s)
-  expect reply.bytes() == "ERR too_long\n" and reply.is_closed()
-}
-
-test "a long PAIR line is read however it's spaced, and wherever it's split" {
-  line = each("PAIR\tann bo".pad_end(4096), "PAIR ann bo".pad_start(300))
-  split = each(3, 257, 291, 293, 300)
-  with_server(() => {
-    expect peek("a", line[..split], 1s) == ""
-    expect ask("a", line[split..]) == "UNRATED name=ann\nUNRATED name=bo\nOK fit=0 matches=0"
-  })
-}
-
-test "no other line gets a PAIR's room" {
-  with_server(() => {
-    expect_too_long("a", "PAIRS ann bo".pad_end(300))  // It isn't waited for to its end.
-    expect_too_long("b", "{" ".repeat(257)}\nPAIR ann bo\n")
-    expect peek("c", "PAIR".pad_start(300), 1s) == ""
-    expect_too_long("c", "S ann bo\n")
-  })
-}
-
-test "a line only gets an AUTH's room if it begins with AUTH and a space" {
-  secret = "x".repeat(300)
-  with_server(() => {
-    start(["TEACHERS=sato:{secret}"])
-    expect ask("a", "AUTH {secret}") == "OK teacher=sato"
-    expect ask("b", "AUTH   {secret}") == "OK teacher=sato"
-    expect_too_long("c", " AUTH {secret}\n")
-    expect_too_long("d", " AUTH   {secret}\n")
-    expect_too_long("e", "AUTH\t{secret}\n")
-  })
-}
-
-// Startup decides which tokens are allowed, so these include some that it refuses.
-type Piece = text(Text) | space | letters(Length)
-type Length = Int where 0 <= it <= 16_400
-
-test "any token that the server starts with signs its teacher in" (pieces: List<Piece>) {
-  secret = pieces
-    .map(piece => match piece {
-      :text(text) => text
-      :space => " "
-      :letters(length) => "x".repeat(length)
-    })
-    .join("")
-
-  with_server(() => {
-    since = checkpoint()
-    start(["TEACHERS=\{{json.quote(secret).replace("}", `\u007d`)}:\"ito\"}"])
-    if since.was_logged("error: TEACHERS") {
-      expect since.exit_codes() == [0, 2]  // The first is from the server that was running.
-      return
-    }
-
-    expect ask("a", "AUTH {secret}") == "OK teacher=ito"
-    expect ask("a", "AUTH {secret}x").starts_with("ERR ")
-  })
-}
-
-test "a token is never sent back, logged or saved" {
-  with_server(() => {
-    since = checkpoint()
-    fit_small_academy()
-    for i, line in [
-      "AUTH {token}x",
-      "AUTH {token} x",
-      "auth {token}",
-      "{token}",
-      "AUTH {token.repeat(10)}",
-    ] {
-      expect not ask("slip-{i}", line).contains(token)
-    }
-
-    set_disk_fault(:full)
-    expect ask_as_teacher("a", "VOID g1") == "ERR down"
-    expect since.places_reached(token).is_empty() and count_writes_containing(token) == 0
-
-    // The same searches do find what's there.
-    expect since.places_reached("can't save") == [:log] and count_writes_containing("eve") > 0
-  })
-}
-
-test "a shutdown doesn't wait for an idle client" {
-  with_server(() => {
-    expect ask_as_teacher("a", ann_beats_bo) == "OK recorded"
-    since = checkpoint()
-    send_sigterm()
-    expect since.exit_codes() == [0]
-    elapsed_ms = checkpoint().at - since.at
-    expect elapsed_ms < 1000
   })
 }
