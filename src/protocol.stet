@@ -59,11 +59,6 @@ pub fn parse(line: [u8]) -> Request {
 
 pub fn is_pair_line(line: [u8]) -> Bool { line.words().first() is some(word) and word == "PAIR" }
 
-// After enough spaces, the first word may not all have arrived yet.
-pub fn may_begin_pair_line(start: [u8]) -> Bool {
-  is_pair_line(start) or "PAIR".bytes.starts_with(start.trim_start())
-}
-
 pub fn looks_like_http(line: [u8]) -> Bool {
   line.words().get(2) is some(version) and version.starts_with("HTTP/")
 }

@@ -12,14 +12,12 @@ import ./board { Board }
 import ./evidence { Submission }
 import ./fitting
 import ./games { EntryId }
+import ./lines
 import ./protocol
 import ./rejection { Rejection }
 import ./replies
 import ./state { database, State }
 
-const max_line_size = 256
-const max_pair_line_size = 4096
-const max_token_size = 16_384  // the longest that `config.tokens_from_env` accepts
 const chunk_size = 16 << 10
 
 // Each WITHOUT takes a core, and as much memory as a fit.
@@ -38,7 +36,7 @@ pub fn handle_connection(edit connection: listener.Connection, teachers: config.
   var session = Session {}, is_first_line = true
   loop {
     connection.mark_idle()  // A shutdown doesn't wait for a connection that is between requests.
-    line = read_request(edit connection) catch Rejection(reason) {
+    line = lines.read_request(edit connection) catch Rejection(reason) {
       // The listener only knows HTTP by a line that has ended.
       if is_first_line and protocol.looks_like_http(connection.buffered()) { return }
       return connection.send("ERR {reason.name}\n")
@@ -59,46 +57,6 @@ pub fn handle_connection(edit connection: listener.Connection, teachers: config.
       }
     }
   }
-}
-
-fn read_request(edit connection: listener.Connection) -> List<u8> {
-  // **A request is a whole line,** up to its newline.
-  claim if succeeds {
-    connection.consumed
-      == old connection.consumed + result + listener.line_ending(connection.had_crlf)
-  }
-
-  // **It only ends as a closed or idle connection, which gets no reply, if no bytes are left
-  // over.**
-  claim if fails listener.EndReason(:closed | :idle) { connection.buffered().is_empty() }
-
-  read_line(edit connection) catch e {
-    rest = connection.buffered()
-    if e is not :closed | :idle or rest.is_empty() { fail e }
-
-    // A last CR may be the start of the line's ending.
-    size = (rest.strip_suffix("\r") else rest).size
-    if size > room_for(rest) { fail listener.EndReason.too_long }
-    fail Rejection.unfinished_line
-  }
-}
-
-fn read_line(edit connection: listener.Connection) -> List<u8> {
-  connection.read_line(max_line_size) catch :too_long {
-    line = connection.read_line(room_for(connection.buffered()))
-    if not (line.starts_with("AUTH ") or protocol.is_pair_line(line)) {
-      fail listener.EndReason.too_long
-    }
-
-    line
-  }
-}
-
-// Only two requests may go over the limit on a line. AUTH has to carry any token, and PAIR a whole
-// class.
-fn room_for(start: [u8]) -> Int {
-  if start.starts_with("AUTH ") { return "AUTH ".size + max_token_size }
-  if protocol.may_begin_pair_line(start) { max_pair_line_size } else { max_line_size }
 }
 
 pub fn send_goodbye(socket: net.Conn, reason: listener.EndReason) {
