@@ -39,33 +39,38 @@ pub fn handle_connection(edit connection: listener.Connection, teachers: config.
     line = lines.read_request(edit connection) catch Rejection(reason) {
       // The listener only knows HTTP by a line that has ended.
       if is_first_line and protocol.looks_like_http(connection.buffered()) { return }
-      return connection.send("ERR {reason.name}\n")
+      return connection.send(reason.reply())
     }
 
     is_first_line = false
     respond(edit connection, edit session, teachers, protocol.parse(line)) catch e {
-      match e {
-        // The client may be speaking another protocol, so its later lines mustn't run as commands.
-        Rejection(:unknown_command) => return connection.send("ERR unknown_command\n")
-        Rejection(:bad_token) => return connection.send("ERR bad_token\n")
-        Rejection(reason) => connection.send("ERR {reason.name}\n")
+      reason = match e {
+        Rejection(reason) => reason
         error.Error(failure) => {
           Log.line("can't save a change: {failure}")
-          return connection.send("ERR down\n")
+          Rejection.down
         }
         listener.EndReason(reason) => fail reason
       }
+
+      connection.send(reason.reply())
+
+      // After the first two, the client may be speaking another protocol, so its later lines
+      // mustn't run as commands.
+      if reason is :unknown_command | :bad_token | :down { return }
     }
   }
 }
 
 pub fn send_goodbye(socket: net.Conn, reason: listener.EndReason) {
-  match reason {
-    :full => _ = Net.write(socket, "ERR busy\n")
-    :too_long => _ = Net.write(socket, "ERR too_long\n")
-    :draining => _ = Net.write(socket, "ERR stopping\n")
-    :idle | :stopped(_) | :closed | :aborted => {}
+  rejection: Rejection = match reason {
+    :full => :busy
+    :too_long => :too_long
+    :draining => :stopping
+    :idle | :stopped(_) | :closed | :aborted => return
   }
+
+  _ = Net.write(socket, rejection.reply())
 }
 
 fn respond(
