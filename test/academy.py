@@ -4,7 +4,6 @@
 It enters the games from many connections, asks for suggestions while fits run, checks the ratings
 against the strengths that the games were drawn from, pairs the largest class that fits in a line,
 and kills and restarts the server.
-PROGRAM and PORT have to be set, and the current folder has to be empty.
 """
 import datetime
 import random
@@ -14,7 +13,7 @@ import time
 from concurrent.futures import ThreadPoolExecutor
 
 sys.dont_write_bytecode = True
-from server import MAX_GAMES, Client, start_server
+from server import MAX_ENTRIES, Client, Server
 
 SIZES = [int(n) for n in sys.argv[1:]] + [100_000, 200, 730, 0][len(sys.argv) - 1:]
 GAMES, STUDENTS, DAYS, ASSESSMENTS = SIZES
@@ -123,17 +122,16 @@ def check_largest_class(ranking):
     assert client.call(request + " ") == ["ERR too_long"]
 
 
-def run(pool, servers):
+def run(pool, server):
     games = [draw_game(number) for number in range(GAMES)]
     assessments = [draw_assessment(number) for number in range(ASSESSMENTS)]
     entries = games + assessments
-    servers.append(start_server())
     enter(games[:1])
     assert Client().call("FIT")[-1] == "OK fit=1 games=1 students=2"
     shares = [entries[1 + i::CONNECTIONS] for i in range(CONNECTIONS)]
     timed("GAME and ASSESS", lambda: list(pool.map(enter, shares)))
     assert Client().call(entries[-1]) == ["OK duplicate"]
-    if ENTRIES == MAX_GAMES:
+    if ENTRIES == MAX_ENTRIES:
         assert Client().call(draw_game(GAMES)) == ["ERR full"]
         assert Client().call(draw_assessment(ASSESSMENTS)) == ["ERR full"]
 
@@ -152,9 +150,7 @@ def run(pool, servers):
         without = timed("WITHOUT", lambda: with_suggestions_beside("WITHOUT a0", pool))
         assert without[-1].endswith(f" assessments={ASSESSMENTS - 1}")
 
-    servers[-1].kill()
-    servers[-1].wait()
-    servers.append(timed("restart", start_server))
+    timed("restart", server.crash_and_restart)
     assert Client().call("RANKING") == ranking
 
     # A shutdown doesn't wait for a calculation.
@@ -162,14 +158,8 @@ def run(pool, servers):
     assert client.call("VOID g0") == ["OK voided"]
     client.send(["FIT"])
     assert client.lines.readline().startswith("PROGRESS")
-    servers[-1].terminate()
-    assert timed("shutdown", lambda: servers[-1].wait(10)) == 0
+    timed("shutdown", lambda: server.stop(timeout=10))
 
 
-with ThreadPoolExecutor(CONNECTIONS) as threads:
-    started = []
-    try:
-        run(threads, started)
-    finally:
-        for process in started:
-            process.kill()
+with ThreadPoolExecutor(CONNECTIONS) as pool, Server() as server:
+    run(pool, server)

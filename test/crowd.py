@@ -1,14 +1,11 @@
 #!/usr/bin/env python3
-"""Opens connections to the built server until it has no room for another.
-
-PROGRAM and PORT have to be set, and the current folder has to be empty.
-"""
+"""Opens connections to the built server until it has no room for another."""
 import resource
 import sys
 import time
 
 sys.dont_write_bytecode = True
-from server import Client, start_server
+from server import Client, Server
 
 # The server inherits this limit, and takes as many connections as it leaves room for.
 MAX_FILES = 256
@@ -47,8 +44,5 @@ def run():
         time.sleep(0.1)
 
 
-server = start_server()
-try:
+with Server():
     run()
-finally:
-    server.kill()

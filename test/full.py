@@ -1,16 +1,13 @@
 #!/usr/bin/env python3
-"""Fills the built server to its limit of a million games, with teachers racing for the last places.
-
-PROGRAM and PORT have to be set, and the current folder has to be empty.
-"""
+"""Fills the built server with a million games, with teachers racing for the last places."""
 import sys
 from concurrent.futures import ThreadPoolExecutor
 
 sys.dont_write_bytecode = True
-from server import MAX_GAMES, Client, start_server
+from server import MAX_ENTRIES, Client, Server
 
 CONNECTIONS = 200
-SENT = MAX_GAMES + 1000
+SENT = MAX_ENTRIES + 1000
 
 
 def game(number, winner="black"):
@@ -31,12 +28,11 @@ def enter(numbers):
     return refused
 
 
-def run(servers):
-    servers.append(start_server())
+def run(server):
     with ThreadPoolExecutor(CONNECTIONS) as pool:
         shares = [range(i, SENT, CONNECTIONS) for i in range(CONNECTIONS)]
         refused = sum(pool.map(enter, shares), [])
-    assert len(refused) == SENT - MAX_GAMES, len(refused)
+    assert len(refused) == SENT - MAX_ENTRIES, len(refused)
 
     # All but a new game still works, and a refused one has left no trace.
     client = Client()
@@ -49,26 +45,20 @@ def run(servers):
     assert client.call("ASSESS a1 2020-03-01 ann 5k") == ["ERR full"]
     assert client.call("ASSESS a1 1020-03-01 ann 5k") == ["ERR early_date"]
     assert client.call(game(refused[0]).replace(" 2020-", " 1020-")) == ["ERR early_date"]
-    fit = f"OK fit={MAX_GAMES + 1} games={MAX_GAMES - 1} students=2"
+    fit = f"OK fit={MAX_ENTRIES + 1} games={MAX_ENTRIES - 1} students=2"
     assert client.call("FIT")[-1] == fit
 
     # Ann has never lost, and her rating is still an ordinary number.
     ranking = client.call("RANKING")
     assert ranking[1].startswith("RANK place=1 name=ann rating=2"), ranking
-    without = f"OK fit={MAX_GAMES + 1} without=g1 games={MAX_GAMES - 2} students=2"
+    without = f"OK fit={MAX_ENTRIES + 1} without=g1 games={MAX_ENTRIES - 2} students=2"
     assert client.call("WITHOUT g1")[-1] == without
 
-    servers[-1].kill()
-    servers[-1].wait()
-    servers.append(start_server())
+    server.crash_and_restart()
     client = Client()
     assert client.call("RANKING") == ranking
     assert client.call(game(refused[0])) == ["ERR full"]
 
 
-started = []
-try:
-    run(started)
-finally:
-    for process in started:
-        process.kill()
+with Server() as server:
+    run(server)

@@ -2,14 +2,13 @@
 """Starts the built server on a data folder from before there were assessments.
 
 games-only.tar.gz is the folder that commit 6dea903 wrote, given GAMES, VOID g3 and FIT.
-PROGRAM and PORT have to be set, and the current folder has to be empty.
 """
 import pathlib
 import subprocess
 import sys
 
 sys.dont_write_bytecode = True
-from server import Client, start_server
+from server import Client, Server
 
 GAMES = [
     "GAME g1 2026-03-01 ann bo 0 6.5 black",
@@ -22,8 +21,7 @@ def check_games(client):
     assert [client.call(game) for game in GAMES] == [["OK duplicate"]] * 2 + [["ERR voided"]]
 
 
-def run(servers):
-    servers.append(start_server())
+def run(server):
     client = Client()
     assert client.call("RANKING") == [
         "GROUP number=1 students=2 incomparable=0",
@@ -45,18 +43,12 @@ def run(servers):
     ], ranking
 
     # The folder now has rows from both programs.
-    servers[-1].kill()
-    servers[-1].wait()
-    servers.append(start_server())
+    server.crash_and_restart()
     client = Client()
     assert client.call("RANKING") == ranking
     check_games(client)
 
 
 subprocess.run(["tar", "-xzf", pathlib.Path(__file__).with_name("games-only.tar.gz")], check=True)
-started = []
-try:
-    run(started)
-finally:
-    for process in started:
-        process.kill()
+with Server() as server:
+    run(server)

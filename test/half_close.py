@@ -1,13 +1,10 @@
 #!/usr/bin/env python3
-"""Sends the built server some bytes and closes the sending side, which a scene can't do.
-
-PROGRAM and PORT have to be set, and the current folder has to be empty.
-"""
+"""Sends the built server some bytes and closes the sending side, which a scene can't do."""
 import socket
 import sys
 
 sys.dont_write_bytecode = True
-from server import TOKEN, Client, start_server
+from server import TOKEN, Client, Server
 
 AUTH, SIGNED_IN = f"AUTH {TOKEN}\n", "OK teacher=sato"
 UNFINISHED, TOO_LONG = "ERR unfinished_line", "ERR too_long"
@@ -70,13 +67,10 @@ def check_http():
     check(AUTH + line, [SIGNED_IN, UNFINISHED])
 
 
-server = start_server()
-try:
+with Server():
     check_lost_game()
     check_strangers()
     check_every_cut()
     check_longest_lines()
     check_lines_that_may_become_a_pair()
     check_http()
-finally:
-    server.kill()

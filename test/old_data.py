@@ -2,14 +2,13 @@
 """Starts the built server on a data folder that has a game from the year 1026.
 
 early-game.tar.gz is the folder that commit 2789e30 wrote, given RIGHT, MISTYPED and FIT.
-PROGRAM and PORT have to be set, and the current folder has to be empty.
 """
 import pathlib
 import subprocess
 import sys
 
 sys.dont_write_bytecode = True
-from server import Client, start_server
+from server import Client, Server
 
 RIGHT = "GAME g1 2026-03-01 ann bo 0 6.5 black"
 MISTYPED = "GAME g2 1026-03-01 ann bo 0 6.5 black"
@@ -22,8 +21,7 @@ def check_ranking(client, ann, bo, summary):
     assert last == summary, last
 
 
-def run(servers):
-    servers.append(start_server())
+def run(server):
     client = Client()
     check_ranking(client, 2107, 893, "OK fit=2 games=2 students=2")
     assert client.call(MISTYPED) == ["OK duplicate"]
@@ -34,18 +32,12 @@ def run(servers):
     assert client.call("FIT")[-1] == "OK fit=3 games=1 students=2"
     check_ranking(client, 1673, 1327, "OK fit=3 games=1 students=2")
 
-    servers[-1].kill()
-    servers[-1].wait()
-    servers.append(start_server())
+    server.crash_and_restart()
     client = Client()
     assert client.call(RIGHT) == ["OK duplicate"]
     assert client.call(MISTYPED) == ["ERR voided"]
 
 
 subprocess.run(["tar", "-xzf", pathlib.Path(__file__).with_name("early-game.tar.gz")], check=True)
-started = []
-try:
-    run(started)
-finally:
-    for process in started:
-        process.kill()
+with Server() as server:
+    run(server)

@@ -2,14 +2,13 @@
 """Starts the built server on a data folder from before groups had starting levels.
 
 old-fit.tar.gz is the folder that commit 6c15e9a wrote, given ENTRIES and FIT. It rated Bo 1500.
-PROGRAM and PORT have to be set, and the current folder has to be empty.
 """
 import pathlib
 import subprocess
 import sys
 
 sys.dont_write_bytecode = True
-from server import Client, start_server
+from server import Client, Server
 
 ENTRIES = [
     "ASSESS a1 2026-03-01 ann 25k",
@@ -33,8 +32,5 @@ def run():
 
 
 subprocess.run(["tar", "-xzf", pathlib.Path(__file__).with_name("old-fit.tar.gz")], check=True)
-server = start_server()
-try:
+with Server():
     run()
-finally:
-    server.kill()

@@ -2,7 +2,6 @@
 """Fits large groups that have one assessment each: one_assessment.py [ENTRIES].
 
 Nothing else holds such a group's level, so the student is rated just what was assessed.
-PROGRAM and PORT have to be set, and the current folder has to be empty.
 """
 import datetime
 import random
@@ -12,7 +11,7 @@ import time
 from concurrent.futures import ThreadPoolExecutor
 
 sys.dont_write_bytecode = True
-from server import Client, start_server
+from server import Client, Server
 
 ENTRIES = int(sys.argv[1]) if len(sys.argv) > 1 else 50_000
 GAMES = ENTRIES - 1
@@ -109,12 +108,8 @@ def check(shape):
 
 
 def on_new_server(run, *args):
-    server = start_server()
-    try:
+    with Server():
         run(*args)
-    finally:
-        server.kill()
-        server.wait()
     shutil.rmtree("data")
 
 

@@ -1,9 +1,12 @@
-"""Starts the built server and talks to it, for the scripts in this folder."""
+"""Starts the built server and talks to it, for the scripts in this folder.
+
+PROGRAM and PORT have to be set, and the current folder has to be empty.
+"""
 import os
 import socket
 import subprocess
 
-MAX_GAMES = 1_000_000
+MAX_ENTRIES = 1_000_000  # games and assessments together
 PORT = int(os.environ["PORT"])
 TOKEN = "a-token-of-more-than-16-bytes"
 
@@ -35,15 +38,36 @@ class Client:
         return self.reply()
 
 
-def launch_server():
-    return subprocess.Popen(
-        [os.environ["PROGRAM"], "--listen", f"127.0.0.1:{PORT}"],
-        env={**os.environ, "TEACHERS": f"sato:{TOKEN}"},
-        stdout=subprocess.PIPE,
-    )
+class Server:
+    """It listens from the start of a `with` block, and is killed at the end."""
 
+    def __enter__(self):
+        self.start()
+        return self
 
-def start_server():
-    server = launch_server()
-    assert server.stdout.readline().startswith(b"listening on")
-    return server
+    def __exit__(self, *_):
+        self.kill()
+
+    def launch(self, **settings):
+        self.process = subprocess.Popen(
+            [os.environ["PROGRAM"], "--listen", f"127.0.0.1:{PORT}"],
+            env={**os.environ, "TEACHERS": f"sato:{TOKEN}", **settings},
+            stdout=subprocess.PIPE,
+        )
+
+    def start(self, **settings):
+        """Launches it, and waits until it listens."""
+        self.launch(**settings)
+        assert self.process.stdout.readline().startswith(b"listening on")
+
+    def stop(self, timeout=30):
+        self.process.terminate()
+        assert self.process.wait(timeout) == 0
+
+    def kill(self):
+        self.process.kill()
+        self.process.wait()
+
+    def crash_and_restart(self):
+        self.kill()
+        self.start()
