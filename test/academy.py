@@ -13,13 +13,12 @@ import time
 from concurrent.futures import ThreadPoolExecutor
 
 sys.dont_write_bytecode = True
-from server import MAX_ENTRIES, Client, Server
+from server import MAX_ENTRIES, Client, Server, record
 
 SIZES = [int(n) for n in sys.argv[1:]] + [100_000, 200, 730, 0][len(sys.argv) - 1:]
 GAMES, STUDENTS, DAYS, ASSESSMENTS = SIZES
 ENTRIES = GAMES + ASSESSMENTS
 FIRST_DAY = datetime.date(2024, 1, 1) - datetime.timedelta(DAYS)
-CONNECTIONS = 200
 
 
 def fields(line):
@@ -59,15 +58,6 @@ def draw_assessment(number):
     kyu = round((2100 - rng.gauss(strength(student, day), 100)) / 100)
     rank = f"{kyu}k" if kyu > 0 else f"{1 - kyu}d"
     return f"ASSESS a{number} {FIRST_DAY + datetime.timedelta(day)} s{student} {rank}"
-
-
-def enter(games):
-    client = Client()
-    for at in range(0, len(games), 100):
-        batch = games[at:at + 100]
-        client.send(batch)
-        for _ in batch:
-            assert client.reply() == ["OK recorded"]
 
 
 def with_suggestions_beside(request, pool):
@@ -126,10 +116,9 @@ def run(pool, server):
     games = [draw_game(number) for number in range(GAMES)]
     assessments = [draw_assessment(number) for number in range(ASSESSMENTS)]
     entries = games + assessments
-    enter(games[:1])
+    record(games[:1])
     assert Client().call("FIT")[-1] == "OK fit=1 games=1 students=2"
-    shares = [entries[1 + i::CONNECTIONS] for i in range(CONNECTIONS)]
-    timed("GAME and ASSESS", lambda: list(pool.map(enter, shares)))
+    timed("GAME and ASSESS", lambda: record(entries[1:]))
     assert Client().call(entries[-1]) == ["OK duplicate"]
     if ENTRIES == MAX_ENTRIES:
         assert Client().call(draw_game(GAMES)) == ["ERR full"]
@@ -161,5 +150,5 @@ def run(pool, server):
     timed("shutdown", lambda: server.stop(timeout=10))
 
 
-with ThreadPoolExecutor(CONNECTIONS) as pool, Server() as server:
+with ThreadPoolExecutor(1) as pool, Server() as server:
     run(pool, server)

@@ -1,12 +1,10 @@
 #!/usr/bin/env python3
 """Fills the built server with a million games, with teachers racing for the last places."""
 import sys
-from concurrent.futures import ThreadPoolExecutor
 
 sys.dont_write_bytecode = True
-from server import MAX_ENTRIES, Client, Server
+from server import MAX_ENTRIES, Client, Server, enter
 
-CONNECTIONS = 200
 SENT = MAX_ENTRIES + 1000
 
 
@@ -14,24 +12,10 @@ def game(number, winner="black"):
     return f"GAME g{number} 2020-03-01 ann bo 0 6.5 {winner}"
 
 
-def enter(numbers):
-    """Returns the numbers of the games that there was no room for."""
-    client, refused = Client(), []
-    for at in range(0, len(numbers), 100):
-        batch = numbers[at:at + 100]
-        client.send(game(number) for number in batch)
-        for number in batch:
-            reply = client.reply()
-            if reply != ["OK recorded"]:
-                assert reply == ["ERR full"], reply
-                refused.append(number)
-    return refused
-
-
 def run(server):
-    with ThreadPoolExecutor(CONNECTIONS) as pool:
-        shares = [range(i, SENT, CONNECTIONS) for i in range(CONNECTIONS)]
-        refused = sum(pool.map(enter, shares), [])
+    replies = enter([game(number) for number in range(SENT)])
+    assert set(replies) == {"OK recorded", "ERR full"}, set(replies)
+    refused = [number for number, reply in enumerate(replies) if reply == "ERR full"]
     assert len(refused) == SENT - MAX_ENTRIES, len(refused)
 
     # All but a new game still works, and a refused one has left no trace.

@@ -8,15 +8,13 @@ import random
 import shutil
 import sys
 import time
-from concurrent.futures import ThreadPoolExecutor
 
 sys.dont_write_bytecode = True
-from server import Client, Server
+from server import Client, Server, record
 
 ENTRIES = int(sys.argv[1]) if len(sys.argv) > 1 else 50_000
 GAMES = ENTRIES - 1
 FIRST_DAY = datetime.date(2014, 1, 1)
-CONNECTIONS = 200
 rng = random.Random(1)
 
 
@@ -65,19 +63,8 @@ def unbeaten_atop_a_ladder():
         yield win(*rng.sample([student, student + 1], 2))
 
 
-def enter(lines):
-    client = Client()
-    for at in range(0, len(lines), 100):
-        batch = lines[at:at + 100]
-        client.send(batch)
-        for _ in batch:
-            assert client.reply() == ["OK recorded"]
-
-
-def enter_all(entries):
-    lines = [f"{command} e{i} {rest}" for i, (command, rest) in enumerate(entries)]
-    with ThreadPoolExecutor(CONNECTIONS) as pool:
-        list(pool.map(enter, [lines[i::CONNECTIONS] for i in range(CONNECTIONS)]))
+def record_with_ids(entries):
+    record([f"{command} e{i} {rest}" for i, (command, rest) in enumerate(entries)])
 
 
 def check_hub(others, rating):
@@ -86,7 +73,7 @@ def check_hub(others, rating):
     for student in range(2, others + 2):
         for winner in ["black", "white"]:
             entries.append(("GAME", f"{FIRST_DAY} s1 s{student} 0 6.5 {winner}"))
-    enter_all(entries)
+    record_with_ids(entries)
 
     client = Client()
     assert client.call("FIT")[-1].startswith(f"OK fit={len(entries)} ")
@@ -97,7 +84,7 @@ def check_hub(others, rating):
 
 def check(shape):
     entries = [assessment(0), *shape()]
-    enter_all(entries)
+    record_with_ids(entries)
     client, began = Client(), time.monotonic()
     fit = client.call("FIT")
     print(f"{shape.__name__}: {len(fit) - 2} rounds, {time.monotonic() - began:.1f} s", flush=True)

@@ -5,10 +5,13 @@ PROGRAM and PORT have to be set, and the current folder has to be empty.
 import os
 import socket
 import subprocess
+from concurrent.futures import ThreadPoolExecutor
 
 MAX_ENTRIES = 1_000_000  # games and assessments together
 PORT = int(os.environ["PORT"])
 TOKEN = "a-token-of-more-than-16-bytes"
+CONNECTIONS = 200
+BATCH_SIZE = 100
 
 
 class Client:
@@ -36,6 +39,29 @@ class Client:
     def call(self, request):
         self.send([request])
         return self.reply()
+
+
+def enter(lines):
+    """Sends GAME and ASSESS lines from many teachers at once. Returns each line's reply."""
+    replies = [None] * len(lines)
+
+    def enter_share(first):
+        client, share = Client(), range(first, len(lines), CONNECTIONS)
+        for at in range(0, len(share), BATCH_SIZE):
+            batch = share[at:at + BATCH_SIZE]
+            client.send(lines[i] for i in batch)
+            for i in batch:
+                [replies[i]] = client.reply()
+
+    with ThreadPoolExecutor(CONNECTIONS) as pool:
+        list(pool.map(enter_share, range(CONNECTIONS)))
+    return replies
+
+
+def record(lines):
+    """Enters lines that all have to be new."""
+    replies = set(enter(lines))
+    assert replies == {"OK recorded"}, replies
 
 
 class Server:
