@@ -194,4 +194,4 @@ The proofs take the store and Stet's other libraries at their word, and assume t
 
 **Not tested:** the `ERR busy` for too many wrong tokens. Wrong tokens are only limited from a public address, so make tokens long and random.
 
-test/academy.py runs the built server on 100,000 games, and test/assessed.sh with assessments too. Both send a `PAIR` of 4,096 bytes. test/one_assessment.py gives it large groups that each have one assessment. test/full.py fills it with games, and test/crowd.py with connections. test/half_close.py cuts its lines off. test/old_data.py starts it on a data folder from before there was a first day, test/games_only.py on one from before assessments, test/old_fit.py on one from before starting levels, and test/copy_data.py on a copy that's taken as above. slow/largest.sh fits a million games and assessments in a few shapes.
+test/academy.py runs the built server on 100,000 games, and test/assessed.sh with assessments too. Both send a `PAIR` of 4,096 bytes. test/one_assessment.py gives it large groups that each have one assessment. test/full.py fills it with games, and test/crowd.py with connections. test/half_close.py cuts its lines off. test/data_before_first_day.py starts it on a data folder from before there was a first day, test/data_before_assessments.py on one from before assessments, test/data_before_starting_levels.py on one from before starting levels, and test/copy_data.py on a copy that's taken as above. slow/largest.sh fits a million games and assessments in a few shapes.

@@ -3,6 +3,7 @@
 PROGRAM and PORT have to be set, and the current folder has to be empty.
 """
 import os
+import pathlib
 import socket
 import subprocess
 from concurrent.futures import ThreadPoolExecutor
@@ -62,6 +63,11 @@ def record(lines):
     """Enters lines that all have to be new."""
     replies = set(enter(lines))
     assert replies == {"OK recorded"}, replies
+
+
+def unpack_data_for(script):
+    """Unpacks the data folder in the archive that has the script's name."""
+    subprocess.run(["tar", "-xzf", pathlib.Path(script).with_suffix(".tar.gz")], check=True)
 
 
 class Server:

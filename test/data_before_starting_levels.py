@@ -1,14 +1,12 @@
 #!/usr/bin/env python3
 """Starts the built server on a data folder from before groups had starting levels.
 
-old-fit.tar.gz is the folder that commit 6c15e9a wrote, given ENTRIES and FIT. It rated Bo 1500.
+Its archive is the folder that commit 6c15e9a wrote, given ENTRIES and FIT. It rated Bo 1500.
 """
-import pathlib
-import subprocess
 import sys
 
 sys.dont_write_bytecode = True
-from server import Client, Server
+from server import Client, Server, unpack_data_for
 
 ENTRIES = [
     "ASSESS a1 2026-03-01 ann 25k",
@@ -31,6 +29,6 @@ def run():
     assert [client.call(entry) for entry in ENTRIES] == [["OK duplicate"]] * 3
 
 
-subprocess.run(["tar", "-xzf", pathlib.Path(__file__).with_name("old-fit.tar.gz")], check=True)
+unpack_data_for(__file__)
 with Server():
     run()

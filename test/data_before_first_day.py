@@ -1,14 +1,12 @@
 #!/usr/bin/env python3
-"""Starts the built server on a data folder that has a game from the year 1026.
+"""Starts the built server on a data folder from before games had a first day.
 
-early-game.tar.gz is the folder that commit 2789e30 wrote, given RIGHT, MISTYPED and FIT.
+Its archive is the folder that commit 2789e30 wrote, given RIGHT, MISTYPED and FIT.
 """
-import pathlib
-import subprocess
 import sys
 
 sys.dont_write_bytecode = True
-from server import Client, Server
+from server import Client, Server, unpack_data_for
 
 RIGHT = "GAME g1 2026-03-01 ann bo 0 6.5 black"
 MISTYPED = "GAME g2 1026-03-01 ann bo 0 6.5 black"
@@ -38,6 +36,6 @@ def run(server):
     assert client.call(MISTYPED) == ["ERR voided"]
 
 
-subprocess.run(["tar", "-xzf", pathlib.Path(__file__).with_name("early-game.tar.gz")], check=True)
+unpack_data_for(__file__)
 with Server() as server:
     run(server)

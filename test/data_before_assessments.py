@@ -1,14 +1,12 @@
 #!/usr/bin/env python3
 """Starts the built server on a data folder from before there were assessments.
 
-games-only.tar.gz is the folder that commit 6dea903 wrote, given GAMES, VOID g3 and FIT.
+Its archive is the folder that commit 6dea903 wrote, given GAMES, VOID g3 and FIT.
 """
-import pathlib
-import subprocess
 import sys
 
 sys.dont_write_bytecode = True
-from server import Client, Server
+from server import Client, Server, unpack_data_for
 
 GAMES = [
     "GAME g1 2026-03-01 ann bo 0 6.5 black",
@@ -49,6 +47,6 @@ def run(server):
     check_games(client)
 
 
-subprocess.run(["tar", "-xzf", pathlib.Path(__file__).with_name("games-only.tar.gz")], check=True)
+unpack_data_for(__file__)
 with Server() as server:
     run(server)
