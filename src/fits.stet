@@ -107,7 +107,7 @@ pub fn Fit.new(history: History, members: [Membership], model: Model, estimate: 
   }
 
   Fit {
-    game_count: history.pairings.sum(pairing => pairing.games),
+    game_count: history.meetings.sum(meeting => meeting.games),
     assessments: history.assessments,
     ranking: ranking.rank(students),
     students,

@@ -13,13 +13,13 @@ pub data Span { first: Size, end: Size }
 
 pub data Student { name: Name, span: Span }
 
-// A tally, between two points.
-pub data Pairing { black: Size, white: Size, head_start: Int, games: Int, black_halves: Int }
+// A tally of games, with points in place of its students and day.
+pub data Meeting { black: Size, white: Size, head_start: Int, games: Int, black_halves: Int }
 
 pub type History {
   pub readonly students: List<Student> = [],  // in order of name
   pub readonly days: List<time.Date> = [],    // one for each point
-  pub readonly pairings: List<Pairing> = [],
+  pub readonly meetings: List<Meeting> = [],
   pub readonly assessments: List<Assessed> = [],  // in order
   pub readonly assessed_points: List<Size> = [],  // one for each assessment
 }
@@ -54,13 +54,13 @@ pub spec fn History.is_point(self, point: Int, name: Str, day: time.Date) -> Boo
 pub spec fn History.is_of(self, tallies: [Tally], assessments: [Assessed]) -> Bool {
   identical(@assessments, assessments)
     and @has_assessed_points()
-    and @pairings.size == tallies.size
-    and (every at, pairing in @pairings {
-      @is_point(pairing.black, tallies[at].fixture.black, tallies[at].fixture.day)
-        and @is_point(pairing.white, tallies[at].fixture.white, tallies[at].fixture.day)
-        and pairing.head_start == tallies[at].fixture.head_start
-        and pairing.games == tallies[at].games
-        and pairing.black_halves == tallies[at].black_halves
+    and @meetings.size == tallies.size
+    and (every at, meeting in @meetings {
+      @is_point(meeting.black, tallies[at].fixture.black, tallies[at].fixture.day)
+        and @is_point(meeting.white, tallies[at].fixture.white, tallies[at].fixture.day)
+        and meeting.head_start == tallies[at].fixture.head_start
+        and meeting.games == tallies[at].games
+        and meeting.black_halves == tallies[at].black_halves
     })
     and every student in @students {
       every point in student.span.first..student.span.end {
@@ -85,12 +85,12 @@ pub spec fn History.has_evidence(self, evidence: Evidence) -> Bool {
   played = evidence.games
   is_permutation(@assessments, evidence.assessments)
     and @has_assessed_points()
-    and @pairings.sum(pairing => pairing.games) == played.size
+    and @meetings.sum(meeting => meeting.games) == played.size
     and (every game in played {
-      any pairing in @pairings { @is_pairing(pairing, game) }
+      any meeting in @meetings { @is_meeting(meeting, game) }
     })
-    and (every pairing in @pairings {
-      any game in played { @is_pairing(pairing, game) }
+    and (every meeting in @meetings {
+      any game in played { @is_meeting(meeting, game) }
     })
     and every student in @students {
       every point in student.span.first..student.span.end {
@@ -99,8 +99,8 @@ pub spec fn History.has_evidence(self, evidence: Evidence) -> Bool {
     }
 }
 
-pub spec fn History.is_pairing(self, pairing: Pairing, game: Game) -> Bool {
-  @is_point(pairing.black, game.black, game.day) and @is_point(pairing.white, game.white, game.day)
+pub spec fn History.is_meeting(self, meeting: Meeting, game: Game) -> Bool {
+  @is_point(meeting.black, game.black, game.day) and @is_point(meeting.white, game.white, game.day)
 }
 
 pub fn History.of_evidence(evidence: Evidence) -> History {
@@ -108,7 +108,7 @@ pub fn History.of_evidence(evidence: Evidence) -> History {
 
   all = tallies.tally(evidence.games)
   history = History(all, evidence.assessments.sorted())
-  prove history.pairings.map(pairing => pairing.games) == all.map(tally => tally.games)
+  prove history.meetings.map(meeting => meeting.games) == all.map(tally => tally.games)
   history
 }
 
@@ -125,7 +125,7 @@ pub fn History.new(tallies: [Tally], take assessments: List<Assessed> = []) -> H
     any point in 0..points.size { history.is_point(point, name, day) }
   }
 
-  history.pairings = tallies.map(tally => Pairing {
+  history.meetings = tallies.map(tally => Meeting {
     black: history.point_of(tally.fixture.black, tally.fixture.day),
     white: history.point_of(tally.fixture.white, tally.fixture.day),
     head_start: tally.fixture.head_start,
@@ -235,7 +235,7 @@ pub fn History.group_labels(self) -> List<Size> {
     if @has_evidence(evidence) { @is_grouped_by(result, evidence.games) }
   }
 
-  links = @pairings.map(it => Link { black: @student_at(it.black), white: @student_at(it.white) })
+  links = @meetings.map(it => Link { black: @student_at(it.black), white: @student_at(it.white) })
   labels = groups.label(@students.size, links)
   spec names = @students.map(student => student.name)
   prove every evidence: Evidence {

@@ -5,18 +5,18 @@ test "a student has one point for each day played" {
   expect history.students.map(it => (it.name, it.span.first, it.span.end))
     == [("ann", 0, 2), ("bo", 2, 4), ("cy", 4, 5)]
   expect history.days == [day(2), day(9), day(2), day(9), day(2)]
-  expect history.pairings.map(it => (it.black, it.white)) == [(0, 2), (0, 4), (3, 1)]
+  expect history.meetings.map(it => (it.black, it.white)) == [(0, 2), (0, 4), (3, 1)]
 }
 
-test "each pairing leads back to its own students and day" (sketches: List<Sketch>) {
+test "each meeting leads back to its own students and day" (sketches: List<Sketch>) {
   all = tallies.tally(samples.games_of(sketches))
   history = History(all)
-  expect history.pairings.size == all.size
-  for at, pairing in history.pairings {
+  expect history.meetings.size == all.size
+  for at, meeting in history.meetings {
     fixture = all[at].fixture
-    expect history.students[history.student_at(pairing.black)].name == fixture.black
-    expect history.students[history.student_at(pairing.white)].name == fixture.white
-    expect history.days[pairing.black] == fixture.day and history.days[pairing.white] == fixture.day
+    expect history.students[history.student_at(meeting.black)].name == fixture.black
+    expect history.students[history.student_at(meeting.white)].name == fixture.white
+    expect history.days[meeting.black] == fixture.day and history.days[meeting.white] == fixture.day
   }
 }
 

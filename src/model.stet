@@ -41,11 +41,11 @@ pub type Model {
 
 pub fn Model.new(history: History, members: [Membership]) -> Model {
   // Each tally is weighed once, between its own points.
-  claim result.point_count == history.days.size and result.contests.size == history.pairings.size
-  claim every at, pairing in history.pairings {
-    result.contests[at].black == pairing.black
-      and result.contests[at].white == pairing.white
-      and identical(result.contests[at].games, F64(pairing.games))
+  claim result.point_count == history.days.size and result.contests.size == history.meetings.size
+  claim every at, meeting in history.meetings {
+    result.contests[at].black == meeting.black
+      and result.contests[at].white == meeting.white
+      and identical(result.contests[at].games, F64(meeting.games))
   }
 
   point_count = history.days.size
@@ -67,12 +67,12 @@ pub fn Model.new(history: History, members: [Membership]) -> Model {
     }
   }
 
-  contests = history.pairings.map(pairing => Contest {
-    black: pairing.black,
-    white: pairing.white,
-    head_start: handicap.head_start_as_rating(pairing.head_start) / rating_per_strength,
-    games: F64(pairing.games),
-    black_wins: F64(pairing.black_halves) / 2.0,
+  contests = history.meetings.map(meeting => Contest {
+    black: meeting.black,
+    white: meeting.white,
+    head_start: handicap.head_start_as_rating(meeting.head_start) / rating_per_strength,
+    games: F64(meeting.games),
+    black_wins: F64(meeting.black_halves) / 2.0,
   })
 
   groups = levels.groups_of(history, members)

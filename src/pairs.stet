@@ -1,4 +1,4 @@
-// Pairs the students who are present for a round, by their latest ratings.
+// Pairs the students who are present, by their latest ratings.
 import ./chains { are_joined }
 import ./evidence { Evidence }
 import ./fits { Fit, Student }
@@ -19,17 +19,17 @@ spec fn Pair.times_named(self, name: Name) -> Int {
   Int(@names().0 == name) + Int(@names().1 == name)
 }
 
-pub data Round {
+pub data Pairing {
   pairs: List<Pair>,    // the strongest first
   bye: Name?,           // the weakest, if one is left over
   unrated: List<Name>,  // in order of name
 }
 
-spec fn Round.times_named(self, name: Name) -> Int {
+spec fn Pairing.times_named(self, name: Name) -> Int {
   @pairs.sum(pair => pair.times_named(name)) + Int(@bye == name) + @unrated.count_of(name)
 }
 
-pub fn pair_class(fit: Fit, names: [Name]) -> Round {
+pub fn pair_class(fit: Fit, names: [Name]) -> Pairing {
   // **Nobody is left out, added or placed twice.**
   claim every name: Name { result.times_named(name) == names.count_of(name) }
 
@@ -66,7 +66,7 @@ pub fn pair_class(fit: Fit, names: [Name]) -> Round {
 
   by_name = names.sorted()
   order = line_up(fit, by_name)
-  Round {
+  Pairing {
     pairs: pair_off(fit, order),
     bye: if order.size % 2 == 1 { fit.students[order[order.size - 1]].name } else { none },
     unrated: by_name.filter(name => fit.find(name) is none),

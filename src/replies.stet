@@ -8,7 +8,7 @@ import ./fitting { Progress }
 import ./games { Game, EntryId, Name }
 import ./handicap
 import ./matches { Match }
-import ./pairs { Pair, Round }
+import ./pairs { Pair, Pairing }
 import ./ranking { place_of }
 import ./ranks
 import ./rejection { Rejection }
@@ -63,13 +63,13 @@ fn match_fields(it: Match) -> Text {
 }
 
 pub fn pairing(published: Published, names: [Name]) -> Text {
-  round = pairs.pair_class(published.fit, names)
+  paired = pairs.pair_class(published.fit, names)
   var reply = ""
-  for pair in round.pairs { reply.add(match_line(pair)) }
-  if round.bye is some(name) { reply.add("BYE name={name}\n") }
-  for name in round.unrated { reply.add("UNRATED name={name}\n") }
+  for pair in paired.pairs { reply.add(match_line(pair)) }
+  if paired.bye is some(name) { reply.add("BYE name={name}\n") }
+  for name in paired.unrated { reply.add("UNRATED name={name}\n") }
 
-  reply + "OK fit={published.revision} matches={round.pairs.size}\n"
+  reply + "OK fit={published.revision} matches={paired.pairs.size}\n"
 }
 
 // **The order of the names never changes the reply.**
