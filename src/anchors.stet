@@ -9,9 +9,9 @@ import ./ranks { Rank }
 // assessment, by name and then date, and is none if it isn't anchored.
 pub data Membership { group: Size, anchor: Rank?, is_assessed: Bool }
 
-// Returns one for each of the history's students.
+// Returns one for each of the history's timelines.
 pub fn memberships(history: History) -> List<Membership> {
-  claim result.size == history.students.size
+  claim result.size == history.timelines.size
   claim every evidence: Evidence {
     if history.has_evidence(evidence) { are_of(result, history, evidence) }
   }
@@ -21,8 +21,8 @@ pub fn memberships(history: History) -> List<Membership> {
   anchors = first_ranks(history, labels, assessed)
   prove every evidence: Evidence {
     if history.has_evidence(evidence) {
-      every at, student in history.students {
-        anchors.has(labels[at]) == evidence.anchors(student.name)
+      every at, timeline in history.timelines {
+        anchors.has(labels[at]) == evidence.anchors(timeline.name)
       }
     }
   }
@@ -55,12 +55,12 @@ fn first_ranks(history: History, labels: [Size], assessed: [u32]) -> Map<Size, R
 // Whether the groups follow the chains of games, and are anchored just where one leads to an
 // assessment.
 pub spec fn are_of(members: [Membership], history: History, evidence: Evidence) -> Bool {
-  members.size == history.students.size
-    and (every at, student in history.students {
-      (members[at].anchor is not none) == evidence.anchors(student.name)
+  members.size == history.timelines.size
+    and (every at, timeline in history.timelines {
+      (members[at].anchor is not none) == evidence.anchors(timeline.name)
     })
-    and every a, first in history.students {
-      every b, second in history.students {
+    and every a, first in history.timelines {
+      every b, second in history.timelines {
         (members[a].group == members[b].group)
           == are_joined(evidence.games, first.name, second.name)
       }

@@ -85,20 +85,20 @@ pub fn Fit.new(history: History, members: [Membership], model: Model, estimate: 
 
   last_day = history.last_day_number()
   var students = List<Student>()
-  for i, student in history.students {
+  for i, timeline in history.timelines {
     invariant students.size == i
     invariant every at in 0..i {
-      students[at].name == history.students[at].name
+      students[at].name == history.timelines[at].name
         and students[at].group == members[at].group
         and students[at].is_anchored == (members[at].anchor is not none)
         and students[at].is_stale == is_stale(students[at].latest().day, last_day)
         and students[at].curve
-          == points[history.students[at].span.first..history.students[at].span.end]
+          == points[history.timelines[at].span.first..history.timelines[at].span.end]
     }
 
-    curve = copy points[student.span.first..student.span.end]
+    curve = copy points[timeline.span.first..timeline.span.end]
     students.push(Student {
-      name: student.name,
+      name: timeline.name,
       group: members[i].group,
       is_anchored: members[i].anchor is not none,
       is_stale: is_stale(curve[curve.size - 1].day, last_day),

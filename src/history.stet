@@ -11,14 +11,15 @@ import ./tallies { Tally }
 // One student's points are `first..end`, in order of date.
 pub data Span { first: Size, end: Size }
 
-pub data Student { name: Name, span: Span }
+// Which points are that student's. A student's number is the position of their timeline.
+pub data Timeline { name: Name, span: Span }
 
 // A tally of games, with points in place of its students and day.
 pub data Meeting { black: Size, white: Size, head_start: Int, games: Int, black_halves: Int }
 
 pub type History {
-  pub readonly students: List<Student> = [],  // in order of name
-  pub readonly days: List<time.Date> = [],    // one for each point
+  pub readonly timelines: List<Timeline> = [],  // in order of name
+  pub readonly days: List<time.Date> = [],      // one for each point
   pub readonly meetings: List<Meeting> = [],
   pub readonly assessments: List<Assessed> = [],  // in order
   pub readonly assessed_points: List<Size> = [],  // one for each assessment
@@ -26,27 +27,27 @@ pub type History {
   claim @assessments.sorted((a, b) => a < b)
 
   // No student is numbered twice, and nor is any day of theirs.
-  claim are_in_order(@students, @days.size)
-  claim every student in @students {
-    every later in student.span.first..student.span.end {
-      every point in student.span.first..later { @days[point] < @days[later] }
+  claim are_in_order(@timelines, @days.size)
+  claim every timeline in @timelines {
+    every later in timeline.span.first..timeline.span.end {
+      every point in timeline.span.first..later { @days[point] < @days[later] }
     }
   }
 
-// The students go by name, and share out the points in that order.
-pub spec fn are_in_order(students: [Student], point_count: Int) -> Bool {
-  (every student in students { student.span.first < student.span.end <= point_count })
-    and every j in 0..students.size {
+// The timelines go by name, and share out the points in that order.
+pub spec fn are_in_order(timelines: [Timeline], point_count: Int) -> Bool {
+  (every timeline in timelines { timeline.span.first < timeline.span.end <= point_count })
+    and every j in 0..timelines.size {
       every i in 0..j {
-        students[i].name < students[j].name and students[i].span.end <= students[j].span.first
+        timelines[i].name < timelines[j].name and timelines[i].span.end <= timelines[j].span.first
       }
     }
 }
 
 // Whether the point stands for the student of that name, on that day.
 pub spec fn History.is_point(self, point: Int, name: Str, day: time.Date) -> Bool {
-  @days.get(point) == day and any student in @students {
-    student.name == name and student.span.first <= point < student.span.end
+  @days.get(point) == day and any timeline in @timelines {
+    timeline.name == name and timeline.span.first <= point < timeline.span.end
   }
 }
 
@@ -62,9 +63,9 @@ pub spec fn History.is_of(self, tallies: [Tally], assessments: [Assessed]) -> Bo
         and meeting.games == tallies[at].games
         and meeting.black_halves == tallies[at].black_halves
     })
-    and every student in @students {
-      every point in student.span.first..student.span.end {
-        has_day(tallies, assessments, student.name, @days[point])
+    and every timeline in @timelines {
+      every point in timeline.span.first..timeline.span.end {
+        has_day(tallies, assessments, timeline.name, @days[point])
       }
     }
 }
@@ -92,9 +93,9 @@ pub spec fn History.has_evidence(self, evidence: Evidence) -> Bool {
     and (every meeting in @meetings {
       any game in played { @is_meeting(meeting, game) }
     })
-    and every student in @students {
-      every point in student.span.first..student.span.end {
-        evidence.has_day(student.name, @days[point])
+    and every timeline in @timelines {
+      every point in timeline.span.first..timeline.span.end {
+        evidence.has_day(timeline.name, @days[point])
       }
     }
 }
@@ -120,7 +121,7 @@ pub fn History.new(tallies: [Tally], take assessments: List<Assessed> = []) -> H
   claim result.is_of(tallies, assessments)
 
   points = points_of(tallies, assessments)
-  var history = History { students: students_of(points), days: points.map(point => point.1) }
+  var history = History { timelines: timelines_of(points), days: points.map(point => point.1) }
   prove every (name, day) in points {
     any point in 0..points.size { history.is_point(point, name, day) }
   }
@@ -160,41 +161,41 @@ fn points_of(tallies: [Tally], assessments: [Assessed]) -> List<(Str, time.Date)
   points
 }
 
-fn students_of(points: [(Str, time.Date)]) -> List<Student> {
+fn timelines_of(points: [(Str, time.Date)]) -> List<Timeline> {
   proved require points.strictly_sorted((a, b) => a < b)
 
   claim are_in_order(result, points.size)
-  claim every student in result {
-    every point in student.span.first..student.span.end { points[point].0 == student.name }
+  claim every timeline in result {
+    every point in timeline.span.first..timeline.span.end { points[point].0 == timeline.name }
   }
 
   claim every point in 0..points.size {
-    any student in result { student.span.first <= point < student.span.end }
+    any timeline in result { timeline.span.first <= point < timeline.span.end }
   }
 
-  var students = List<Student>(), first: Size = 0
+  var timelines = List<Timeline>(), first: Size = 0
   runs = points.chunks_by(point => point.0)
   for at, run in runs {
     invariant first <= points.size
       and identical(runs[at..], points[first..].chunks_by(point => point.0))
     invariant first == 0 or first == points.size or points[first - 1].0 != points[first].0
-    invariant are_in_order(students, first)
-    invariant every student in students {
-      every point in student.span.first..student.span.end { points[point].0 == student.name }
+    invariant are_in_order(timelines, first)
+    invariant every timeline in timelines {
+      every point in timeline.span.first..timeline.span.end { points[point].0 == timeline.name }
     }
 
     invariant every point in 0..first {
-      any student in students { student.span.first <= point < student.span.end }
+      any timeline in timelines { timeline.span.first <= point < timeline.span.end }
     }
 
     prove first + run.size <= points.size
     prove every point in first..first + run.size { points[point].0 == run[0].0 }
-    prove every student in students { student.name < run[0].0 }
-    students.push(Student { name: run[0].0, span: Span { first, end: first + run.size } })
+    prove every timeline in timelines { timeline.name < run[0].0 }
+    timelines.push(Timeline { name: run[0].0, span: Span { first, end: first + run.size } })
     first += run.size
   }
 
-  students
+  timelines
 }
 
 fn History.point_of(self, name: Str, day: time.Date) -> Size {
@@ -202,8 +203,9 @@ fn History.point_of(self, name: Str, day: time.Date) -> Size {
     if @is_point(point, name, day) { result == point }
   }
 
-  student = @students[@students.partition_point(it => it.name < name)]
-  student.span.first + @days[student.span.first..student.span.end].partition_point(it => it < day)
+  timeline = @timelines[@timelines.partition_point(it => it.name < name)]
+  timeline.span.first
+    + @days[timeline.span.first..timeline.span.end].partition_point(it => it < day)
 }
 
 // The number of the latest day that anyone played or was assessed on.
@@ -216,28 +218,28 @@ pub fn History.last_day_number(self) -> Int? {
     }
   }
 
-  @students.map(student => Int(@days[student.span.end - 1].day_number())).max()
+  @timelines.map(timeline => Int(@days[timeline.span.end - 1].day_number())).max()
 }
 
 // The number of the student that a point belongs to.
 pub fn History.student_at(self, point: Size) -> u32 {
-  claim every at, student in @students {
-    if student.span.first <= point < student.span.end { result == at }
+  claim every at, timeline in @timelines {
+    if timeline.span.first <= point < timeline.span.end { result == at }
   }
 
-  u32(@students.partition_point(student => student.span.end <= point))
+  u32(@timelines.partition_point(timeline => timeline.span.end <= point))
 }
 
 // Returns a label for each student, which is shared by those who can be compared.
 pub fn History.group_labels(self) -> List<Size> {
-  claim result.size == @students.size
+  claim result.size == @timelines.size
   claim every evidence: Evidence {
     if @has_evidence(evidence) { @is_grouped_by(result, evidence.games) }
   }
 
   links = @meetings.map(it => Link { black: @student_at(it.black), white: @student_at(it.white) })
-  labels = groups.label(@students.size, links)
-  spec names = @students.map(student => student.name)
+  labels = groups.label(@timelines.size, links)
+  spec names = @timelines.map(timeline => timeline.name)
   prove every evidence: Evidence {
     if @has_evidence(evidence) { @is_grouped_by(labels, evidence.games) }
   } by {
@@ -248,8 +250,8 @@ pub fn History.group_labels(self) -> List<Size> {
 }
 
 pub spec fn History.is_grouped_by(self, labels: [Size], played: [Game]) -> Bool {
-  every a, first in @students {
-    every b, second in @students {
+  every a, first in @timelines {
+    every b, second in @timelines {
       (labels.get(a) == labels.get(b)) == are_joined(played, first.name, second.name)
     }
   }

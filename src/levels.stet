@@ -8,24 +8,24 @@ import ./anchors { Membership }
 import ./history { History, Span }
 import ./sums { Sum }
 
-pub data Group { assessed: List<Span> = [], unassessed: List<Span> = [] }
+// A group in which some were assessed and some weren't. No other needs its level worked out.
+pub data MixedGroup { assessed: List<Span> = [], unassessed: List<Span> = [] }
 
-// Returns the anchored groups in which someone hasn't been assessed.
-pub fn groups_of(history: History, members: [Membership]) -> List<Group> {
-  var groups = Map<Size, Group>()
+pub fn mixed_groups(history: History, members: [Membership]) -> List<MixedGroup> {
+  var groups = Map<Size, MixedGroup>()
   for at, member in members {
     if member.anchor is none { continue }
-    span = history.students[at].span
-    edit group = groups.get_or_insert(member.group, Group {})
+    span = history.timelines[at].span
+    edit group = groups.get_or_insert(member.group, MixedGroup {})
     if member.is_assessed { group.assessed.push(span) } else { group.unassessed.push(span) }
   }
 
   groups.values().filter(group => not group.unassessed.is_empty())
 }
 
-fn Group.size(self) -> F64 { F64(@assessed.size + @unassessed.size) }
+fn MixedGroup.size(self) -> F64 { F64(@assessed.size + @unassessed.size) }
 
-fn Group.sum_of_firsts(self, values: [F64]) -> F64 {
+fn MixedGroup.sum_of_firsts(self, values: [F64]) -> F64 {
   var sum = Sum()
   for it in @assessed { sum.add(values[it.first]) }
   for it in @unassessed { sum.add(values[it.first]) }
@@ -33,7 +33,7 @@ fn Group.sum_of_firsts(self, values: [F64]) -> F64 {
   sum.value()
 }
 
-fn Group.add_to_firsts(self, edit values: [F64], amount: F64) {
+fn MixedGroup.add_to_firsts(self, edit values: [F64], amount: F64) {
   for it in @assessed { values[it.first] += amount }
   for it in @unassessed { values[it.first] += amount }
 }
@@ -53,7 +53,7 @@ fn add_over(spans: [Span], edit values: [F64], amount: F64) {
 
 // Turns the forces of springs that hold the unassessed students toward 0 into those of springs that
 // hold them toward the level.
-pub fn Group.hold_to_level(self, edit forces: [F64], strengths: [F64], hold: F64) {
+pub fn MixedGroup.hold_to_level(self, edit forces: [F64], strengths: [F64], hold: F64) {
   level = @sum_of_firsts(strengths) / @size()
   for it in @unassessed { forces[it.first] -= hold * level }
 
@@ -62,14 +62,14 @@ pub fn Group.hold_to_level(self, edit forces: [F64], strengths: [F64], hold: F64
 }
 
 // Leaves just what the springs themselves would bear.
-pub fn Group.remove_reaction(self, edit forces: [F64]) {
+pub fn MixedGroup.remove_reaction(self, edit forces: [F64]) {
   @add_to_firsts(edit forces, sum_over(@unassessed, forces) / F64(@assessed.size))
 }
 
 // The level's standard deviation before any game is seen, given the springs' variances. The level
 // is the sum of the assessed students' first strengths and the others' leads, over the number who
 // were assessed. So it's very loosely held if they're a few among many.
-pub fn Group.level_spread(self, variances: [F64]) -> F64 {
+pub fn MixedGroup.level_spread(self, variances: [F64]) -> F64 {
   @sum_of_firsts(variances).sqrt() / F64(@assessed.size)
 }
 
@@ -79,7 +79,11 @@ pub data Holds { whole: F64, unassessed: F64 }
 
 // `resist` gives the forces that it takes to make a move. No game joins two groups, so they can all
 // be moved at once.
-pub fn holds_of(groups: [Group], point_count: Size, resist: fn([F64]) -> List<F64>) -> List<Holds> {
+pub fn holds_of(
+  groups: [MixedGroup],
+  point_count: Size,
+  resist: fn([F64]) -> List<F64>,
+) -> List<Holds> {
   if groups.is_empty() { return [] }
 
   var move = List.filled(point_count, 0.0)
@@ -96,7 +100,7 @@ pub fn holds_of(groups: [Group], point_count: Size, resist: fn([F64]) -> List<F6
 }
 
 // Adds how far these forces would take the group in each of those two ways.
-pub fn Group.add_moves(self, edit step: [F64], holds: Holds, forces: [F64]) {
+pub fn MixedGroup.add_moves(self, edit step: [F64], holds: Holds, forces: [F64]) {
   on_unassessed = sum_over(@unassessed, forces)
   whole = (sum_over(@assessed, forces) + on_unassessed) / holds.whole
   add_over(@assessed, edit step, whole)

@@ -7,7 +7,7 @@ import time
 import ./anchors { Membership }
 import ./handicap
 import ./history { History }
-import ./levels { Group, Holds }
+import ./levels { MixedGroup, Holds }
 import ./ranks { Rank }
 import ./springs { Springs }
 import ./sums { Sum }
@@ -34,8 +34,8 @@ pub type Model {
 
   // An assessment's spring holds its point toward a rank, and so pulls it from 0.
   pulls: List<F64>,
-  groups: List<Group>,  // the anchored ones in which someone hasn't been assessed
-  lifts: List<i32>,     // one for each point, from `lift_of`
+  mixed_groups: List<MixedGroup>,
+  lifts: List<i32>,  // one for each point, from `lift_of`
   contests: List<Contest>,
 }
 
@@ -59,9 +59,9 @@ pub fn Model.new(history: History, members: [Membership]) -> Model {
     pulls[point] += stiffness(assessment_spread) * strength
   }
 
-  for at, student in history.students {
-    if not members[at].is_assessed { holds[student.span.first] = stiffness(starting_spread) }
-    for point in student.span.first..student.span.end - 1 {
+  for at, timeline in history.timelines {
+    if not members[at].is_assessed { holds[timeline.span.first] = stiffness(starting_spread) }
+    for point in timeline.span.first..timeline.span.end - 1 {
       days = time.days_between(history.days[point], history.days[point + 1])
       ties[point] = stiffness(drift_per_day) / F64(days)
     }
@@ -75,8 +75,8 @@ pub fn Model.new(history: History, members: [Membership]) -> Model {
     black_wins: F64(meeting.black_halves) / 2.0,
   })
 
-  groups = levels.groups_of(history, members)
-  Model { point_count, prior: Springs(holds, ties), pulls, groups, lifts, contests }
+  mixed_groups = levels.mixed_groups(history, members)
+  Model { point_count, prior: Springs(holds, ties), pulls, mixed_groups, lifts, contests }
 }
 
 // A group is fitted in a standard position, and its whole ratings are then lifted by this much. An
@@ -89,8 +89,8 @@ fn lift_of(anchor: Rank?) -> Int {
 
 fn lifts_of(history: History, members: [Membership]) -> List<i32> {
   var lifts = List.filled(history.days.size, i32(0))
-  for at, student in history.students {
-    lifts[student.span.first..student.span.end].fill(i32(lift_of(members[at].anchor)))
+  for at, timeline in history.timelines {
+    lifts[timeline.span.first..timeline.span.end].fill(i32(lift_of(members[at].anchor)))
   }
 
   lifts
@@ -124,7 +124,7 @@ fn Contest.surprise(self, strengths: [F64]) -> F64 {
 // The forces that keep the prior at these strengths.
 fn Model.prior_forces(self, strengths: [F64]) -> List<F64> {
   var forces = @prior.forces(strengths)
-  for group in @groups {
+  for group in @mixed_groups {
     group.hold_to_level(edit forces, strengths, stiffness(starting_spread))
   }
 
@@ -134,11 +134,11 @@ fn Model.prior_forces(self, strengths: [F64]) -> List<F64> {
 // The most that any strength could have to move, if the prior alone had to use up this slope.
 pub fn Model.prior_reach(self, slope: [F64]) -> F64 {
   variances = @prior.variances()
-  level_spread = @groups.map(group => group.level_spread(variances)).max() else 0.0
+  level_spread = @mixed_groups.map(group => group.level_spread(variances)).max() else 0.0
   widest = (variances.max() else 0.0).sqrt() + level_spread
 
   var forces = copy slope
-  for group in @groups { group.remove_reaction(edit forces) }
+  for group in @mixed_groups { group.remove_reaction(edit forces) }
 
   widest * dot(forces, @prior.rest(forces)).abs().sqrt()
 }
@@ -162,7 +162,7 @@ pub type Curvature {
   // The part for each student alone, as if their opponents' strengths and their group's starting
   // level were fixed.
   pub readonly alone: Springs,
-  group_holds: List<Holds> = [],  // one for each of the model's groups
+  group_holds: List<Holds> = [],  // one for each of the model's mixed groups
 }
 
 pub fn Model.curvature(self, strengths: [F64]) -> Curvature {
@@ -177,15 +177,15 @@ pub fn Model.curvature(self, strengths: [F64]) -> Curvature {
 
   var curvature = Curvature { weights, alone: @prior.with_more_holds(holds) }
   curvature.group_holds =
-    levels.holds_of(@groups, @point_count, move => @slope_lost(curvature, move))
+    levels.holds_of(@mixed_groups, @point_count, move => @slope_lost(curvature, move))
   curvature
 }
 
 // A quick guess at the step that would use up this slope. It moves each student alone, and each
-// group as one.
+// mixed group as one.
 pub fn Model.rough_step(self, curvature: Curvature, slope: [F64]) -> List<F64> {
   var step = curvature.alone.rest(slope)
-  for i, group in @groups { group.add_moves(edit step, curvature.group_holds[i], slope) }
+  for i, group in @mixed_groups { group.add_moves(edit step, curvature.group_holds[i], slope) }
 
   step
 }

@@ -22,9 +22,16 @@ pub fn assessed(number: Int, name: Name, rank: Str) -> Assessed {
 }
 
 // A generated game. There are few students and days, so that games overlap.
-type Student = Int where 0 <= it < 7
+type StudentNumber = Int where 0 <= it < 7
 type Day = Int where 0 <= it < 6
-pub data Sketch { day: Day, black: Student, white: Student, handicap: Handicap, winner: Winner }
+
+pub data Sketch {
+  day: Day,
+  black: StudentNumber,
+  white: StudentNumber,
+  handicap: Handicap,
+  winner: Winner,
+}
 
 // Some of these days are close and some aren't.
 const usual_days = [0, 1, 8, 27, 64, 125]
@@ -40,7 +47,7 @@ pub fn games_of(sketches: [Sketch], days: [Int; 6] = usual_days) -> List<Game> {
 }
 
 // A generated assessment.
-pub data Opinion { day: Day, student: Student, rank: Rank }
+pub data Opinion { day: Day, student: StudentNumber, rank: Rank }
 
 pub fn evidence_of(
   sketches: [Sketch],
