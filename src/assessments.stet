@@ -1,6 +1,6 @@
 // A teacher's word on what rank a student was on one day.
 import time
-import ./games { EntryId, Name }
+import ./names { EntryId, Name }
 import ./ranks { Rank }
 
 pub data Assessment { day: time.Date, name: Name, rank: Rank }

@@ -1,5 +1,6 @@
 // What it means for a chain of games to join two students, by their names. Only proofs use this.
-import ./games { Game, Name }
+import ./games { Game }
+import ./names { Name }
 
 // The students that a chain goes through, including those at its ends.
 spec data Chain { names: List<Name> }

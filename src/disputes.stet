@@ -4,8 +4,8 @@ import server/saved_state
 import server/slots
 import ./board { Board }
 import ./fitting
-import ./games { EntryId }
 import ./long_calls { give_way_to_shutdown, stream }
+import ./names { EntryId }
 import ./rejection { Rejection }
 import ./replies
 import ./state { database, State }

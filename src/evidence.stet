@@ -2,7 +2,8 @@
 import time
 import ./assessments { Assessed, Assessment }
 import ./chains { are_joined }
-import ./games { Game, Name }
+import ./games { Game }
+import ./names { Name }
 
 // What a teacher enters under one id.
 pub type Submission = game(Game) | assessment(Assessment)

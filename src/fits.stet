@@ -4,9 +4,9 @@ import ./anchors { Membership }
 import ./assessments { Assessed }
 import ./chains { are_joined }
 import ./evidence { Evidence }
-import ./games { Name }
 import ./history { History }
 import ./model { rating_per_strength, whole, Model }
+import ./names { Name }
 import ./ranking { Ranking }
 import ./rejection { Rejection }
 import ./solver { Estimate }

@@ -5,9 +5,9 @@ import ./anchors
 import ./assessments
 import ./evidence { Evidence }
 import ./fits { Fit }
-import ./games { EntryId }
 import ./history { History }
 import ./model { Model }
+import ./names { EntryId }
 import ./solver
 import ./state { database, Revision, State }
 import ./tallies

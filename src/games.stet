@@ -2,14 +2,7 @@
 // where it's read from a request or from the disk.
 import time
 import ./handicap { Handicap }
-
-pub type Name = Text where is_word(it)
-pub type EntryId = Text where is_word(it)
-
-// There are no capitals, so that one student can't be both "Ann" and "ann".
-fn is_word(text: Str) -> Bool {
-  1 <= text.size <= 32 and text.bytes.all(c => c is 'a'..='z' | '0'..='9' | '-' | '_' | '.')
-}
+import ./names { Name }
 
 pub type Winner = black | white | draw
 

@@ -1,7 +1,8 @@
 // Finds which students can be compared: those with a chain of games between them.
 import graph
 import ./chains { are_joined, have_met }
-import ./games { Game, Name }
+import ./games { Game }
+import ./names { Name }
 
 // Two students who have played each other, by their numbers.
 pub data Link { black: u32, white: u32 }

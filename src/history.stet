@@ -4,8 +4,9 @@ import time
 import ./assessments { Assessed }
 import ./chains { are_joined }
 import ./evidence { Evidence }
-import ./games { Game, Name }
+import ./games { Game }
 import ./groups { Link }
+import ./names { Name }
 import ./tallies { Tally }
 
 // One student's points are `first..end`, in order of date.

@@ -1,8 +1,8 @@
 // Suggests an even game between two students, from their latest ratings.
 import ./fits { Student }
-import ./games { Name }
 import ./handicap { Handicap }
 import ./model { rating_per_strength }
+import ./names { Name }
 
 // `gap` is how many rating points White is ahead. A provisional match rests on assessments, since
 // no chain of games joins the two.

@@ -2,8 +2,8 @@
 import ./chains { are_joined }
 import ./evidence { Evidence }
 import ./fits { Fit, Student }
-import ./games { Name }
 import ./matches { Match }
+import ./names { Name }
 
 // Two who can't be given a handicap are in order of name, since neither is known to be stronger.
 pub type Pair = even(Match) | incomparable(first: Name, second: Name)

@@ -2,8 +2,9 @@
 import time
 import ./assessments { Assessment }
 import ./evidence { Submission }
-import ./games { Game, EntryId, Name, Winner }
+import ./games { Game, Winner }
 import ./handicap { Handicap, Stones }
+import ./names { EntryId, Name }
 import ./ranks
 import ./rejection { Rejection }
 

@@ -5,9 +5,10 @@ import ./chains { are_joined }
 import ./evidence { Evidence }
 import ./fits { Fit, Point, Student }
 import ./fitting { Progress }
-import ./games { Game, EntryId, Name }
+import ./games { Game }
 import ./handicap
 import ./matches { Match }
+import ./names { EntryId, Name }
 import ./pairs { Pair, Pairing }
 import ./ranking { place_of }
 import ./ranks

@@ -2,8 +2,9 @@
 import time
 import ./assessments { Assessed }
 import ./evidence { Evidence }
-import ./games { Game, Name, Winner }
+import ./games { Game, Winner }
 import ./handicap { Handicap }
+import ./names { Name }
 import ./ranks { Rank }
 
 pub const even: Handicap = Handicap { stones: 0, komi: 13 }

@@ -3,7 +3,8 @@ import server/saved_state
 import server/store
 import ./assessments { Assessed }
 import ./evidence { Evidence, Submission }
-import ./games { Game, EntryId }
+import ./games { Game }
+import ./names { EntryId }
 import ./rejection { Rejection }
 
 const max_entries = 1_000_000

@@ -12,9 +12,9 @@ import ./disputes
 import ./evidence { Submission }
 import ./fitting
 import ./following
-import ./games { EntryId }
 import ./lines
 import ./long_calls { stream }
+import ./names { EntryId }
 import ./protocol
 import ./rejection { Rejection }
 import ./replies

@@ -1,7 +1,8 @@
 // Puts games in a form that keeps no trace of the order they came in. A fit starts from this, so
 // even its rounding errors are the same for every order.
 import time
-import ./games { Game, Name }
+import ./games { Game }
+import ./names { Name }
 
 // All that the model knows of a game before it's played.
 pub data Fixture { black: Name, day: time.Date, white: Name, head_start: Int }
