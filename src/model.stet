@@ -96,6 +96,8 @@ fn lifts_of(history: History, members: [Membership]) -> List<i32> {
   lifts
 }
 
+pub fn Model.has_mixed_group(self) -> Bool { not @mixed_groups.is_empty() }
+
 pub fn Model.rating(self, point: Int, strength: F64) -> i32 {
   whole(F64(rating_at_zero) + rating_per_strength * strength) + @lifts[point]
 }

@@ -3,15 +3,17 @@
 import math { dot }
 import ./model { rating_per_strength, Curvature, Model }
 
-// A fit is finished when no rating can be further than this from the best one.
+// How near each rating should come to the best fit's. A fit that's finished by `error_bound` is
+// sure to be this near. One that's finished by small steps is only likely to be.
 const tolerance = 0.01
 
 // A round solves for its step until the residual has shrunk by this factor.
 const step_accuracy = 1e-3
 
-// Where a large group has few assessments, rounding errors alone can keep `error_bound` over the
-// tolerance. So a fit is also finished when this many steps in a row were within it. One isn't
-// enough, since a step may miss whatever is under `step_accuracy` of the rest.
+// Where a few assessments hold the starting level of a large group, rounding errors alone can keep
+// `error_bound` over the tolerance. So a fit that has a mixed group, and no other, is also finished
+// when this many steps in a row were within it. One isn't enough, since a step may miss whatever is
+// under `step_accuracy` of the rest.
 const max_small_steps = 3
 
 // The problem is strictly concave, so the method can't fail to settle unless there's a bug.
@@ -24,7 +26,7 @@ pub type Estimate {
   error: F64,  // No rating is further than this from the best fit.
   first_error: F64,
   least_error: F64,
-  small_steps: Int = 0,
+  small_steps: Int = 0,  // It stays at 0 in a fit that has to finish by the bound.
 }
 
 pub fn start(model: Model) -> Estimate {
@@ -50,7 +52,8 @@ pub fn improve(model: Model, estimate: Estimate) -> Estimate {
   if estimate.rounds >= max_rounds { panic("the fit didn't settle") }
   step = newton_step(model, model.curvature(estimate.strengths), estimate.slope)
   swing = model.largest_swing(step)
-  is_small = step.all(it => rating_per_strength * it.abs() <= tolerance)
+  counts_as_small =
+    model.has_mixed_group() and step.all(it => rating_per_strength * it.abs() <= tolerance)
 
   // A long step can overshoot, so halve it until it ends while still going uphill. A step that
   // swings no game's log-odds by more than 1 always gains, since the curvature changes by at most a
@@ -73,7 +76,7 @@ pub fn improve(model: Model, estimate: Estimate) -> Estimate {
       error,
       first_error: estimate.first_error,
       least_error: min(estimate.least_error, error),
-      small_steps: if is_small { estimate.small_steps + 1 } else { 0 },
+      small_steps: if counts_as_small { estimate.small_steps + 1 } else { 0 },
     }
   }
 }

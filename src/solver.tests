@@ -4,10 +4,14 @@ import ./history { History }
 import ./samples { assessed, win, Opinion, Sketch }
 import ./tallies { Fixture, Tally }
 
+fn model_of(all: [Tally], assessments: [Assessed]) -> Model {
+  history = History(all, assessments.sorted())
+  Model(history, anchors.memberships(history))
+}
+
 // Returns each point's rating, less 1500.
 fn solve(all: [Tally], assessments: [Assessed] = []) -> List<F64> {
-  history = History(all, assessments.sorted())
-  model = Model(history, anchors.memberships(history))
+  model = model_of(all, assessments)
   var estimate = start(model)
   while not estimate.is_settled() {
     percent = estimate.percent_done()
@@ -16,6 +20,7 @@ fn solve(all: [Tally], assessments: [Assessed] = []) -> List<F64> {
   }
 
   expect estimate.rounds < 100
+  expect estimate.error <= 0.01 or model.has_mixed_group()
   List.filled_by(model.point_count, point => {
     F64(model.rating(point, 0.0) - 1500) + estimate.strengths[point] * rating_per_strength
   })
@@ -78,6 +83,52 @@ test "games settle when they flatly contradict the assessments" {
     List.filled(count, assessed(0, "ann", "30k")) + List.filled(count, assessed(0, "bo", "9d"))
   ratings = solve([series("ann", "bo", 500_000, 500_000, head_start: -287, day: day)], assessments)
   expect ratings[0] > -2400.0
+}
+
+// Whether a fit whose steps have become tiny would be finished if its bound were still too high.
+fn ends_by_small_steps(assessed_names: [Text]) -> Bool {
+  games = [series("ann", "bo", 3, 2), series("cy", "di", 3, 2)]
+  model = model_of(games, assessed_names.map(name => assessed(0, name, "5k")))
+  estimate = improve_until(model, it => it.rounds == 20)
+  Estimate { ..estimate, error: 1.0 }.is_settled()
+}
+
+test "small steps only finish a fit that has an unassessed student in an anchored group" {
+  expect not ends_by_small_steps([])
+  expect not ends_by_small_steps(["ann", "bo"])
+  expect not ends_by_small_steps(["ann", "bo", "cy", "di"])
+  expect ends_by_small_steps(["ann"])
+  expect ends_by_small_steps(["ann", "bo", "cy"])
+}
+
+// The long runs of games make up nearly all of the slope. So the step that settles them is small,
+// and misses a move of two opponents together, which their games don't resist.
+test "one small step can leave a rating far from the best, so the fit goes on" {
+  model = model_of(
+    [
+      series("ann", "cy", 300_000, 150_000),
+      series("bo", "cy", 300_000, 150_000, head_start: 521, day: -25_000),
+    ],
+    [assessed(0, "ann", "30k"), assessed(0, "bo", "5k"), assessed(0, "bo", "9d")],
+  )
+
+  best = improve_until(model, it => it.error <= 1e-4)
+  expect largest_miss(improve_until(model, it => it.small_steps == 1), best) > 50.0
+  expect largest_miss(improve_until(model, it => it.is_settled()), best) <= 0.01
+}
+
+fn improve_until(model: Model, is_done: fn(Estimate) -> Bool) -> Estimate {
+  var estimate = start(model)
+  while not is_done(estimate) { estimate = improve(model, estimate) }
+
+  estimate
+}
+
+// In rating points.
+fn largest_miss(estimate: Estimate, best: Estimate) -> F64 {
+  misses =
+    List.filled_by(best.strengths.size, i => (estimate.strengths[i] - best.strengths[i]).abs())
+  rating_per_strength * (misses.max() else 0.0)
 }
 
 // In each of these, one assessment of s0 has to hold the level of a crowd. The slightest push could
