@@ -1,7 +1,7 @@
 // Runs a whole fit on a helper thread, so that the server goes on answering meanwhile.
 import cores
 import server/saved_state
-import ./anchors
+import ./anchors { Membership }
 import ./assessments
 import ./evidence { Evidence }
 import ./fits { Fit }
@@ -52,13 +52,9 @@ fn run<E>(evidence: Evidence, report: fn(Progress) fails E) -> Frozen<Fit>? fail
   claim if succeeds and result is some(fit) { is_fit_of(fit, evidence) }
 
   report(Progress { round: 0, percent: 0 })
-  history = try cores.compute(() => Frozen.of(History.of_evidence(evidence)))
-  prove history.has_evidence(evidence)
-  prove identical(history.value, History.of_evidence(evidence))
-  members = try cores.compute(() => Frozen.of(anchors.memberships(history)))
-  prove identical(members.value, anchors.memberships(history))
-  model = try cores.compute(() => Frozen.of(Model(history, members)))
-  prove identical(model.value, Model(history, members))
+  history = try history_of(evidence)
+  members = try members_of(history)
+  model = try model_of(history, members)
   var estimate = try start(model)
   spec var rounds = 0
   while not estimate.is_settled() {
@@ -75,6 +71,35 @@ fn run<E>(evidence: Evidence, report: fn(Progress) fails E) -> Frozen<Fit>? fail
     prove identical(fit, fit_at_once(history))
     Frozen.of(fit)
   })
+}
+
+// Each stage has a function and a claim of its own. With them written out in `run`, proving
+// `run_saved` takes minutes.
+fn history_of(evidence: Evidence) -> Frozen<History>? {
+  claim if result is some(history) {
+    history.has_evidence(evidence)
+      and History.of_evidence(evidence) returns _
+      and identical(history.value, History.of_evidence(evidence))
+  }
+
+  cores.compute(() => Frozen.of(History.of_evidence(evidence)))
+}
+
+fn members_of(history: Frozen<History>) -> Frozen<List<Membership>>? {
+  claim if result is some(members) {
+    anchors.memberships(history) returns _
+      and identical(members.value, anchors.memberships(history))
+  }
+
+  cores.compute(() => Frozen.of(anchors.memberships(history)))
+}
+
+fn model_of(history: Frozen<History>, members: Frozen<List<Membership>>) -> Frozen<Model>? {
+  claim if result is some(model) {
+    Model(history, members) returns _ and identical(model.value, Model(history, members))
+  }
+
+  cores.compute(() => Frozen.of(Model(history, members)))
 }
 
 fn start(model: Frozen<Model>) -> Frozen<solver.Estimate>? {
