@@ -73,6 +73,9 @@ def unpack_data_for(script):
 class Server:
     """It listens from the start of a `with` block, and is killed at the end."""
 
+    def __init__(self, teachers=f"sato:{TOKEN}"):
+        self.teachers = teachers
+
     def __enter__(self):
         self.start()
         return self
@@ -83,7 +86,7 @@ class Server:
     def launch(self, **settings):
         self.process = subprocess.Popen(
             [os.environ["PROGRAM"], "--listen", f"127.0.0.1:{PORT}"],
-            env={**os.environ, "TEACHERS": f"sato:{TOKEN}", **settings},
+            env={**os.environ, "TEACHERS": self.teachers, **settings},
             stdout=subprocess.PIPE,
         )
 
